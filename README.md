@@ -1,0 +1,3 @@
+# tokenshare
+
+Shares a rotating access token among unrelated scripts. See SPEC.md.

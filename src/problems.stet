@@ -1,0 +1,7 @@
+// The ways that a command can fail. The codes are those of sysexits.h.
+pub table Problem | exit_code: u8 | message: Str {
+  not_a_reply     | 65            | "standard input has to be a JSON reply with a refresh_token"
+  not_private     | 74            | "the folder has to be yours, and closed to others (chmod 700)"
+  damaged         | 74            | "a file in the folder is damaged, or is from a newer version"
+  signed_out      | 77            | "sign in again: there's no renewal token"
+}

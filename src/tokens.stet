@@ -1,0 +1,48 @@
+// Tokens, and the replies that bring them.
+import json
+
+// OAuth allows only printable ASCII in a token, so one always fits on a line or in a variable.
+pub type Token = Text where is_token(it)
+
+fn is_token(text: Str) -> Bool {
+  not text.is_empty() and text.bytes.all(byte => byte is ' '..='~')
+}
+
+pub data Grant { token: Token, lifetime: Duration }
+
+// Either part may be missing. A renewal token is too precious to drop because of a flaw in the
+// rest of its reply.
+pub data Tokens { access: Grant?, renewal: Token? }
+
+pub type Reply =
+  | tokens(Tokens)
+  | not_sent  // The renewal command says that the marketplace never got the renewal token.
+  | unclear   // It's empty, cut short, an error or anything else.
+
+// Reads an OAuth token reply (RFC 6749, section 5.1), or `{"not_sent": true}`.
+pub fn parse_reply(bytes: [u8]) -> Reply {
+  document = json.parse(bytes) catch _ { return :unclear }
+  reply = document.root()
+  tokens = Tokens { access: read_grant(reply), renewal: read_token(reply.at("refresh_token")) }
+  if tokens.access is not none or tokens.renewal is not none { return :tokens(tokens) }
+
+  // Even a malformed token shows that the marketplace answered.
+  was_answered = reply.at("access_token").has_value() or reply.at("refresh_token").has_value()
+  if reply.at("not_sent").as_bool() == true and not was_answered { :not_sent } else { :unclear }
+}
+
+fn read_grant(reply: json.Node) -> Grant? {
+  Grant {
+    token: try read_token(reply.at("access_token")),
+    lifetime: try read_lifetime(reply.at("expires_in")),
+  }
+}
+
+fn read_token(field: json.Node) -> Token? { Token.of(try field.as_text()) }
+
+// Some marketplaces put the number of seconds in quotes.
+fn read_lifetime(field: json.Node) -> Duration? {
+  seconds = try (field.as_float() else field.as_text()?.to_float())
+  lifetime = try Duration.from_float_seconds(seconds)
+  if lifetime > 0s { lifetime } else { none }
+}

@@ -1,0 +1,43 @@
+const whole = `{"access_token":"a","token_type":"Bearer","expires_in":3600,"refresh_token":"r"}`
+
+test "a whole reply has both tokens" {
+  expect parse_reply("{whole}\n")
+    == :tokens(Tokens { access: Grant { token: "a", lifetime: 1h }, renewal: "r" })
+}
+
+test "a reply that was cut short is unclear" {
+  expect parse_reply(whole[..each(0..whole.size)]) == :unclear
+}
+
+test "the lifetime may be quoted or have a fraction" {
+  seconds = each("90", "90.0", `"90"`)
+  expect parse_reply("\{\"access_token\":\"a\",\"expires_in\":{seconds}}")
+    == :tokens(Tokens { access: Grant { token: "a", lifetime: 90s }, renewal: none })
+}
+
+test "the renewal token is kept when the lifetime is unusable" {
+  seconds = each("0", "-5", "null", "1e300", `"soon"`, `"NaN"`, `"inf"`)
+  expect parse_reply(whole.replace("3600", seconds))
+    == :tokens(Tokens { access: none, renewal: "r" })
+}
+
+test "a token is one line of printable ASCII" {
+  token = each(`""`, `"a\nb"`, `"a\u0000"`, `"é"`, "7")
+  expect parse_reply(whole.replace(`"a"`, token)) == :tokens(Tokens { access: none, renewal: "r" })
+}
+
+test "only a plain statement shows that nothing was sent" {
+  expect parse_reply(`{"not_sent":true,"why":"no network"}`) == :not_sent
+  expect parse_reply(`{"not_sent":true,"refresh_token":"r"}`) is :tokens(_)
+  expect parse_reply(
+    each(
+      `{"not_sent":false}`,
+      `{"not_sent":"true"}`,
+      `{"not_sent":true,"access_token":"a"}`,
+      `{"not_sent":true}{"error":"timeout"}`,
+      `{"error":"invalid_grant"}`,
+      "[]",
+      "<html>",
+    )
+  ) == :unclear
+}
