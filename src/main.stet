@@ -7,6 +7,7 @@ import system
 import ./folders
 import ./keeper
 import ./problems { Problem }
+import ./renewer
 import ./tokens
 
 // Shares a rotating access token among scripts, and spends each renewal token once.
@@ -16,8 +17,13 @@ data Options {
 }
 
 type Action =
-  | sign_in          // read the marketplace's token reply from standard input
+  | setup(program: cli.Setting, arguments: cli.Rest, SetupOptions)  // name the renewal command
+  | sign_in  // read the marketplace's token reply from standard input
   | get(JobOptions)  // print a token that lasts for a job
+
+data SetupOptions {
+  timeout: Length = 1m,  // how long to wait for the renewal command
+}
 
 data JobOptions {
   length: Length,  // how long the job needs the token, such as 10m
@@ -26,18 +32,32 @@ data JobOptions {
 type Length = Duration where it > 0s, "has to be longer than 0s"
 
 Options is cli.Cli { folder as "FOLDER", action as "COMMAND" }
+SetupOptions is cli.Cli { timeout as "--timeout DURATION" }
 JobOptions is cli.Cli { length as "--for DURATION" }
+
+fn set_up(path: Path, program: Str, arguments: [Text], options: SetupOptions) {
+  setup = renewer.Setup {
+    program,
+    arguments,
+    working_folder: io.real_path("."),
+    search_path: Env.get("PATH").map(folders => "{folders}"),
+    timeout: options.timeout,
+  }
+
+  renewer.check_exists(setup)
+  folders.set_up(path, setup)
+}
 
 fn sign_in(path: Path) {
   issued_at = Clock.now()
   :tokens(given) = tokens.parse_reply(io.read_stdin()) else fail Problem.not_a_reply
   if given.renewal is none { fail Problem.not_a_reply }
-  folders.create(path)
   keeper.sign_in(path, given, issued_at)
 }
 
 fn perform(path: Path, action: Action) {
   match action {
+    :setup(program, arguments, options) => set_up(path, program.text(), arguments.texts(), options)
     :sign_in => sign_in(path)
     :get(job) => io.write_stdout("{keeper.obtain(path, job.length)}\n")
   }

@@ -1,4 +1,5 @@
 // These tests run the real main on a simulated machine.
+import exec
 import server/scenarios { CommandResult, read_file, run_command, wait, write_file }
 
 with scenarios
@@ -7,6 +8,7 @@ const first_reply = `{"access_token":"access-0","refresh_token":"renewal-0","exp
 
 fn signed_in(scene: fn()) {
   scenarios.run(main, autostart: false, () => {
+    expect run_command("shop setup renew") == CommandResult {}
     expect run_command("shop sign-in", input: first_reply) == CommandResult {}
     scene()
   })
@@ -52,5 +54,21 @@ test "a damaged login is reported, and left alone" {
 test "a folder that's open to others is refused" {
   scenarios.run(main, autostart: false, files: [("open/notes", "")], () => {
     expect run_command("open get --for 1m") == refuses(:not_private)
+  })
+}
+
+test "a folder has to be set up first" {
+  scenarios.run(main, autostart: false, () => {
+    expect run_command("shop sign-in", input: first_reply) == refuses(:not_set_up)
+  })
+}
+
+test "setting up again keeps the login, and a missing command is refused" {
+  signed_in(() => {
+    expect run_command("shop setup --timeout 5s renew --verbose") == CommandResult {}
+    expect read_file("shop/setup.json") is some(saved) and saved.contains(`["--verbose"]`)
+    Exec.only_scripts = true
+    expect run_command("shop setup missing") == refuses(:cannot_start)
+    expect run_command("shop get --for 1m") == gives("access-0")
   })
 }
