@@ -7,6 +7,7 @@ import unix
 import ./login { Login }
 import ./problems { Problem }
 import ./renewer { Setup }
+import ./tokens { Reply }
 
 // The folder stays locked until this is dropped.
 pub type Folder { path: Path, lock: io.Lock, pub readonly setup: Setup }
@@ -33,11 +34,30 @@ pub fn Folder.load(self) -> Login {
 // The login is on the disk when this returns.
 pub fn Folder.save(self, login: Login) { io.save_private("{@path}/login.json", json.encode(login)) }
 
+// The latest renewal command writes straight to these files, so what it prints outlives us.
+pub fn Folder.reply_file(self) -> Path { "{@path}/reply.json" }
+pub fn Folder.log_file(self) -> Path { "{@path}/renew.log" }
+
+// Replaces both files rather than emptying them, so that an earlier command that's still running
+// can't write to the new ones.
+pub fn Folder.clear_evidence(self) {
+  io.save_private(@reply_file(), "")
+  io.save_private(@log_file(), "")
+}
+
+pub fn Folder.read_reply(self) -> Reply {
+  tokens.parse_reply(read_if_present(@reply_file()) else return :unclear)
+}
+
 // Whoever could write to the folder could also choose the command that we run.
 fn lock_private(path: Path) -> io.Lock {
   details = file_details.metadata(path, follow: true) else fail Problem.not_set_up
   if details.user != Process.user() or (details.mode & 0o077) != 0 { fail Problem.not_private }
-  io.lock("{path}/")
+
+  // An endless wait would log advice to kill the lock's holder, which may be in mid-renewal.
+  loop {
+    return io.lock("{path}/", 1m) catch io.Error { reason: :busy, .. } { continue }
+  }
 }
 
 fn read_if_present(file: Path) -> List<u8>? {

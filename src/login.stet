@@ -1,26 +1,95 @@
-// The shared login, and the rules for handing out its token. Nothing here does any I/O.
+// The shared login, and the rules for handing out and renewing its token. Nothing here does any
+// I/O.
 import json { Json }
-import ./tokens { Token, Tokens }
+import ./problems { Problem }
+import ./tokens { Token, Tokens, fingerprint }
 
-pub data Access { token: Token, issued_at: Moment, expires_at: Moment }
+pub data Access {
+  token: Token,
+  issued_at: Moment,
+  expires_at: Moment,
+  is_from_renewal: Bool,  // If not, it came with a sign-in, and may have had little life left.
+}
 
-pub type Login { pub readonly access: Access? = none, pub readonly renewal: Token? = none }
+// A renewal whose token may have reached the marketplace.
+pub data Attempt { token: Token, started_at: Moment }
+
+pub type Renewal = missing | ready(Token) | sent(Attempt)
+
+pub type Login {
+  pub readonly access: Access? = none,
+  pub readonly renewal: Renewal = :missing,
+  pub readonly spent: Set<Text> = Set(),  // The fingerprint of each token that may have been spent.
+}
+  // The token that's next to be sent has never been spent.
+  claim if @renewal is :ready(token) { not @spent.has(fingerprint(token)) }
+
+  // A spent token is remembered for good.
+  claim every method {
+    every mark in old @spent { @spent.has(mark) }
+  }
+
 pub Login is Json { is_saved = true }
 
 pub fn Login.new() -> Login { Login {} }
 
-pub fn Login.sign_in(edit self, tokens: Tokens, now: Moment) {
-  @access = tokens.access.map(grant => Access {
-    token: grant.token,
-    issued_at: now,
-    expires_at: now + grant.lifetime,
-  })
+pub fn Login.sign_in(edit self, tokens: Tokens, issued_at: Moment) {
+  renewal = tokens.renewal else fail Problem.not_a_reply
+  if @spent.has(fingerprint(renewal)) { fail Problem.already_spent }
 
-  @renewal = tokens.renewal
+  // The same reply given twice mustn't restart its access token's lifetime.
+  if @renewal == :ready(renewal) { return }
+  @access = access_from(tokens, issued_at, is_from_renewal: false)
+  @renewal = :ready(renewal)
 }
 
-// Returns the access token, if it lasts for a job of this length that starts now.
-pub fn Login.token_for(self, length: Duration, now: Moment) -> Token? {
-  access = try @access
-  if length <= access.expires_at - now { access.token } else { none }
+// Marks the renewal token as spent, and returns it. Save the login before sending it.
+pub fn Login.spend(edit self, now: Moment) -> Token {
+  claim old @renewal == :ready(result) and not (old @spent).has(fingerprint(result))
+  claim @renewal is :sent(attempt) and attempt.token == result and @spent.has(fingerprint(result))
+
+  :ready(token) = copy @renewal else panic("a renewal is only started with a token that's ready")
+  @renewal = :sent(Attempt { token, started_at: now })
+  @spent.add(fingerprint(token))
+  token
+}
+
+// Takes the tokens from a renewal's reply. Their lifetime counts from the start of the attempt,
+// since the marketplace may have issued them at any time after that.
+pub fn Login.adopt(edit self, attempt: Attempt, tokens: Tokens) {
+  @access = access_from(tokens, attempt.started_at, is_from_renewal: true)
+  @renewal = if tokens.renewal is some(next) and not @spent.has(fingerprint(next)) {
+    :ready(next)
+  } else {
+    :missing
+  }
+}
+
+fn access_from(tokens: Tokens, issued_at: Moment, is_from_renewal: Bool) -> Access? {
+  grant = try tokens.access
+  Access { token: grant.token, issued_at, expires_at: issued_at + grant.lifetime, is_from_renewal }
+}
+
+pub fn Access.covers(self, length: Duration, now: Moment) -> Bool { length <= @expires_at - now }
+
+// Whether the marketplace's tokens are known to be too short for such a job, so that a renewal
+// would be wasted on it.
+fn Access.rules_out(self, length: Duration, now: Moment) -> Bool {
+  @is_from_renewal and now < @expires_at and length >= @expires_at - @issued_at
+}
+
+pub type Step = hand_out(Access) | renew | refuse(Problem)
+
+// Decides what to do for a job of this length that starts now.
+pub fn Login.next_step(self, length: Duration, now: Moment) -> Step {
+  if @access is some(access) {
+    if access.covers(length, now) { return :hand_out(access) }
+    if access.rules_out(length, now) { return :refuse(:job_too_long) }
+  }
+
+  match @renewal {
+    :ready(_) => :renew
+    :sent(_) => :refuse(:renewal_lost)
+    :missing => :refuse(:signed_out)
+  }
 }

@@ -51,7 +51,6 @@ fn set_up(path: Path, program: Str, arguments: [Text], options: SetupOptions) {
 fn sign_in(path: Path) {
   issued_at = Clock.now()
   :tokens(given) = tokens.parse_reply(io.read_stdin()) else fail Problem.not_a_reply
-  if given.renewal is none { fail Problem.not_a_reply }
   keeper.sign_in(path, given, issued_at)
 }
 

@@ -1,15 +1,15 @@
 // These tests run the real main on a simulated machine.
 import exec
+import tasks
 import server/scenarios { CommandResult, read_file, run_command, wait, write_file }
+import ./market { FakeMarket, Market, reply }
 
-with scenarios
-
-const first_reply = `{"access_token":"access-0","refresh_token":"renewal-0","expires_in":3600}`
+with scenarios, Market = FakeMarket {}
 
 fn signed_in(scene: fn()) {
-  scenarios.run(main, autostart: false, () => {
+  scenarios.run(main, autostart: false, other_programs: _ => market.renewal_command(), () => {
     expect run_command("shop setup renew") == CommandResult {}
-    expect run_command("shop sign-in", input: first_reply) == CommandResult {}
+    expect run_command("shop sign-in", input: reply("0")) == CommandResult {}
     scene()
   })
 }
@@ -20,11 +20,14 @@ fn refuses(problem: Problem) -> CommandResult {
   CommandResult { exit_code: problem.exit_code, stderr: "tokenshare: {problem.message}\n" }
 }
 
-test "a token is handed out only while it covers the job" {
+test "a token is renewed only once it no longer covers the job" {
   signed_in(() => {
     expect run_command("shop get --for 59m") == gives("access-0")
     wait(2m)
-    expect run_command("shop get --for 59m") == refuses(:signed_out)
+    expect run_command("shop get --for 59m") == gives("access-1")
+    wait(2h)
+    expect run_command("shop get --for 1m") == gives("access-2")
+    expect Market.spent == ["renewal-0", "renewal-1"]
   })
 }
 
@@ -46,7 +49,7 @@ test "a damaged login is reported, and left alone" {
   signed_in(() => {
     write_file("shop/login.json", "\{")
     expect run_command("shop get --for 1m") == refuses(:damaged)
-    expect run_command("shop sign-in", input: first_reply) == refuses(:damaged)
+    expect run_command("shop sign-in", input: reply("0")) == refuses(:damaged)
     expect read_file("shop/login.json") == "\{"
   })
 }
@@ -59,7 +62,7 @@ test "a folder that's open to others is refused" {
 
 test "a folder has to be set up first" {
   scenarios.run(main, autostart: false, () => {
-    expect run_command("shop sign-in", input: first_reply) == refuses(:not_set_up)
+    expect run_command("shop sign-in", input: reply("0")) == refuses(:not_set_up)
   })
 }
 
@@ -70,5 +73,77 @@ test "setting up again keeps the login, and a missing command is refused" {
     Exec.only_scripts = true
     expect run_command("shop setup missing") == refuses(:cannot_start)
     expect run_command("shop get --for 1m") == gives("access-0")
+  })
+}
+
+test "scripts that ask together share one renewal" {
+  signed_in(() => {
+    wait(1h)
+    Market.behavior = each(:normal, :slow)
+    results = simulate(only: [], () => tasks.map_index(3, _ => run_command("shop get --for 5m")))
+    expect results.all(result => result == gives("access-1"))
+    expect Market.spent == ["renewal-0"]
+  })
+}
+
+test "a job that no token can cover costs one renewal at most" {
+  signed_in(() => {
+    for _ in 0..3 {
+      expect run_command("shop get --for 2h") == refuses(:job_too_long)
+    }
+
+    expect Market.spent == ["renewal-0"]
+  })
+}
+
+test "a lost reply calls for a fresh sign-in, and the old one is refused" {
+  signed_in(() => {
+    wait(1h)
+    Market.behavior =
+      each(:loses_reply, :prints(`{"error":"server_error"}`), :prints(`{"access_to`))
+    expect run_command("shop get --for 1m") == refuses(:renewal_lost)
+    Market.behavior = :normal
+    expect run_command("shop get --for 1m") == refuses(:renewal_lost)
+    expect run_command("shop sign-in", input: reply("0")) == refuses(:already_spent)
+    expect run_command("shop sign-in", input: reply("fresh")) == CommandResult {}
+    expect run_command("shop get --for 1m") == gives("access-fresh")
+  })
+}
+
+test "a renewal token that comes back in a reply isn't sent again" {
+  signed_in(() => {
+    wait(1h)
+    Market.behavior = :prints(reply("1").replace("renewal-1", "renewal-0"))
+    expect run_command("shop get --for 1m") == gives("access-1")
+    wait(1h)
+    expect run_command("shop get --for 1m") == refuses(:signed_out)
+  })
+}
+
+test "a reply with only a renewal token keeps the login alive" {
+  signed_in(() => {
+    wait(1h)
+    Market.behavior = :prints(`{"refresh_token":"renewal-1"}`)
+    expect run_command("shop get --for 1m") == refuses(:no_access_token)
+    Market.behavior = :normal
+    expect run_command("shop get --for 1m") == gives("access-2")
+  })
+}
+
+test "a command that can't start spends nothing" {
+  signed_in(() => {
+    wait(1h)
+    Exec.only_scripts = true
+    expect run_command("shop get --for 1m") == refuses(:cannot_start)
+    Exec.only_scripts = false
+    expect run_command("shop get --for 1m") == gives("access-1")
+  })
+}
+
+test "signing in with the same reply doesn't lengthen its token's life" {
+  signed_in(() => {
+    wait(50m)
+    expect run_command("shop sign-in", input: reply("0")) == CommandResult {}
+    expect run_command("shop get --for 20m") == gives("access-1")
   })
 }

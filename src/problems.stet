@@ -1,8 +1,12 @@
 // The ways that a command can fail. The codes are those of sysexits.h.
 pub table Problem | exit_code: u8 | message: Str {
   not_a_reply     | 65            | "standard input has to be a JSON reply with a refresh_token"
+  already_spent   | 65            | "that renewal token may have been spent: sign in afresh"
+  job_too_long    | 69            | "the marketplace's tokens don't last as long as this job"
   not_private     | 74            | "the folder has to be yours, and closed to others (chmod 700)"
   damaged         | 74            | "a file in the folder is damaged, or is from a newer version"
+  no_access_token | 75            | "try again: the renewal's reply had no usable access_token and expires_in"
+  renewal_lost    | 77            | "sign in again: a renewal left no usable reply (see reply.json and renew.log)"
   not_set_up      | 78            | "the folder has no renewal command yet: run `setup`"
   cannot_start    | 78            | "the renewal command is missing or can't be run: mend it, or run `setup`"
   signed_out      | 77            | "sign in again: there's no renewal token"

@@ -1,9 +1,12 @@
 // The command that the owner supplies to renew the token.
 import exec
 import json { Json }
+import net
 import system
+import tasks
 import time
 import ./problems { Problem }
+import ./tokens { Token }
 
 // Any script may be the one that renews, so the command runs in the working folder and with the
 // PATH that it was set up with.
@@ -19,6 +22,37 @@ pub Setup is Json { is_saved = true }
 
 pub fn check_exists(setup: Setup) {
   exec.check_exists(command(setup), surroundings(setup)) catch _ { fail Problem.cannot_start }
+}
+
+// A renewal command that has started, and the two ends of the pipe that it reads.
+pub type Running { child: exec.ChildId, reading_end: net.Conn, writing_end: net.Conn }
+
+// The command gets a session of its own and writes only to files. So it can finish its renewal
+// even if we're killed, or our terminal is closed.
+pub fn start(setup: Setup, reply_file: Path, log_file: Path) -> Running {
+  :ok(reading_end, writing_end) = Exec.pipe() else fail Problem.cannot_start
+  options = exec.Start {
+    ..surroundings(setup),
+    input: :conn(reading_end.id()),
+    output: :file(reply_file, :append),
+    error: :file(log_file, :append),
+    group: :new_session,
+  }
+
+  :started(child) = exec.start_detached(command(setup), options) else fail Problem.cannot_start
+  Running { child, reading_end, writing_end }
+}
+
+// Writes the token as the command's only line of input. A failed write may have delivered it all
+// the same, so only the evidence says what came of it.
+pub fn Running.send(self, token: Token, timeout: Duration) {
+  _ = tasks.limit_waits(timeout, () => Net.write(@writing_end, "{token}\n"))
+  Net.close(@writing_end)
+}
+
+// A command that overruns is left running, since killing it could only lose its reply.
+pub fn Running.wait(self, timeout: Duration) {
+  _ = tasks.limit_waits(timeout, () => exec.wait_for_end(@child))
 }
 
 fn command(setup: Setup) -> Command { exec.any_program(setup.program, setup.arguments) }

@@ -1,5 +1,7 @@
 // Tokens, and the replies that bring them.
+import codec
 import json
+import sha256
 
 // OAuth allows only printable ASCII in a token, so one always fits on a line or in a variable.
 pub type Token = Text where is_token(it)
@@ -7,6 +9,9 @@ pub type Token = Text where is_token(it)
 fn is_token(text: Str) -> Bool {
   not text.is_empty() and text.bytes.all(byte => byte is ' '..='~')
 }
+
+// Stands for a token that's no longer kept. A collision could only have a fresh token refused.
+pub fn fingerprint(token: Token) -> Text { codec.hex(sha256.sha256(token)[..16]) }
 
 pub data Grant { token: Token, lifetime: Duration }
 

@@ -1,0 +1,50 @@
+// A simulated marketplace and its renewal command, for the tests that run main.
+import io
+import tasks
+
+// How the renewal command behaves.
+pub type Conduct =
+  | normal
+  | slow                 // It takes 10s to print the reply.
+  | loses_reply          // It reaches the marketplace, and prints nothing.
+  | prints(reply: Text)  // It reaches the marketplace, and prints this.
+
+pub port Market {
+  renew(token: Str) -> Text
+  conduct() -> Conduct
+}
+
+pub shared type FakeMarket { pub spent: List<Text> = [], pub behavior: Conduct = :normal }
+
+pub FakeMarket is Market {
+  fn renew(edit self, token: Str) -> Text {
+    expect not @spent.has(token)  // No renewal token ever arrives twice.
+    @spent.push(token)
+    reply("{@spent.size}")
+  }
+
+  fn conduct(self) -> Conduct { @behavior }
+}
+
+// The marketplace's tokens last for an hour.
+pub fn reply(name: Str) -> Text {
+  "\{\"access_token\":\"access-{name}\",\"refresh_token\":\"renewal-{name}\",\"expires_in\":3600}"
+}
+
+pub fn renewal_command() -> u8 {
+  conduct = Market.conduct()
+  input = (io.read_stdin() catch _ { return 1 }).utf8_lossy()
+  token = input.strip_suffix("\n") else return 1
+  answer = Market.renew(token)
+  match conduct {
+    :normal => Console.print(answer)
+    :slow => {
+      _ = tasks.sleep(10s)
+      Console.print(answer)
+    }
+    :loses_reply => return 1
+    :prints(other) => Console.print(other)
+  }
+
+  0
+}
