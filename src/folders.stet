@@ -4,7 +4,7 @@ import file_details
 import io
 import json
 import unix
-import ./login { Login }
+import ./login { AttemptId, Login }
 import ./problems { Problem }
 import ./renewer { Setup }
 import ./tokens { Reply }
@@ -34,19 +34,23 @@ pub fn Folder.load(self) -> Login {
 // The login is on the disk when this returns.
 pub fn Folder.save(self, login: Login) { io.save_private("{@path}/login.json", json.encode(login)) }
 
-// The latest renewal command writes straight to these files, so what it prints outlives us.
-pub fn Folder.reply_file(self) -> Path { "{@path}/reply.json" }
-pub fn Folder.log_file(self) -> Path { "{@path}/renew.log" }
+// A renewal command writes straight to its attempt's files, so what it prints outlives us.
+pub fn Folder.reply_file(self, id: AttemptId) -> Path { "{@path}/renewal-{Int(id)}.reply" }
+pub fn Folder.log_file(self, id: AttemptId) -> Path { "{@path}/renewal-{Int(id)}.log" }
 
-// Replaces both files rather than emptying them, so that an earlier command that's still running
-// can't write to the new ones.
-pub fn Folder.clear_evidence(self) {
-  io.save_private(@reply_file(), "")
-  io.save_private(@log_file(), "")
+// Makes the files for a new attempt, and removes those of earlier ones. The id is random, so that
+// a command that's left over from another attempt can't supply this one's evidence.
+pub fn Folder.prepare_attempt(self) -> AttemptId {
+  earlier = io.list_names(@path).filter(name => is_evidence(name))
+  id = AttemptId(Random.below(1 << 50))
+  io.save_private(@reply_file(id), "")
+  io.save_private(@log_file(id), "")
+  for name in earlier { io.remove("{@path}/{name}", durable: false) }
+  id
 }
 
-pub fn Folder.read_reply(self) -> Reply {
-  tokens.parse_reply(read_if_present(@reply_file()) else return :unclear)
+pub fn Folder.read_reply(self, id: AttemptId) -> Reply {
+  tokens.parse_reply(read_if_present(@reply_file(id)) else return :unclear)
 }
 
 // Whoever could write to the folder could also choose the command that we run.
@@ -62,4 +66,9 @@ fn lock_private(path: Path) -> io.Lock {
 
 fn read_if_present(file: Path) -> List<u8>? {
   io.read(file) catch io.Error { reason: :missing, .. } { none }
+}
+
+fn is_evidence(name: Str) -> Bool {
+  (number, extension) = (name.strip_prefix("renewal-") else return false).cut('.')
+  number.to_u64() is not none and (extension == "reply" or extension == "log")
 }

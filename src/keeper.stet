@@ -1,40 +1,73 @@
 // What each command does with the folder.
+import tasks
+import ./evidence { Evidence, Verdict }
 import ./folders { Folder }
 import ./login { Login }
 import ./problems { Problem }
 import ./renewer
 import ./tokens { Token, Tokens }
 
+const poll_interval = 200ms
+
 pub fn sign_in(path: Path, tokens: Tokens, issued_at: Moment) {
   folder = Folder.open(path)
   var login = folder.load()
+  _ = settle(folder, edit login)
   login.sign_in(tokens, issued_at)
   folder.save(login)
 }
 
-// Returns a token that lasts for a job of this length. It renews at most once.
+// Returns a token that lasts for a job of this length.
 pub fn obtain(path: Path, length: Duration) -> Token {
-  folder = Folder.open(path)
+  loop {
+    if take_turn(Folder.open(path), length) is some(token) { return token }
+    _ = tasks.sleep(poll_interval)
+  }
+}
+
+// Renews at most once. Returns none if the job has to wait for another turn.
+fn take_turn(folder: Folder, length: Duration) -> Token? {
   var login = folder.load()
-  if login.next_step(length, Clock.now()) is :renew { renew(folder, edit login) }
+  var verdict = settle(folder, edit login)
+  if login.next_step(length, Clock.now()) is :renew { verdict = renew(folder, edit login) }
+  if verdict is some(:pending) { return none }
+  if verdict is some(:overdue) { fail Problem.renewal_overdue }
   match login.next_step(length, Clock.now()) {
     :hand_out(access) => access.token
     :refuse(problem) => fail problem
-    :renew => fail if login.access is none { Problem.no_access_token } else { Problem.job_too_long }
+    :renew if verdict is some(:retry) => fail Problem.not_sent
+    :renew if login.access is none => fail Problem.no_access_token
+    :renew => fail Problem.job_too_long
   }
 }
 
 // The command is started before the token is marked as spent, so one that can't start costs
 // nothing. It's given the token only once that mark is on the disk.
-fn renew(folder: Folder, edit login: Login) {
-  folder.clear_evidence()
-  var running = renewer.start(folder.setup, folder.reply_file(), folder.log_file())
-  token = login.spend(Clock.now())
+fn renew(folder: Folder, edit login: Login) -> Verdict? {
+  id = folder.prepare_attempt()
+  running = renewer.start(folder.setup, folder.reply_file(id), folder.log_file(id))
+  token = login.spend(id, Clock.now(), running.process())
   folder.save(login)
   running.send(token, folder.setup.timeout)
   running.wait(folder.setup.timeout)
-  if login.renewal is :sent(attempt) and folder.read_reply() is :tokens(tokens) {
-    login.adopt(copy attempt, tokens)
-    folder.save(login)
+  settle(folder, edit login)
+}
+
+// Acts on the evidence of a renewal that's under way, whoever began it. Returns none if there's no
+// such renewal.
+fn settle(folder: Folder, edit login: Login) -> Verdict? {
+  :sent(attempt) = copy login.renewal else return none
+
+  // The reply is read last, so that it's complete if the command is seen to have ended.
+  command = attempt.command?.liveness() else :ended
+  is_overdue = Clock.now() - attempt.started_at >= folder.setup.timeout
+  verdict = Evidence { reply: folder.read_reply(attempt.id), command, is_overdue }.verdict()
+  match verdict {
+    :adopt(tokens) => login.adopt(attempt, tokens)
+    :retry => login.restore_unsent()
+    :pending | :overdue | :lost => return verdict
   }
+
+  folder.save(login)
+  verdict
 }

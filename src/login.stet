@@ -2,6 +2,7 @@
 // I/O.
 import json { Json }
 import ./problems { Problem }
+import ./processes { ProcessId }
 import ./tokens { Token, Tokens, fingerprint }
 
 pub data Access {
@@ -11,8 +12,15 @@ pub data Access {
   is_from_renewal: Bool,  // If not, it came with a sign-in, and may have had little life left.
 }
 
+pub type AttemptId = distinct Int
+
 // A renewal whose token may have reached the marketplace.
-pub data Attempt { token: Token, started_at: Moment }
+pub data Attempt {
+  id: AttemptId,
+  token: Token,
+  started_at: Moment,
+  command: ProcessId?,  // This is none if the command had ended before it could be identified.
+}
 
 pub type Renewal = missing | ready(Token) | sent(Attempt)
 
@@ -24,8 +32,8 @@ pub type Login {
   // The token that's next to be sent has never been spent.
   claim if @renewal is :ready(token) { not @spent.has(fingerprint(token)) }
 
-  // A spent token is remembered for good.
-  claim every method {
+  // A spent token is remembered for good, unless it turns out not to have been sent.
+  claim every method except [restore_unsent] {
     every mark in old @spent { @spent.has(mark) }
   }
 
@@ -44,14 +52,26 @@ pub fn Login.sign_in(edit self, tokens: Tokens, issued_at: Moment) {
 }
 
 // Marks the renewal token as spent, and returns it. Save the login before sending it.
-pub fn Login.spend(edit self, now: Moment) -> Token {
+pub fn Login.spend(edit self, id: AttemptId, now: Moment, command: ProcessId?) -> Token {
   claim old @renewal == :ready(result) and not (old @spent).has(fingerprint(result))
   claim @renewal is :sent(attempt) and attempt.token == result and @spent.has(fingerprint(result))
 
   :ready(token) = copy @renewal else panic("a renewal is only started with a token that's ready")
-  @renewal = :sent(Attempt { token, started_at: now })
+  @renewal = :sent(Attempt { id, token, started_at: now, command })
   @spent.add(fingerprint(token))
   token
+}
+
+// Makes the latest attempt's token ready again, once it's certain that it was never sent.
+pub fn Login.restore_unsent(edit self) {
+  // No other token is forgotten.
+  claim every mark in old @spent {
+    @spent.has(mark) or (old @renewal is :sent(attempt) and mark == fingerprint(attempt.token))
+  }
+
+  :sent(unsent) = copy @renewal else panic("only an attempt can be found to be unsent")
+  _ = @spent.swap_remove(fingerprint(unsent.token))
+  @renewal = :ready(unsent.token)
 }
 
 // Takes the tokens from a renewal's reply. Their lifetime counts from the start of the attempt,

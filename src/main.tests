@@ -1,7 +1,9 @@
 // These tests run the real main on a simulated machine.
 import exec
 import tasks
-import server/scenarios { CommandResult, read_file, run_command, wait, write_file }
+import server/scenarios {
+  CommandResult, power_loss, read_file, run_command, start_command, wait, write_file,
+}
 import ./market { FakeMarket, Market, reply }
 
 with scenarios, Market = FakeMarket {}
@@ -145,5 +147,84 @@ test "signing in with the same reply doesn't lengthen its token's life" {
     wait(50m)
     expect run_command("shop sign-in", input: reply("0")) == CommandResult {}
     expect run_command("shop get --for 20m") == gives("access-1")
+  })
+}
+
+// Starts a renewal, and kills the helper a second later. The renewal command runs on.
+fn kill_during_renewal(conduct: market.Conduct) {
+  wait(1h)
+  Market.behavior = conduct
+  helper = start_command("shop get --for 1m")
+  wait(1s)
+  helper.signal(:kill)
+  Market.behavior = :normal
+}
+
+test "the reply to a killed helper is adopted, whether or not it has come yet" {
+  signed_in(() => {
+    kill_during_renewal(:slow)
+    wait(each(0s, 5m))
+    expect run_command("shop get --for 1m") == gives("access-1")
+    expect Market.spent == ["renewal-0"]
+  })
+}
+
+test "an adopted token's lifetime counts from its renewal" {
+  signed_in(() => {
+    kill_during_renewal(:slow)
+    wait(50m)
+    expect run_command("shop get --for 20m") == gives("access-2")
+  })
+}
+
+test "a killed helper's token is tried again if its command never sent it" {
+  signed_in(() => {
+    kill_during_renewal(:offline)
+    wait(each(0s, 5m))
+    expect run_command("shop get --for 1m") == gives("access-1")
+  })
+}
+
+test "a renewal that dies with the machine calls for a fresh sign-in" {
+  signed_in(() => {
+    kill_during_renewal(:slow)
+    power_loss()
+    wait(1m)
+    expect run_command("shop get --for 1m") == refuses(:renewal_lost)
+  })
+}
+
+test "a marketplace that can't be reached costs nothing" {
+  signed_in(() => {
+    wait(1h)
+    Market.behavior = :offline
+    expect run_command("shop get --for 1m") == refuses(:not_sent)
+    Market.behavior = :normal
+    expect run_command("shop get --for 1m") == gives("access-1")
+  })
+}
+
+test "an overdue command is reported, and its late reply is still adopted" {
+  signed_in(() => {
+    expect run_command("shop setup --timeout 2s renew") == CommandResult {}
+    wait(1h)
+    Market.behavior = :slow
+    for _ in 0..2 {
+      expect run_command("shop get --for 1m") == refuses(:renewal_overdue)
+    }
+
+    wait(10s)
+    expect run_command("shop get --for 1m") == gives("access-1")
+  })
+}
+
+test "a late reply doesn't displace a fresh sign-in, or pass for a later renewal's" {
+  signed_in(() => {
+    kill_during_renewal(:slow)
+    expect run_command("shop sign-in", input: `{"refresh_token":"fresh"}`) == CommandResult {}
+    Market.behavior = :loses_reply
+    expect run_command("shop get --for 1m") == refuses(:renewal_lost)
+    wait(1m)
+    expect run_command("shop get --for 1m") == refuses(:renewal_lost)
   })
 }

@@ -6,6 +6,7 @@ import tasks
 pub type Conduct =
   | normal
   | slow                 // It takes 10s to print the reply.
+  | offline              // It takes 10s to say that it didn't send the token.
   | loses_reply          // It reaches the marketplace, and prints nothing.
   | prints(reply: Text)  // It reaches the marketplace, and prints this.
 
@@ -34,7 +35,12 @@ pub fn reply(name: Str) -> Text {
 pub fn renewal_command() -> u8 {
   conduct = Market.conduct()
   input = (io.read_stdin() catch _ { return 1 }).utf8_lossy()
-  token = input.strip_suffix("\n") else return 1
+  token = input.strip_suffix("\n") else return say_not_sent()
+  if conduct is :offline {
+    _ = tasks.sleep(10s)
+    return say_not_sent()
+  }
+
   answer = Market.renew(token)
   match conduct {
     :normal => Console.print(answer)
@@ -42,9 +48,14 @@ pub fn renewal_command() -> u8 {
       _ = tasks.sleep(10s)
       Console.print(answer)
     }
-    :loses_reply => return 1
+    :loses_reply | :offline => return 1
     :prints(other) => Console.print(other)
   }
 
   0
+}
+
+fn say_not_sent() -> u8 {
+  Console.print(`{"not_sent":true}`)
+  1
 }

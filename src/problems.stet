@@ -6,7 +6,9 @@ pub table Problem | exit_code: u8 | message: Str {
   not_private     | 74            | "the folder has to be yours, and closed to others (chmod 700)"
   damaged         | 74            | "a file in the folder is damaged, or is from a newer version"
   no_access_token | 75            | "try again: the renewal's reply had no usable access_token and expires_in"
-  renewal_lost    | 77            | "sign in again: a renewal left no usable reply (see reply.json and renew.log)"
+  not_sent        | 75            | "try again: the renewal command didn't reach the marketplace (see renewal-*.log)"
+  renewal_overdue | 77            | "sign in again, unless the renewal command answers: it's past its timeout"
+  renewal_lost    | 77            | "sign in again: a renewal left no usable reply (see renewal-*)"
   not_set_up      | 78            | "the folder has no renewal command yet: run `setup`"
   cannot_start    | 78            | "the renewal command is missing or can't be run: mend it, or run `setup`"
   signed_out      | 77            | "sign in again: there's no renewal token"

@@ -6,6 +6,7 @@ import system
 import tasks
 import time
 import ./problems { Problem }
+import ./processes { Pid, ProcessId }
 import ./tokens { Token }
 
 // Any script may be the one that renews, so the command runs in the working folder and with the
@@ -42,6 +43,8 @@ pub fn start(setup: Setup, reply_file: Path, log_file: Path) -> Running {
   :started(child) = exec.start_detached(command(setup), options) else fail Problem.cannot_start
   Running { child, reading_end, writing_end }
 }
+
+pub fn Running.process(self) -> ProcessId? { processes.identify(try Pid.of(Exec.pid(@child))) }
 
 // Writes the token as the command's only line of input. A failed write may have delivered it all
 // the same, so only the evidence says what came of it.

@@ -1,0 +1,38 @@
+// What to make of a renewal, from what it left behind.
+import ./processes { Liveness }
+import ./tokens { Reply, Tokens }
+
+pub data Evidence {
+  reply: Reply,  // What the renewal command has printed.
+  command: Liveness,
+  is_overdue: Bool,  // The command's timeout has passed.
+}
+
+pub type Verdict =
+  | adopt(Tokens)
+  | retry    // The renewal token is certainly unspent.
+  | pending  // The command may yet answer.
+  | overdue  // It's still running after its timeout.
+  | lost     // The renewal token may have been spent, and there's nothing to show for it.
+
+// None of the last three verdicts is saved, so a reply that comes late is still adopted.
+pub fn Evidence.verdict(self) -> Verdict {
+  // Tokens that reached the disk are never thrown away.
+  claim if @reply is :tokens(tokens) { result == :adopt(tokens) }
+
+  // A token is tried again only on evidence that it wasn't sent, and then it always is.
+  claim (result is :retry) == (@reply is :not_sent and @command is not :running)
+
+  // Nobody gives up on a command that may still answer in time.
+  claim if result is :lost | :overdue { @command is :ended or @is_overdue }
+
+  if @reply is :tokens(tokens) { return :adopt(tokens) }
+
+  // Until the command has ended, it could still send the token after all.
+  if @reply is :not_sent and @command is not :running { return :retry }
+  match @command {
+    :running => if @is_overdue { :overdue } else { :pending }
+    :unknown => if @is_overdue { :lost } else { :pending }
+    :ended => :lost
+  }
+}
