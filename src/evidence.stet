@@ -5,7 +5,8 @@ import ./tokens { Reply, Tokens }
 pub data Evidence {
   reply: Reply,  // What the renewal command has printed.
   command: Liveness,
-  is_overdue: Bool,  // The command's timeout has passed.
+  is_overdue: Bool,      // The command's timeout has passed.
+  was_taken_back: Bool,  // We got the whole token back out of the command's input.
 }
 
 pub type Verdict =
@@ -21,12 +22,15 @@ pub fn Evidence.verdict(self) -> Verdict {
   claim if @reply is :tokens(tokens) { result == :adopt(tokens) }
 
   // A token is tried again only on evidence that it wasn't sent, and then it always is.
-  claim (result is :retry) == (@reply is :not_sent and @command is not :running)
+  claim (result is :retry)
+    == (@reply is not :tokens(_)
+      and (@was_taken_back or (@reply is :not_sent and @command is not :running)))
 
   // Nobody gives up on a command that may still answer in time.
   claim if result is :lost | :overdue { @command is :ended or @is_overdue }
 
   if @reply is :tokens(tokens) { return :adopt(tokens) }
+  if @was_taken_back { return :retry }
 
   // Until the command has ended, it could still send the token after all.
   if @reply is :not_sent and @command is not :running { return :retry }

@@ -1,10 +1,11 @@
 // What each command does with the folder.
+import sockets
 import tasks
 import ./evidence { Evidence, Verdict }
 import ./folders { Folder }
-import ./login { Login }
+import ./login { AttemptId, Login }
 import ./problems { Problem }
-import ./renewer
+import ./renewer { Running }
 import ./tokens { Token, Tokens }
 
 const poll_interval = 200ms
@@ -46,22 +47,44 @@ fn take_turn(folder: Folder, length: Duration) -> Token? {
 fn renew(folder: Folder, edit login: Login) -> Verdict? {
   id = folder.prepare_attempt()
   running = renewer.start(folder.setup, folder.reply_file(id), folder.log_file(id))
-  token = login.spend(id, Clock.now(), running.process())
-  folder.save(login)
-  running.send(token, folder.setup.timeout)
+  token = without_interruption(() => hand_over(folder, edit login, id, running))
   running.wait(folder.setup.timeout)
-  settle(folder, edit login)
+  settle(folder, edit login, was_taken_back: running.take_back(token))
+}
+
+fn hand_over(folder: Folder, edit login: Login, id: AttemptId, running: Running) -> Token {
+  token = login.spend(id, Clock.now(), running.process())
+  folder.save(login) catch e {
+    // The mark may be visible though the save failed, and would cost a needless sign-in.
+    login.restore_unsent()
+    folder.save(login) catch _ {}
+    fail e
+  }
+
+  running.send(token, folder.setup.timeout)
+  token
+}
+
+// Puts off a signal until the work is done, so that Ctrl-C can't leave a token marked as spent
+// that the command never got.
+fn without_interruption<E>(work: fn() -> Token fails E) -> Token {
+  sockets.receive_signals([:int, :term, :hup], signals => {
+    token = work()
+    if signals.next(wait: 0s) is some(signal) { Signals.exit_with_signal(signal) }
+    token
+  })
 }
 
 // Acts on the evidence of a renewal that's under way, whoever began it. Returns none if there's no
 // such renewal.
-fn settle(folder: Folder, edit login: Login) -> Verdict? {
+fn settle(folder: Folder, edit login: Login, was_taken_back: Bool = false) -> Verdict? {
   :sent(attempt) = copy login.renewal else return none
 
   // The reply is read last, so that it's complete if the command is seen to have ended.
   command = attempt.command?.liveness() else :ended
   is_overdue = Clock.now() - attempt.started_at >= folder.setup.timeout
-  verdict = Evidence { reply: folder.read_reply(attempt.id), command, is_overdue }.verdict()
+  verdict =
+    Evidence { reply: folder.read_reply(attempt.id), command, is_overdue, was_taken_back }.verdict()
   match verdict {
     :adopt(tokens) => login.adopt(attempt, tokens)
     :retry => login.restore_unsent()

@@ -1,12 +1,17 @@
 // These tests run the real main on a simulated machine.
 import exec
+import sim
 import tasks
+import unix
 import server/scenarios {
   CommandResult, power_loss, read_file, run_command, start_command, wait, write_file,
 }
 import ./market { FakeMarket, Market, reply }
 
 with scenarios, Market = FakeMarket {}
+
+// More than the file operations of a `get` that renews.
+const last_operation = 70
 
 fn signed_in(scene: fn()) {
   scenarios.run(main, autostart: false, other_programs: _ => market.renewal_command(), () => {
@@ -194,10 +199,10 @@ test "a renewal that dies with the machine calls for a fresh sign-in" {
   })
 }
 
-test "a marketplace that can't be reached costs nothing" {
+test "a command that never reaches the marketplace costs nothing" {
   signed_in(() => {
     wait(1h)
-    Market.behavior = :offline
+    Market.behavior = each(:offline, :broken)
     expect run_command("shop get --for 1m") == refuses(:not_sent)
     Market.behavior = :normal
     expect run_command("shop get --for 1m") == gives("access-1")
@@ -226,5 +231,55 @@ test "a late reply doesn't displace a fresh sign-in, or pass for a later renewal
     expect run_command("shop get --for 1m") == refuses(:renewal_lost)
     wait(1m)
     expect run_command("shop get --for 1m") == refuses(:renewal_lost)
+  })
+}
+
+// Checks what a script finds after some failure: a working login, or else a request to sign in that
+// a sign-in settles. The marketplace itself checks that no token comes twice.
+fn expect_recovery(may_lose_login: Bool) {
+  wait(3h)
+  result = run_command("shop get --for 1m")
+  if may_lose_login and result == refuses(:renewal_lost) {
+    expect run_command("shop sign-in", input: reply("fresh")) == CommandResult {}
+    expect run_command("shop get --for 1m") == gives("access-fresh")
+  } else {
+    expect result == gives("access-{Market.spent.size}")
+  }
+}
+
+test "whatever fails while two scripts renew, no token is sent twice" {
+  set_time_limit(120s)
+  signed_in(() => {
+    wait(1h)
+    _ = simulate(() => tasks.map_index(2, _ => run_command("shop get --for 1m")))
+    expect_recovery(may_lose_login: true)
+  })
+}
+
+test "whatever fails while a renewal is being recovered, no token is sent twice" {
+  set_time_limit(120s)
+  signed_in(() => {
+    kill_during_renewal(each(:slow, :offline))
+    wait(1m)
+    _ = simulate(() => run_command("shop get --for 1m"))
+    expect_recovery(may_lose_login: true)
+  })
+}
+
+test "a signal at any file operation of the helper never costs the login" {
+  set_time_limit(120s)
+  signed_in(() => {
+    wait(1h)
+    operation = each(1..=last_operation)
+    signal: unix.SignalKind = each(:kill, :term)
+    helper = start_command("shop get --for 1m")
+    (_, sent) = sim.pause_at_file_operation(
+      operation,
+      1s,
+      () => helper.wait_for_exit(1m),
+      _ => helper.signal(signal),
+    )
+    if operation == last_operation { expect sent is none }  // So no operation was left out.
+    expect_recovery(may_lose_login: false)
   })
 }

@@ -7,6 +7,7 @@ pub type Conduct =
   | normal
   | slow                 // It takes 10s to print the reply.
   | offline              // It takes 10s to say that it didn't send the token.
+  | broken               // It exits without reading its input.
   | loses_reply          // It reaches the marketplace, and prints nothing.
   | prints(reply: Text)  // It reaches the marketplace, and prints this.
 
@@ -34,6 +35,7 @@ pub fn reply(name: Str) -> Text {
 
 pub fn renewal_command() -> u8 {
   conduct = Market.conduct()
+  if conduct is :broken { return 1 }
   input = (io.read_stdin() catch _ { return 1 }).utf8_lossy()
   token = input.strip_suffix("\n") else return say_not_sent()
   if conduct is :offline {
@@ -48,7 +50,7 @@ pub fn renewal_command() -> u8 {
       _ = tasks.sleep(10s)
       Console.print(answer)
     }
-    :loses_reply | :offline => return 1
+    :loses_reply | :offline | :broken => return 1
     :prints(other) => Console.print(other)
   }
 

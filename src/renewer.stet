@@ -49,7 +49,7 @@ pub fn Running.process(self) -> ProcessId? { processes.identify(try Pid.of(Exec.
 // Writes the token as the command's only line of input. A failed write may have delivered it all
 // the same, so only the evidence says what came of it.
 pub fn Running.send(self, token: Token, timeout: Duration) {
-  _ = tasks.limit_waits(timeout, () => Net.write(@writing_end, "{token}\n"))
+  _ = tasks.limit_waits(timeout, () => Net.write(@writing_end, line(token)))
   Net.close(@writing_end)
 }
 
@@ -57,6 +57,21 @@ pub fn Running.send(self, token: Token, timeout: Duration) {
 pub fn Running.wait(self, timeout: Duration) {
   _ = tasks.limit_waits(timeout, () => exec.wait_for_end(@child))
 }
+
+// Empties the pipe, and returns whether the whole token was still in it. If so, the command never
+// saw the token and now never can, so it's killed if it's still running.
+pub fn Running.take_back(self, token: Token) -> Bool {
+  var unread = List<u8>()
+  tasks.limit_waits(1s, () => {
+    while Net.read(@reading_end, edit unread, 1 << 16) is :ok(_) {}
+  })
+
+  if unread != line(token).bytes { return false }
+  _ = exec.stop(@child, :kill, 0s)
+  true
+}
+
+fn line(token: Token) -> Text { "{token}\n" }
 
 fn command(setup: Setup) -> Command { exec.any_program(setup.program, setup.arguments) }
 

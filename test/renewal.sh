@@ -1,0 +1,58 @@
+#!/bin/sh
+# Renewals with real processes, pipes, locks and signals.
+set -eu
+. "$(dirname "$0")/helpers.sh"
+
+echo "forty scripts share one renewal"
+sign_in 1
+for script in $(seq 40); do shop get --for 1m > "token-$script" & done
+wait
+expect_equal "$(cat token-* | grep -c '^access-1$')" 40
+expect_equal "$(cat spent)" renewal-0
+
+echo "the folder is private whatever the umask, and is refused once it isn't"
+(umask 0; sign_in 1; expect_exit 0 shop get --for 1m)
+expect_equal "$(find shop -perm /077)" ""
+chmod g+rx shop
+expect_exit 74 shop get --for 1m
+
+echo "a script with another folder and PATH can renew"
+sign_in 1
+here=$PWD
+expect_equal "$(cd / && PATH=/nowhere "$PROGRAM" "$here/shop" get --for 1m)" access-1
+
+echo "the reply is adopted after the helper's whole process group is killed"
+sign_in 1
+touch stall
+setsid "$PROGRAM" shop get --for 1m &
+helper=$!
+wait_until test -s spent
+kill -s KILL -- "-$helper"
+shop get --for 1m > token &
+sleep 0.5
+rm stall
+wait
+expect_equal "$(cat token) $(cat spent)" "access-1 renewal-0"
+
+echo "a command that dies with the token calls for a sign-in"
+sign_in 1
+shop setup sh -c 'cat >> spent; kill -s KILL $$'
+expect_exit 77 shop get --for 1m
+expect_exit 77 shop get --for 1m
+expect_equal "$(cat spent)" renewal-0
+
+echo "a command that exits or hangs without reading the token costs nothing"
+for command in 'exit 1' 'sleep 20; ./renew'; do
+  sign_in 1
+  shop setup --timeout 1s sh -c "$command"
+  expect_exit 75 shop get --for 1m
+  shop setup ./renew
+  expect_equal "$(shop get --for 1m)" access-1
+done
+
+echo "a token that's larger than a pipe arrives whole"
+sign_in 1
+large=$(head -c 300000 /dev/zero | tr '\0' x)
+echo "{\"refresh_token\":\"$large\"}" | shop sign-in
+expect_exit 0 shop get --for 1m
+[ "$(cat spent)" = "$large" ] || fail "the token was damaged"
