@@ -18,6 +18,16 @@ pub fn sign_in(path: Path, tokens: Tokens, issued_at: Moment) {
   folder.save(login)
 }
 
+// Returns whether the token was the current one.
+pub fn reject(path: Path, token: Token) -> Bool {
+  folder = Folder.open(path)
+  var login = folder.load()
+  _ = settle(folder, edit login)
+  was_current = login.reject(token)
+  if was_current { folder.save(login) }
+  was_current
+}
+
 // Returns a token that lasts for a job of this length.
 pub fn obtain(path: Path, length: Duration) -> Token {
   loop {

@@ -85,6 +85,20 @@ pub fn Login.adopt(edit self, attempt: Attempt, tokens: Tokens) {
   }
 }
 
+// Drops the access token if it's the one that was rejected, so that the next job renews it. Returns
+// whether it was.
+pub fn Login.reject(edit self, token: Token) -> Bool {
+  claim result == (old @access is some(access) and access.token == token)
+  claim if result { @access is none and @renewal == old @renewal }
+
+  // A complaint about any other token changes nothing, so it can't cause a renewal.
+  claim if not result { identical(self, old self) }
+
+  if @access?.token != token { return false }
+  @access = none
+  true
+}
+
 fn access_from(tokens: Tokens, issued_at: Moment, is_from_renewal: Bool) -> Access? {
   grant = try tokens.access
   Access { token: grant.token, issued_at, expires_at: issued_at + grant.lifetime, is_from_renewal }

@@ -8,7 +8,7 @@ import ./folders
 import ./keeper
 import ./problems { Problem }
 import ./renewer
-import ./tokens
+import ./tokens { Token }
 
 // Shares a rotating access token among scripts, and spends each renewal token once.
 data Options {
@@ -20,6 +20,7 @@ type Action =
   | setup(program: cli.Setting, arguments: cli.Rest, SetupOptions)  // name the renewal command
   | sign_in  // read the marketplace's token reply from standard input
   | get(JobOptions)  // print a token that lasts for a job
+  | rejected  // report that the token on standard input was rejected
 
 data SetupOptions {
   timeout: Length = 1m,  // how long to wait for the renewal command
@@ -54,11 +55,19 @@ fn sign_in(path: Path) {
   keeper.sign_in(path, given, issued_at)
 }
 
+fn reject(path: Path) {
+  input = io.read_stdin()
+  line = input.utf8() else fail Problem.not_a_token
+  token = Token.of(line.trim_suffix("\n").trim_suffix("\r")) else fail Problem.not_a_token
+  io.write_stdout(if keeper.reject(path, token) { "dropped\n" } else { "not current\n" })
+}
+
 fn perform(path: Path, action: Action) {
   match action {
     :setup(program, arguments, options) => set_up(path, program.text(), arguments.texts(), options)
     :sign_in => sign_in(path)
     :get(job) => io.write_stdout("{keeper.obtain(path, job.length)}\n")
+    :rejected => reject(path)
   }
 }
 

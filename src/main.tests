@@ -283,3 +283,43 @@ test "a signal at any file operation of the helper never costs the login" {
     expect_recovery(may_lose_login: false)
   })
 }
+
+test "a rejected token is renewed once, however many scripts complain and however late" {
+  signed_in(() => {
+    expect run_command("shop rejected", input: "access-0\n") == gives("dropped")
+    for _ in 0..2 {
+      expect run_command("shop get --for 1m") == gives("access-1")
+      expect run_command("shop rejected", input: "access-0") == gives("not current")
+    }
+
+    expect Market.spent == ["renewal-0"]
+  })
+}
+
+test "scripts that complain together share one renewal" {
+  signed_in(() => {
+    results = simulate(only: [], () => tasks.map_index(3, _ => {
+      expect run_command("shop rejected", input: "access-0").exit_code == 0
+      run_command("shop get --for 1m")
+    }))
+
+    expect results.all(result => result == gives("access-1"))
+  })
+}
+
+test "a complaint during an orphaned renewal causes no second one" {
+  signed_in(() => {
+    kill_during_renewal(:slow)
+    wait(each(0s, 1m))
+    expect run_command("shop rejected", input: "access-0").exit_code == 0
+    expect run_command("shop get --for 1m") == gives("access-1")
+  })
+}
+
+test "a complaint has to name one token" {
+  signed_in(() => {
+    expect run_command("shop rejected", input: each("", "\n", "access-0\naccess-0\n"))
+      == refuses(:not_a_token)
+    expect run_command("shop get --for 1m") == gives("access-0")
+  })
+}

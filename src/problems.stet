@@ -1,6 +1,7 @@
 // The ways that a command can fail. The codes are those of sysexits.h.
 pub table Problem | exit_code: u8 | message: Str {
   not_a_reply     | 65            | "standard input has to be a JSON reply with a refresh_token"
+  not_a_token     | 65            | "standard input has to be the rejected token, on one line"
   already_spent   | 65            | "that renewal token may have been spent: sign in afresh"
   job_too_long    | 69            | "the marketplace's tokens don't last as long as this job"
   not_private     | 74            | "the folder has to be yours, and closed to others (chmod 700)"
