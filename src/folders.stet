@@ -15,12 +15,12 @@ pub type Folder { path: Path, lock: io.Lock, pub readonly setup: Setup }
 // Creates the folder if it's missing. A login that it already has is kept.
 pub fn set_up(path: Path, setup: Setup) {
   io.make_private_folders(path)
-  _lock = lock_private(path)
+  _lock = lock_private(path, forever)
   io.save_private("{path}/setup.json", json.encode(setup))
 }
 
-pub fn Folder.open(path: Path) -> Folder {
-  lock = lock_private(path)
+pub fn Folder.open(path: Path, patience: Duration = forever) -> Folder {
+  lock = lock_private(path, patience)
   saved = read_if_present("{path}/setup.json") else fail Problem.not_set_up
   setup = json.decode_saved<Setup>(saved) catch _ { fail Problem.damaged }
   Folder { path, lock, setup }
@@ -54,13 +54,19 @@ pub fn Folder.read_reply(self, id: AttemptId) -> Reply {
 }
 
 // Whoever could write to the folder could also choose the command that we run.
-fn lock_private(path: Path) -> io.Lock {
+fn lock_private(path: Path, patience: Duration) -> io.Lock {
   details = file_details.metadata(path, follow: true) else fail Problem.not_set_up
   if details.user != Process.user() or (details.mode & 0o077) != 0 { fail Problem.not_private }
 
-  // An endless wait would log advice to kill the lock's holder, which may be in mid-renewal.
+  // One endless wait would log advice to kill the lock's holder, which may be in mid-renewal.
+  var time_left = patience
   loop {
-    return io.lock("{path}/", 1m) catch io.Error { reason: :busy, .. } { continue }
+    wait = min(time_left, 1m)
+    time_left -= wait
+    return io.lock("{path}/", wait) catch io.Error { reason: :busy, .. } {
+      if time_left <= 0s { fail Problem.busy }
+      continue
+    }
   }
 }
 

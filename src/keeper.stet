@@ -1,9 +1,10 @@
 // What each command does with the folder.
+import clock
 import sockets
 import tasks
 import ./evidence { Evidence, Verdict }
 import ./folders { Folder }
-import ./login { AttemptId, Login }
+import ./login { AttemptId, Job, Login }
 import ./problems { Problem }
 import ./renewer { Running }
 import ./tokens { Token, Tokens }
@@ -28,28 +29,65 @@ pub fn reject(path: Path, token: Token) -> Bool {
   was_current
 }
 
-// Returns a token that lasts for a job of this length.
-pub fn obtain(path: Path, length: Duration) -> Token {
+// Returns a token that lasts for the job. `patience` limits the wait for other scripts, but not
+// for a renewal that this call begins.
+pub fn obtain(path: Path, job: Job, patience: Duration) -> Token {
+  start = Clock.monotonic()
   loop {
-    if take_turn(Folder.open(path), length) is some(token) { return token }
+    time_left = max(patience - clock.since(start), 0s)
+    if take_turn(Folder.open(path, time_left), job) is some(token) { return token }
+    if clock.since(start) >= patience { fail Problem.busy }
     _ = tasks.sleep(poll_interval)
   }
 }
 
 // Renews at most once. Returns none if the job has to wait for another turn.
-fn take_turn(folder: Folder, length: Duration) -> Token? {
+fn take_turn(folder: Folder, job: Job) -> Token? {
   var login = folder.load()
-  var verdict = settle(folder, edit login)
-  if login.next_step(length, Clock.now()) is :renew { verdict = renew(folder, edit login) }
-  if verdict is some(:pending) { return none }
-  if verdict is some(:overdue) { fail Problem.renewal_overdue }
-  match login.next_step(length, Clock.now()) {
-    :hand_out(access) => access.token
+  if is_unanswered(settle(folder, edit login)) { return none }
+  match login.next_step(job.length, Clock.now()) {
+    :hand_out => hand_out(folder, login, job)
+    :wait => none
     :refuse(problem) => fail problem
-    :renew if verdict is some(:retry) => fail Problem.not_sent
-    :renew if login.access is none => fail Problem.no_access_token
-    :renew => fail Problem.job_too_long
+    :renew => {
+      verdict = renew(folder, edit login)
+      if is_unanswered(verdict) { return none }
+      hand_out(folder, login, job) else fail why_no_token(verdict, login)
+    }
   }
+}
+
+// Whether a renewal command may yet answer in time. Fails if one is past its timeout.
+fn is_unanswered(verdict: Verdict?) -> Bool {
+  if verdict is some(:overdue) { fail Problem.renewal_overdue }
+  verdict is some(:pending)
+}
+
+fn why_no_token(verdict: Verdict?, login: Login) -> Problem {
+  if verdict is some(:retry) { return :not_sent }
+  if verdict is some(:lost) { return :renewal_lost }
+  if login.access is none { :no_access_token } else { :job_too_long }
+}
+
+// Records the job's hold and returns the token, or returns none if that doesn't cover the job.
+fn hand_out(folder: Folder, login: Login, job: Job) -> Token? {
+  var held = copy login
+  access = try held.hold(job, Clock.now())
+  if not folder.setup.tokens_overlap {
+    folder.save(held)
+
+    // A slow disk may have used up the time that the token had to spare.
+    if not access.covers(job.length, Clock.now()) {
+      folder.save(login)
+      return none
+    }
+  }
+
+  if login.renewal is not :ready(_) {
+    Log.line("tokenshare: sign in again soon: this token can't be renewed")
+  }
+
+  access.token
 }
 
 // The command is started before the token is marked as spent, so one that can't start costs

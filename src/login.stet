@@ -5,11 +5,17 @@ import ./problems { Problem }
 import ./processes { ProcessId }
 import ./tokens { Token, Tokens, fingerprint }
 
+pub data Job { length: Duration }
+
+// A job's use of the access token. A renewal would cancel that token, so it waits for every hold.
+pub data Hold { until: Moment }
+
 pub data Access {
   token: Token,
   issued_at: Moment,
   expires_at: Moment,
   is_from_renewal: Bool,  // If not, it came with a sign-in, and may have had little life left.
+  holds: List<Hold> = [],
 }
 
 pub type AttemptId = distinct Int
@@ -112,18 +118,40 @@ fn Access.rules_out(self, length: Duration, now: Moment) -> Bool {
   @is_from_renewal and now < @expires_at and length >= @expires_at - @issued_at
 }
 
-pub type Step = hand_out(Access) | renew | refuse(Problem)
+// Returns when the last job that holds the token has to be done, or none if none holds it.
+pub fn Access.held_until(self, now: Moment) -> Moment? {
+  @holds.map(hold => hold.until).filter(until => until > now).max()
+}
+
+pub type Step = hand_out | wait | renew | refuse(Problem)
 
 // Decides what to do for a job of this length that starts now.
 pub fn Login.next_step(self, length: Duration, now: Moment) -> Step {
+  // A token isn't renewed from under a job.
+  claim if result is :renew and @access is some(access) {
+    every hold in access.holds { hold.until <= now }
+  }
+
   if @access is some(access) {
-    if access.covers(length, now) { return :hand_out(access) }
+    if access.covers(length, now) { return :hand_out }
     if access.rules_out(length, now) { return :refuse(:job_too_long) }
   }
 
   match @renewal {
-    :ready(_) => :renew
+    :ready(_) => if @access?.held_until(now) is none { :renew } else { :wait }
     :sent(_) => :refuse(:renewal_lost)
     :missing => :refuse(:signed_out)
   }
+}
+
+// Records that a job starts now. Returns its token, or none if the token doesn't cover it.
+pub fn Login.hold(edit self, job: Job, now: Moment) -> Access? {
+  edit access = @access else return none
+  if not access.covers(job.length, now) { return none }
+  until = now + job.length
+
+  // The new hold stands for those that end sooner, so frequent callers don't grow the list.
+  access.holds.retain(hold => hold.until > until)
+  access.holds.push(Hold { until })
+  copy access
 }

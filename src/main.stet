@@ -6,6 +6,7 @@ import io
 import system
 import ./folders
 import ./keeper
+import ./login { Job }
 import ./problems { Problem }
 import ./renewer
 import ./tokens { Token }
@@ -24,17 +25,20 @@ type Action =
 
 data SetupOptions {
   timeout: Length = 1m,  // how long to wait for the renewal command
+  overlap: Bool,         // old tokens still work after a renewal, so it needn't wait for jobs
 }
 
 data JobOptions {
-  length: Length,  // how long the job needs the token, such as 10m
+  length: Length,   // how long the job needs the token, such as 10m
+  wait: Patience?,  // give up after waiting this long for other scripts
 }
 
 type Length = Duration where it > 0s, "has to be longer than 0s"
+type Patience = Duration where it >= 0s, "can't be negative"
 
 Options is cli.Cli { folder as "FOLDER", action as "COMMAND" }
 SetupOptions is cli.Cli { timeout as "--timeout DURATION" }
-JobOptions is cli.Cli { length as "--for DURATION" }
+JobOptions is cli.Cli { length as "--for DURATION", wait as "--wait DURATION" }
 
 fn set_up(path: Path, program: Str, arguments: [Text], options: SetupOptions) {
   setup = renewer.Setup {
@@ -43,6 +47,7 @@ fn set_up(path: Path, program: Str, arguments: [Text], options: SetupOptions) {
     working_folder: io.real_path("."),
     search_path: Env.get("PATH").map(folders => "{folders}"),
     timeout: options.timeout,
+    tokens_overlap: options.overlap,
   }
 
   renewer.check_exists(setup)
@@ -53,6 +58,10 @@ fn sign_in(path: Path) {
   issued_at = Clock.now()
   :tokens(given) = tokens.parse_reply(io.read_stdin()) else fail Problem.not_a_reply
   keeper.sign_in(path, given, issued_at)
+}
+
+fn obtain(path: Path, options: JobOptions) -> Token {
+  keeper.obtain(path, Job { length: options.length }, options.wait else forever)
 }
 
 fn reject(path: Path) {
@@ -66,7 +75,7 @@ fn perform(path: Path, action: Action) {
   match action {
     :setup(program, arguments, options) => set_up(path, program.text(), arguments.texts(), options)
     :sign_in => sign_in(path)
-    :get(job) => io.write_stdout("{keeper.obtain(path, job.length)}\n")
+    :get(job) => io.write_stdout("{obtain(path, job)}\n")
     :rejected => reject(path)
   }
 }

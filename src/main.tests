@@ -4,7 +4,8 @@ import sim
 import tasks
 import unix
 import server/scenarios {
-  CommandResult, power_loss, read_file, run_command, start_command, wait, write_file,
+  CommandResult, power_loss, read_file, run_command, set_disk_fault, start_command, wait,
+  write_file,
 }
 import ./market { FakeMarket, Market, reply }
 
@@ -23,14 +24,22 @@ fn signed_in(scene: fn()) {
 
 fn gives(token: Str) -> CommandResult { CommandResult { stdout: "{token}\n" } }
 
+fn gives_and_warns(token: Str) -> CommandResult {
+  CommandResult {
+    ..gives(token),
+    stderr: "tokenshare: sign in again soon: this token can't be renewed\n",
+  }
+}
+
 fn refuses(problem: Problem) -> CommandResult {
   CommandResult { exit_code: problem.exit_code, stderr: "tokenshare: {problem.message}\n" }
 }
 
 test "a token is renewed only once it no longer covers the job" {
   signed_in(() => {
-    expect run_command("shop get --for 59m") == gives("access-0")
-    wait(2m)
+    wait(1m)
+    expect run_command("shop get --for 58m") == gives("access-0")
+    wait(58m)
     expect run_command("shop get --for 59m") == gives("access-1")
     wait(2h)
     expect run_command("shop get --for 1m") == gives("access-2")
@@ -121,7 +130,7 @@ test "a renewal token that comes back in a reply isn't sent again" {
   signed_in(() => {
     wait(1h)
     Market.behavior = :prints(reply("1").replace("renewal-1", "renewal-0"))
-    expect run_command("shop get --for 1m") == gives("access-1")
+    expect run_command("shop get --for 1m") == gives_and_warns("access-1")
     wait(1h)
     expect run_command("shop get --for 1m") == refuses(:signed_out)
   })
@@ -321,5 +330,65 @@ test "a complaint has to name one token" {
     expect run_command("shop rejected", input: each("", "\n", "access-0\naccess-0\n"))
       == refuses(:not_a_token)
     expect run_command("shop get --for 1m") == gives("access-0")
+  })
+}
+
+test "a renewal waits until the running jobs' declared time is over" {
+  signed_in(() => {
+    wait(59m)
+    expect run_command("shop get --for 30s") == gives("access-0")
+    expect run_command("shop get --for 1s") == gives("access-0")
+    long_job = start_command("shop get --for 5m")
+    wait(29s)
+    expect Market.spent.is_empty()
+    expect long_job.wait_for_exit(2s) == 0 and long_job.stdout() == "access-1\n"
+  })
+}
+
+test "a script can limit its wait for a job, or for another's renewal" {
+  signed_in(() => {
+    wait(59m)
+    expect run_command("shop get --for 30s --wait 0s") == gives("access-0")
+    expect run_command("shop get --for 5m --wait {each("0s", "5s")}") == refuses(:busy)
+    wait(30s)
+    Market.behavior = :slow
+    renewing = start_command("shop get --for 5m --wait 0s")
+    wait(1s)
+    expect run_command("shop get --for 5m --wait 2s") == refuses(:busy)
+    expect renewing.wait_for_exit(10s) == 0
+  })
+}
+
+test "jobs don't hold up a renewal if their token was rejected, or if tokens overlap" {
+  signed_in(() => {
+    overlaps = each(true, false)
+    if overlaps {
+      expect run_command("shop setup --overlap renew") == CommandResult {}
+    }
+
+    wait(30m)
+    expect run_command("shop get --for 20m") == gives("access-0")
+    if not overlaps {
+      expect run_command("shop rejected", input: "access-0") == gives("dropped")
+    }
+
+    expect run_command("shop get --for 45m --wait 0s") == gives("access-1")
+  })
+}
+
+test "after a lost renewal, the old token still serves the jobs that it covers" {
+  signed_in(() => {
+    wait(30m)
+    Market.behavior = :loses_reply
+    expect run_command("shop get --for 45m") == refuses(:renewal_lost)
+    expect run_command("shop get --for 5m") == gives_and_warns("access-0")
+  })
+}
+
+test "a token that stops covering the job while its hold is saved isn't handed out" {
+  signed_in(() => {
+    wait(50m)
+    set_disk_fault(:slow(2s))
+    expect run_command("shop get --for 9m59s --wait 1m") == gives("access-1")
   })
 }

@@ -6,6 +6,7 @@ pub table Problem | exit_code: u8 | message: Str {
   job_too_long    | 69            | "the marketplace's tokens don't last as long as this job"
   not_private     | 74            | "the folder has to be yours, and closed to others (chmod 700)"
   damaged         | 74            | "a file in the folder is damaged, or is from a newer version"
+  busy            | 75            | "try again: other scripts are still using or renewing the token"
   no_access_token | 75            | "try again: the renewal's reply had no usable access_token and expires_in"
   not_sent        | 75            | "try again: the renewal command didn't reach the marketplace (see renewal-*.log)"
   renewal_overdue | 77            | "sign in again, unless the renewal command answers: it's past its timeout"

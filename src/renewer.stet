@@ -17,6 +17,7 @@ pub data Setup {
   working_folder: Text,
   search_path: Text?,
   timeout: time.Seconds,
+  tokens_overlap: Bool,  // A renewal leaves the old access token working, so jobs needn't hold it.
 }
 
 pub Setup is Json { is_saved = true }
