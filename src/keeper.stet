@@ -45,9 +45,17 @@ pub fn obtain(path: Path, job: Job, patience: Duration) -> Token {
 fn take_turn(folder: Folder, job: Job) -> Token? {
   var login = folder.load()
   if is_unanswered(settle(folder, edit login)) { return none }
+
+  // A job that asks again is done with its earlier token, so it never waits for itself.
+  finished =
+    login.watched().filter(process => process == job.process or process.liveness() is :ended)
+  login.release(finished)
   match login.next_step(job.length, Clock.now()) {
     :hand_out => hand_out(folder, login, job)
-    :wait => none
+    :wait => {
+      if not finished.is_empty() { folder.save(login) }
+      none
+    }
     :refuse(problem) => fail problem
     :renew => {
       verdict = renew(folder, edit login)

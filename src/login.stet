@@ -5,10 +5,11 @@ import ./problems { Problem }
 import ./processes { ProcessId }
 import ./tokens { Token, Tokens, fingerprint }
 
-pub data Job { length: Duration }
+// With a `process`, the job is over as soon as that ends.
+pub data Job { length: Duration, process: ProcessId? = none }
 
 // A job's use of the access token. A renewal would cancel that token, so it waits for every hold.
-pub data Hold { until: Moment }
+pub data Hold { until: Moment, process: ProcessId? }
 
 pub data Access {
   token: Token,
@@ -150,8 +151,20 @@ pub fn Login.hold(edit self, job: Job, now: Moment) -> Access? {
   if not access.covers(job.length, now) { return none }
   until = now + job.length
 
-  // The new hold stands for those that end sooner, so frequent callers don't grow the list.
-  access.holds.retain(hold => hold.until > until)
-  access.holds.push(Hold { until })
+  // The new hold stands for any like it that end sooner, so frequent callers don't grow the list.
+  access.holds.retain(hold => hold.until > (if hold.process == job.process { until } else { now }))
+  access.holds.push(Hold { until, process: job.process })
   copy access
+}
+
+// The processes that the token is being held for.
+pub fn Login.watched(self) -> List<ProcessId> {
+  access = @access else return []
+  access.holds.filter_map(hold => hold.process)
+}
+
+// Ends the holds of these processes.
+pub fn Login.release(edit self, finished: [ProcessId]) {
+  edit access = @access else return
+  access.holds.retain(hold => not (hold.process is some(process) and finished.has(process)))
 }

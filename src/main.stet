@@ -2,12 +2,15 @@
 //
 // Reads the command line and standard input, and reports how the command ended.
 import cli
+import exec
 import io
 import system
+import unix
 import ./folders
 import ./keeper
 import ./login { Job }
 import ./problems { Problem }
+import ./processes { Pid }
 import ./renewer
 import ./tokens { Token }
 
@@ -20,7 +23,8 @@ data Options {
 type Action =
   | setup(program: cli.Setting, arguments: cli.Rest, SetupOptions)  // name the renewal command
   | sign_in  // read the marketplace's token reply from standard input
-  | get(JobOptions)  // print a token that lasts for a job
+  | get(GetOptions)  // print a token that lasts for a job
+  | run(program: cli.Setting, arguments: cli.Rest, RunOptions)  // run a job with $ACCESS_TOKEN
   | rejected  // report that the token on standard input was rejected
 
 data SetupOptions {
@@ -28,7 +32,13 @@ data SetupOptions {
   overlap: Bool,         // old tokens still work after a renewal, so it needn't wait for jobs
 }
 
-data JobOptions {
+data GetOptions {
+  length: Length,   // how long the job needs the token, such as 10m
+  wait: Patience?,  // give up after waiting this long for other scripts
+  pid: Pid?,        // the job is over once this process ends or asks again
+}
+
+data RunOptions {
   length: Length,   // how long the job needs the token, such as 10m
   wait: Patience?,  // give up after waiting this long for other scripts
 }
@@ -38,7 +48,14 @@ type Patience = Duration where it >= 0s, "can't be negative"
 
 Options is cli.Cli { folder as "FOLDER", action as "COMMAND" }
 SetupOptions is cli.Cli { timeout as "--timeout DURATION" }
-JobOptions is cli.Cli { length as "--for DURATION", wait as "--wait DURATION" }
+
+GetOptions is cli.Cli {
+  length as "--for DURATION", wait as "--wait DURATION", pid as "--pid PID"
+}
+
+RunOptions is cli.Cli { length as "--for DURATION", wait as "--wait DURATION" }
+
+data CannotRun { program: Text, reason: system.FsError }
 
 fn set_up(path: Path, program: Str, arguments: [Text], options: SetupOptions) {
   setup = renewer.Setup {
@@ -60,8 +77,25 @@ fn sign_in(path: Path) {
   keeper.sign_in(path, given, issued_at)
 }
 
-fn obtain(path: Path, options: JobOptions) -> Token {
-  keeper.obtain(path, Job { length: options.length }, options.wait else forever)
+fn obtain(path: Path, length: Duration, pid: Pid?, wait: Duration?) -> Token {
+  var job = Job { length }
+  if pid is some(number) {
+    job.process = processes.identify(number) else fail Problem.no_such_process
+  }
+
+  keeper.obtain(path, job, wait else forever)
+}
+
+fn print_token(path: Path, options: GetOptions) {
+  io.write_stdout("{obtain(path, options.length, options.pid, options.wait)}\n")
+}
+
+// The job takes this process's place. So its signals and exit code need no passing on, and its
+// hold ends just when it does.
+fn run_job(path: Path, program: Str, arguments: [Text], options: RunOptions) {
+  token = obtain(path, options.length, Process.pid(), options.wait)
+  start = exec.Start { settings: [exec.any_env("ACCESS_TOKEN", token)], passes_inherited_fds: true }
+  fail CannotRun { program, reason: exec.replace(exec.any_program(program, arguments), start) }
 }
 
 fn reject(path: Path) {
@@ -75,7 +109,8 @@ fn perform(path: Path, action: Action) {
   match action {
     :setup(program, arguments, options) => set_up(path, program.text(), arguments.texts(), options)
     :sign_in => sign_in(path)
-    :get(job) => io.write_stdout("{obtain(path, job)}\n")
+    :get(options) => print_token(path, options)
+    :run(program, arguments, options) => run_job(path, program.text(), arguments.texts(), options)
     :rejected => reject(path)
   }
 }
@@ -86,6 +121,10 @@ fn main() -> u8 {
     return match e {
       Problem(problem) =>
         io.report(problem.exit_code, "tokenshare: {system.unquoted_line(problem.message)}")
+      CannotRun(job) => io.report(
+        if job.reason is :missing { 127 } else { 126 },
+        "tokenshare: can't run {job.program}: {job.reason}",
+      )
       io.Error(error) => io.report(74, "tokenshare: {error}")
     }
   }

@@ -1,5 +1,7 @@
-// The ways that a command can fail. The codes are those of sysexits.h.
+// The ways that a command can fail. The codes are those of sysexits.h, but for 2, which is a
+// mistake in the command line.
 pub table Problem | exit_code: u8 | message: Str {
+  no_such_process | 2             | "--pid doesn't name a running process"
   not_a_reply     | 65            | "standard input has to be a JSON reply with a refresh_token"
   not_a_token     | 65            | "standard input has to be the rejected token, on one line"
   already_spent   | 65            | "that renewal token may have been spent: sign in afresh"
