@@ -6,6 +6,7 @@ import ./evidence { Evidence, Verdict }
 import ./folders { Folder }
 import ./login { AttemptId, Job, Login }
 import ./problems { Problem }
+import ./processes { ProcessId }
 import ./renewer { Running }
 import ./tokens { Token, Tokens }
 
@@ -45,15 +46,14 @@ pub fn obtain(path: Path, job: Job, patience: Duration) -> Token {
 fn take_turn(folder: Folder, job: Job) -> Token? {
   var login = folder.load()
   if is_unanswered(settle(folder, edit login)) { return none }
-
-  // A job that asks again is done with its earlier token, so it never waits for itself.
-  finished =
-    login.watched().filter(process => process == job.process or process.liveness() is :ended)
-  login.release(finished)
-  match login.next_step(job.length, Clock.now()) {
+  saved_access = copy login.access
+  login.release(finished_processes(login, job))
+  step = login.next_step(job.length, Clock.now())
+  match step {
     :hand_out => hand_out(folder, login, job)
-    :wait => {
-      if not finished.is_empty() { folder.save(login) }
+    :wait_to_renew | :give_way => {
+      if step is :wait_to_renew { login.add_waiter(processes.own()) }
+      if login.access != saved_access { folder.save(login) }
       none
     }
     :refuse(problem) => fail problem
@@ -63,6 +63,11 @@ fn take_turn(folder: Folder, job: Job) -> Token? {
       hand_out(folder, login, job) else fail why_no_token(verdict, login)
     }
   }
+}
+
+// A job that asks again is done with its earlier token, so it never waits for itself.
+fn finished_processes(login: Login, job: Job) -> List<ProcessId> {
+  login.watched().filter(process => process == job.process or process.liveness() is :ended)
 }
 
 // Whether a renewal command may yet answer in time. Fails if one is past its timeout.

@@ -17,6 +17,7 @@ pub data Access {
   expires_at: Moment,
   is_from_renewal: Bool,  // If not, it came with a sign-in, and may have had little life left.
   holds: List<Hold> = [],
+  waiters: List<ProcessId> = [],  // The helpers that are waiting to renew it.
 }
 
 pub type AttemptId = distinct Int
@@ -124,7 +125,12 @@ pub fn Access.held_until(self, now: Moment) -> Moment? {
   @holds.map(hold => hold.until).filter(until => until > now).max()
 }
 
-pub type Step = hand_out | wait | renew | refuse(Problem)
+pub type Step =
+  | hand_out
+  | renew
+  | wait_to_renew  // Other jobs hold the token.
+  | give_way       // The token covers this job, but the job would put off another's renewal.
+  | refuse(Problem)
 
 // Decides what to do for a job of this length that starts now.
 pub fn Login.next_step(self, length: Duration, now: Moment) -> Step {
@@ -134,12 +140,19 @@ pub fn Login.next_step(self, length: Duration, now: Moment) -> Step {
   }
 
   if @access is some(access) {
-    if access.covers(length, now) { return :hand_out }
+    if access.covers(length, now) {
+      if access.waiters.is_empty() or @renewal is not :ready(_) { return :hand_out }
+
+      // Renewing on the waiters' behalf means that one that's been suspended holds nobody up.
+      held_until = access.held_until(now) else return :renew
+      return if length <= held_until - now { :hand_out } else { :give_way }
+    }
+
     if access.rules_out(length, now) { return :refuse(:job_too_long) }
   }
 
   match @renewal {
-    :ready(_) => if @access?.held_until(now) is none { :renew } else { :wait }
+    :ready(_) => if @access?.held_until(now) is none { :renew } else { :wait_to_renew }
     :sent(_) => :refuse(:renewal_lost)
     :missing => :refuse(:signed_out)
   }
@@ -157,14 +170,19 @@ pub fn Login.hold(edit self, job: Job, now: Moment) -> Access? {
   copy access
 }
 
-// The processes that the token is being held for.
-pub fn Login.watched(self) -> List<ProcessId> {
-  access = @access else return []
-  access.holds.filter_map(hold => hold.process)
+pub fn Login.add_waiter(edit self, helper: ProcessId) {
+  if edit @access is some(access) { _ = access.waiters.push_unique(helper) }
 }
 
-// Ends the holds of these processes.
+// The processes that hold the token or are waiting to renew it.
+pub fn Login.watched(self) -> List<ProcessId> {
+  access = @access else return []
+  access.holds.filter_map(hold => hold.process) + access.waiters
+}
+
+// Ends the holds and the waits of these processes.
 pub fn Login.release(edit self, finished: [ProcessId]) {
   edit access = @access else return
   access.holds.retain(hold => not (hold.process is some(process) and finished.has(process)))
+  access.waiters.retain(helper => not finished.has(helper))
 }

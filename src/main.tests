@@ -4,8 +4,8 @@ import sim
 import tasks
 import unix
 import server/scenarios {
-  CommandResult, power_loss, read_file, run_command, set_disk_fault, start_command, wait,
-  write_file,
+  CommandResult, HostProcess, power_loss, read_file, run_command, set_disk_fault, start_command,
+  wait, write_file,
 }
 import ./market { FakeMarket, Market, reply }
 
@@ -390,5 +390,32 @@ test "a token that stops covering the job while its hold is saved isn't handed o
     wait(50m)
     set_disk_fault(:slow(2s))
     expect run_command("shop get --for 9m59s --wait 1m") == gives("access-1")
+  })
+}
+
+// With half an hour left on the token, one job holds it for ten minutes, and another waits to
+// renew.
+fn start_waiter() -> HostProcess {
+  wait(30m)
+  expect run_command("shop get --for 10m") == gives("access-0")
+  waiter = start_command("shop get --for 45m")
+  wait(1s)
+  waiter
+}
+
+test "new jobs go ahead of a waiting renewal only if they don't put it off" {
+  signed_in(() => {
+    waiter = start_waiter()
+    expect run_command("shop get --for 9m --wait 0s") == gives("access-0")
+    expect run_command("shop get --for 11m") == gives("access-1")
+    expect waiter.wait_for_exit(1s) == 0 and waiter.stdout() == "access-1\n"
+    expect Market.spent == ["renewal-0"]
+  })
+}
+
+test "a waiter that has gone holds nobody up" {
+  signed_in(() => {
+    start_waiter().signal(:kill)
+    expect run_command("shop get --for 11m --wait 1s") == gives("access-0")
   })
 }

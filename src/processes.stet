@@ -20,6 +20,10 @@ pub fn identify(pid: Pid) -> ProcessId? {
   ProcessId { pid, start_time, init_start_time: init_start_time() }
 }
 
+pub fn own() -> ProcessId {
+  identify(Process.pid()) else panic("/proc lists this process")
+}
+
 pub fn ProcessId.liveness(self) -> Liveness {
   if @init_start_time != init_start_time() { return :unknown }
   current = identify(@pid) else return :ended

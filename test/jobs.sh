@@ -50,3 +50,21 @@ done
 touch go
 wait
 expect_equal "$(cat stock.token) $(cat orders.token)" "access-1 access-1"
+
+echo "a waiter that's been suspended holds nobody up once the jobs are done"
+sign_in 600
+sleep 30 &
+job=$!
+expect_exit 0 shop get --for 1m --pid "$job"
+"$PROGRAM" shop get --for 20m > token &
+waiter=$!
+wait_until grep -q "\"pid\":$waiter," shop/login.json
+
+# With the lock held here, the waiter can't be stopped in the middle of a turn.
+flock shop sh -c 'kill -s STOP "$0"; sleep 0.2' "$waiter"
+expect_exit 75 shop get --for 2m --wait 0s
+kill "$job"
+expect_equal "$(shop get --for 2m --wait 20s)" access-1
+kill -s CONT "$waiter"
+wait "$waiter"
+expect_equal "$(cat token)" access-1
