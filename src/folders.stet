@@ -2,15 +2,20 @@
 // releases however they end.
 import file_details
 import io
-import json
+import json { Json }
 import unix
 import ./login { AttemptId, Login }
 import ./problems { Problem }
 import ./renewer { Setup }
+import ./timeline { Reading }
 import ./tokens { Reply }
 
+// What login.json holds.
+data Saved { clock: Reading, login: Login }
+Saved is Json { is_saved = true }
+
 // The folder stays locked until this is dropped.
-pub type Folder { path: Path, lock: io.Lock, pub readonly setup: Setup }
+pub type Folder { path: Path, lock: io.Lock, pub readonly setup: Setup, found: Saved }
 
 // Creates the folder if it's missing. A login that it already has is kept.
 pub fn set_up(path: Path, setup: Setup) {
@@ -21,18 +26,21 @@ pub fn set_up(path: Path, setup: Setup) {
 
 pub fn Folder.open(path: Path, patience: Duration = forever) -> Folder {
   lock = lock_private(path, patience)
-  saved = read_if_present("{path}/setup.json") else fail Problem.not_set_up
-  setup = json.decode_saved<Setup>(saved) catch _ { fail Problem.damaged }
-  Folder { path, lock, setup }
+  setup = read_saved<Setup>("{path}/setup.json") else fail Problem.not_set_up
+  found = read_saved<Saved>("{path}/login.json")
+    else Saved { clock: timeline.start(), login: Login.new() }
+  Folder { path, lock, setup, found }
 }
 
-pub fn Folder.load(self) -> Login {
-  saved = read_if_present("{@path}/login.json") else return Login.new()
-  json.decode_saved<Login>(saved) catch _ { fail Problem.damaged }
-}
+// Returns the login as it was when the folder was opened.
+pub fn Folder.login(self) -> Login { @found.login }
+
+pub fn Folder.now(self) -> Moment { @found.clock.current().now }
 
 // The login is on the disk when this returns.
-pub fn Folder.save(self, login: Login) { io.save_private("{@path}/login.json", json.encode(login)) }
+pub fn Folder.save(self, login: Login) {
+  io.save_private("{@path}/login.json", json.encode(Saved { clock: @found.clock.current(), login }))
+}
 
 // A renewal command writes straight to its attempt's files, so what it prints outlives us.
 pub fn Folder.reply_file(self, id: AttemptId) -> Path { "{@path}/renewal-{Int(id)}.reply" }
@@ -68,6 +76,10 @@ fn lock_private(path: Path, patience: Duration) -> io.Lock {
       continue
     }
   }
+}
+
+fn read_saved<T: Json + Owned>(file: Path) -> T? {
+  json.decode_saved<T>(try read_if_present(file)) catch json.Error(_) { fail Problem.damaged }
 }
 
 fn read_if_present(file: Path) -> List<u8>? {

@@ -12,18 +12,18 @@ import ./tokens { Token, Tokens }
 
 const poll_interval = 200ms
 
-pub fn sign_in(path: Path, tokens: Tokens, issued_at: Moment) {
+pub fn sign_in(path: Path, tokens: Tokens, started: MonotonicTime) {
   folder = Folder.open(path)
-  var login = folder.load()
+  var login = folder.login()
   _ = settle(folder, edit login)
-  login.sign_in(tokens, issued_at)
+  login.sign_in(tokens, issued_at: folder.now() - clock.since(started))
   folder.save(login)
 }
 
 // Returns whether the token was the current one.
 pub fn reject(path: Path, token: Token) -> Bool {
   folder = Folder.open(path)
-  var login = folder.load()
+  var login = folder.login()
   _ = settle(folder, edit login)
   was_current = login.reject(token)
   if was_current { folder.save(login) }
@@ -44,11 +44,11 @@ pub fn obtain(path: Path, job: Job, patience: Duration) -> Token {
 
 // Renews at most once. Returns none if the job has to wait for another turn.
 fn take_turn(folder: Folder, job: Job) -> Token? {
-  var login = folder.load()
+  var login = folder.login()
   if is_unanswered(settle(folder, edit login)) { return none }
   saved_access = copy login.access
   login.release(finished_processes(login, job))
-  step = login.next_step(job.length, Clock.now())
+  step = login.next_step(job.length, folder.now())
   match step {
     :hand_out => hand_out(folder, login, job)
     :wait_to_renew | :give_way => {
@@ -85,12 +85,12 @@ fn why_no_token(verdict: Verdict?, login: Login) -> Problem {
 // Records the job's hold and returns the token, or returns none if that doesn't cover the job.
 fn hand_out(folder: Folder, login: Login, job: Job) -> Token? {
   var held = copy login
-  access = try held.hold(job, Clock.now())
+  access = try held.hold(job, folder.now())
   if not folder.setup.tokens_overlap {
     folder.save(held)
 
     // A slow disk may have used up the time that the token had to spare.
-    if not access.covers(job.length, Clock.now()) {
+    if not access.covers(job.length, folder.now()) {
       folder.save(login)
       return none
     }
@@ -114,7 +114,7 @@ fn renew(folder: Folder, edit login: Login) -> Verdict? {
 }
 
 fn hand_over(folder: Folder, edit login: Login, id: AttemptId, running: Running) -> Token {
-  token = login.spend(id, Clock.now(), running.process())
+  token = login.spend(id, folder.now(), running.process())
   folder.save(login) catch e {
     // The mark may be visible though the save failed, and would cost a needless sign-in.
     login.restore_unsent()
@@ -143,7 +143,7 @@ fn settle(folder: Folder, edit login: Login, was_taken_back: Bool = false) -> Ve
 
   // The reply is read last, so that it's complete if the command is seen to have ended.
   command = attempt.command?.liveness() else :ended
-  is_overdue = Clock.now() - attempt.started_at >= folder.setup.timeout
+  is_overdue = folder.now() - attempt.started_at >= folder.setup.timeout
   verdict =
     Evidence { reply: folder.read_reply(attempt.id), command, is_overdue, was_taken_back }.verdict()
   match verdict {

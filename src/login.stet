@@ -45,7 +45,7 @@ pub type Login {
     every mark in old @spent { @spent.has(mark) }
   }
 
-pub Login is Json { is_saved = true }
+pub Login is Json
 
 pub fn Login.new() -> Login { Login {} }
 

@@ -72,9 +72,10 @@ fn set_up(path: Path, program: Str, arguments: [Text], options: SetupOptions) {
 }
 
 fn sign_in(path: Path) {
-  issued_at = Clock.now()
+  // In `curl … | tokenshare … sign-in`, the token may be issued at any time from now on.
+  started = Clock.monotonic()
   :tokens(given) = tokens.parse_reply(io.read_stdin()) else fail Problem.not_a_reply
-  keeper.sign_in(path, given, issued_at)
+  keeper.sign_in(path, given, started)
 }
 
 fn obtain(path: Path, length: Duration, pid: Pid?, wait: Duration?) -> Token {

@@ -4,8 +4,8 @@ import sim
 import tasks
 import unix
 import server/scenarios {
-  CommandResult, HostProcess, power_loss, read_file, run_command, set_disk_fault, start_command,
-  wait, write_file,
+  CommandResult, HostProcess, move_clock, power_loss, read_file, run_command, set_disk_fault,
+  start_command, wait, write_file,
 }
 import ./market { FakeMarket, Market, reply }
 
@@ -417,5 +417,22 @@ test "a waiter that has gone holds nobody up" {
   signed_in(() => {
     start_waiter().signal(:kill)
     expect run_command("shop get --for 11m --wait 1s") == gives("access-0")
+  })
+}
+
+test "setting the date back lengthens neither a token's life nor a hold" {
+  signed_in(() => {
+    wait(30m)
+    expect run_command("shop get --for 10m") == gives("access-0")
+    wait(11m)
+    move_clock(each(-10m, -24h * 365))
+    expect run_command("shop get --for 20m --wait 0s") == gives("access-1")
+  })
+}
+
+test "time that only the date shows counts against a token" {
+  signed_in(() => {
+    move_clock(50m)
+    expect run_command("shop get --for 20m") == gives("access-1")
   })
 }
