@@ -8,6 +8,7 @@ import ./login { AttemptId, Job, Login }
 import ./problems { Problem }
 import ./processes { ProcessId }
 import ./renewer { Running }
+import ./status { Status }
 import ./tokens { Token, Tokens }
 
 const poll_interval = 200ms
@@ -30,6 +31,14 @@ pub fn reject(path: Path, token: Token) -> Bool {
   was_current
 }
 
+pub fn status(path: Path) -> Status {
+  folder = Folder.open(path)
+  var login = folder.login()
+  verdict = settle(folder, edit login)
+  login.release(finished_processes(login, asking: none))
+  Status { login, verdict, now: folder.now() }
+}
+
 // Returns a token that lasts for the job. `patience` limits the wait for other scripts, but not
 // for a renewal that this call begins.
 pub fn obtain(path: Path, job: Job, patience: Duration) -> Token {
@@ -47,7 +56,7 @@ fn take_turn(folder: Folder, job: Job) -> Token? {
   var login = folder.login()
   if is_unanswered(settle(folder, edit login)) { return none }
   saved_access = copy login.access
-  login.release(finished_processes(login, job))
+  login.release(finished_processes(login, asking: job.process))
   step = login.next_step(job.length, folder.now())
   match step {
     :hand_out => hand_out(folder, login, job)
@@ -66,8 +75,8 @@ fn take_turn(folder: Folder, job: Job) -> Token? {
 }
 
 // A job that asks again is done with its earlier token, so it never waits for itself.
-fn finished_processes(login: Login, job: Job) -> List<ProcessId> {
-  login.watched().filter(process => process == job.process or process.liveness() is :ended)
+fn finished_processes(login: Login, asking: ProcessId?) -> List<ProcessId> {
+  login.watched().filter(process => process == asking or process.liveness() is :ended)
 }
 
 // Whether a renewal command may yet answer in time. Fails if one is past its timeout.

@@ -26,6 +26,7 @@ type Action =
   | get(GetOptions)  // print a token that lasts for a job
   | run(program: cli.Setting, arguments: cli.Rest, RunOptions)  // run a job with $ACCESS_TOKEN
   | rejected  // report that the token on standard input was rejected
+  | status  // describe the login, and exit with 77 if it needs a sign-in
 
 data SetupOptions {
   timeout: Length = 1m,  // how long to wait for the renewal command
@@ -106,20 +107,30 @@ fn reject(path: Path) {
   io.write_stdout(if keeper.reject(path, token) { "dropped\n" } else { "not current\n" })
 }
 
-fn perform(path: Path, action: Action) {
+fn print_status(path: Path) -> u8 {
+  status = keeper.status(path)
+  io.write_stdout(status.report())
+  if status.needs_sign_in() { Problem.signed_out.exit_code } else { 0 }
+}
+
+// Returns the exit code.
+fn perform(path: Path, action: Action) -> u8 {
   match action {
     :setup(program, arguments, options) => set_up(path, program.text(), arguments.texts(), options)
     :sign_in => sign_in(path)
     :get(options) => print_token(path, options)
     :run(program, arguments, options) => run_job(path, program.text(), arguments.texts(), options)
     :rejected => reject(path)
+    :status => return print_status(path)
   }
+
+  0
 }
 
 fn main() -> u8 {
   options = cli.read<Options>("tokenshare") catch e { return cli.report(e) }
   perform(options.folder.path(), options.action) catch e {
-    return match e {
+    match e {
       Problem(problem) =>
         io.report(problem.exit_code, "tokenshare: {system.unquoted_line(problem.message)}")
       CannotRun(job) => io.report(
@@ -129,6 +140,4 @@ fn main() -> u8 {
       io.Error(error) => io.report(74, "tokenshare: {error}")
     }
   }
-
-  0
 }

@@ -436,3 +436,42 @@ test "time that only the date shows counts against a token" {
     expect run_command("shop get --for 20m") == gives("access-1")
   })
 }
+
+fn expect_status(access: Str, renewal: Str, exit_code: Int = 0) {
+  expect run_command("shop status")
+    == CommandResult { exit_code, stdout: "access token: {access}\nrenewal: {renewal}\n" }
+}
+
+test "status shows the token's life, its jobs and its waiters" {
+  signed_in(() => {
+    expect_status("valid for 3599s", "ready")
+    waiter = start_waiter()
+    expect_status("valid for 1798s, held for 598s, 1 waiting to renew it", "ready")
+    waiter.signal(:kill)
+    wait(1h)
+    expect_status("expired", "ready")
+  })
+}
+
+test "status follows a renewal, and says when a sign-in is needed" {
+  signed_in(() => {
+    kill_during_renewal(:slow)
+    underway = run_command("shop status")
+    expect underway.exit_code == 0 and underway.stdout.contains("renewal: under way in process ")
+    wait(9500ms)
+    expect_status("valid for 3589s", "ready")
+
+    wait(1h)
+    Market.behavior = :loses_reply
+    expect run_command("shop get --for 1m") == refuses(:renewal_lost)
+    expect_status("expired", "lost, sign in again", exit_code: 77)
+  })
+}
+
+test "a folder that nobody has signed in to asks for that" {
+  signed_in(() => {
+    expect run_command("other setup renew") == CommandResult {}
+    expect run_command("other get --for 1m") == refuses(:signed_out)
+    expect run_command("other status").exit_code == 77
+  })
+}
