@@ -5,3 +5,5 @@ limits src/main.stet
   may edit $1
   may read .
   may run anything
+  only src/folders may use files except files.read
+  only src/main, src/renewer may use programs

@@ -4,12 +4,12 @@ import sockets
 import tasks
 import ./evidence { Evidence, Verdict }
 import ./folders { Folder }
-import ./login { AttemptId, Job, Login }
+import ./login { AttemptId, Job, Login, lasts }
 import ./problems { Problem }
 import ./processes { ProcessId }
 import ./renewer { Running }
 import ./status { Status }
-import ./tokens { Token, Tokens }
+import ./tokens { Token, Tokens, fingerprint }
 
 const poll_interval = 200ms
 
@@ -23,6 +23,8 @@ pub fn sign_in(path: Path, tokens: Tokens, started: MonotonicTime) {
 
 // Returns whether the token was the current one.
 pub fn reject(path: Path, token: Token) -> Bool {
+  claim never uses renewer.start
+
   folder = Folder.open(path)
   var login = folder.login()
   _ = settle(folder, edit login)
@@ -39,9 +41,19 @@ pub fn status(path: Path) -> Status {
   Status { login, verdict, now: folder.now() }
 }
 
+// The token's recorded lifetime covers the job, as of the latest look at the clock.
+spec fn is_covered(token: Token, job: Job) -> Bool {
+  last Folder.now returned now
+    and last Login.hold returned some(access)
+    and access.token == token
+    and lasts(access, job.length, now)
+}
+
 // Returns a token that lasts for the job. `patience` limits the wait for other scripts, but not
 // for a renewal that this call begins.
 pub fn obtain(path: Path, job: Job, patience: Duration) -> Token {
+  claim if succeeds { is_covered(result, job) }
+
   start = Clock.monotonic()
   loop {
     time_left = max(patience - clock.since(start), 0s)
@@ -53,6 +65,9 @@ pub fn obtain(path: Path, job: Job, patience: Duration) -> Token {
 
 // Renews at most once. Returns none if the job has to wait for another turn.
 fn take_turn(folder: Folder, job: Job) -> Token? {
+  claim before renew(_, _) { last Login.next_step returned :renew }
+  claim renew.calls.size <= 1
+
   var login = folder.login()
   if is_unanswered(settle(folder, edit login)) { return none }
   saved_access = copy login.access
@@ -93,6 +108,8 @@ fn why_no_token(verdict: Verdict?, login: Login) -> Problem {
 
 // Records the job's hold and returns the token, or returns none if that doesn't cover the job.
 fn hand_out(folder: Folder, login: Login, job: Job) -> Token? {
+  claim if succeeds and result is some(token) { is_covered(token, job) }
+
   var held = copy login
   access = try held.hold(job, folder.now())
   if not folder.setup.tokens_overlap {
@@ -123,6 +140,16 @@ fn renew(folder: Folder, edit login: Login) -> Verdict? {
 }
 
 fn hand_over(folder: Folder, edit login: Login, id: AttemptId, running: Running) -> Token {
+  // The token wasn't on record as spent before, and is on the disk as spent when it's sent.
+  claim before Running.send(_, sent, _) {
+    not (old login).spent.has(fingerprint(sent))
+      and last Folder.save(_, saved) returned _
+      and saved.spent.has(fingerprint(sent))
+  }
+
+  claim Running.send.calls.size <= 1
+  claim before Login.restore_unsent(_) { Running.send never called }
+
   token = login.spend(id, folder.now(), running.process())
   folder.save(login) catch e {
     // The mark may be visible though the save failed, and would cost a needless sign-in.
@@ -148,6 +175,8 @@ fn without_interruption<E>(work: fn() -> Token fails E) -> Token {
 // Acts on the evidence of a renewal that's under way, whoever began it. Returns none if there's no
 // such renewal.
 fn settle(folder: Folder, edit login: Login, was_taken_back: Bool = false) -> Verdict? {
+  claim before Login.restore_unsent(_) { last Evidence.verdict returned :retry }
+
   :sent(attempt) = copy login.renewal else return none
 
   // The reply is read last, so that it's complete if the command is seen to have ended.

@@ -72,6 +72,8 @@ pub fn Login.spend(edit self, id: AttemptId, now: Moment, command: ProcessId?) -
 
 // Makes the latest attempt's token ready again, once it's certain that it was never sent.
 pub fn Login.restore_unsent(edit self) {
+  claim old @renewal is :sent(attempt) and @renewal == :ready(attempt.token)
+
   // No other token is forgotten.
   claim every mark in old @spent {
     @spent.has(mark) or (old @renewal is :sent(attempt) and mark == fingerprint(attempt.token))
@@ -85,6 +87,17 @@ pub fn Login.restore_unsent(edit self) {
 // Takes the tokens from a renewal's reply. Their lifetime counts from the start of the attempt,
 // since the marketplace may have issued them at any time after that.
 pub fn Login.adopt(edit self, attempt: Attempt, tokens: Tokens) {
+  // A new renewal token is never dropped.
+  claim if tokens.renewal is some(next) and not @spent.has(fingerprint(next)) {
+    @renewal == :ready(next)
+  }
+
+  claim if tokens.access is some(grant) {
+    @access is some(access)
+      and access.token == grant.token
+      and access.expires_at == attempt.started_at + grant.lifetime
+  }
+
   @access = access_from(tokens, attempt.started_at, is_from_renewal: true)
   @renewal = if tokens.renewal is some(next) and not @spent.has(fingerprint(next)) {
     :ready(next)
@@ -110,6 +123,11 @@ pub fn Login.reject(edit self, token: Token) -> Bool {
 fn access_from(tokens: Tokens, issued_at: Moment, is_from_renewal: Bool) -> Access? {
   grant = try tokens.access
   Access { token: grant.token, issued_at, expires_at: issued_at + grant.lifetime, is_from_renewal }
+}
+
+// The rule for handing out a token, in exact arithmetic.
+pub spec fn lasts(access: Access, length: Duration, now: Moment) -> Bool {
+  now.micros() + length.micros() <= access.expires_at.micros()
 }
 
 pub fn Access.covers(self, length: Duration, now: Moment) -> Bool { length <= @expires_at - now }
@@ -139,6 +157,21 @@ pub fn Login.next_step(self, length: Duration, now: Moment) -> Step {
     every hold in access.holds { hold.until <= now }
   }
 
+  claim if result is :renew { @renewal is :ready(_) }
+
+  // A job that the token covers gets it at once, unless a renewal is waiting.
+  claim if @access is some(access) and lasts(access, length, now) and access.waiters.is_empty() {
+    result is :hand_out
+  }
+
+  // No new job puts off a renewal that's waiting.
+  claim if result is :hand_out
+      and @renewal is :ready(_)
+      and @access is some(access)
+      and not access.waiters.is_empty() {
+    any hold in access.holds { now.micros() + length.micros() <= hold.until.micros() }
+  }
+
   if @access is some(access) {
     if access.covers(length, now) {
       if access.waiters.is_empty() or @renewal is not :ready(_) { return :hand_out }
@@ -160,6 +193,20 @@ pub fn Login.next_step(self, length: Duration, now: Moment) -> Step {
 
 // Records that a job starts now. Returns its token, or none if the token doesn't cover it.
 pub fn Login.hold(edit self, job: Job, now: Moment) -> Access? {
+  claim (result is not none) == (old @access is some(was) and lasts(was, job.length, now))
+  claim if result is some(held) {
+    @access == held and held.holds.has(Hold { until: now + job.length, process: job.process })
+  }
+
+  // The token and its recorded lifetime are unchanged, and no running job loses its hold.
+  claim if result is some(held) and old @access is some(was) {
+    held.token == was.token and held.expires_at == was.expires_at and every earlier in was.holds {
+      earlier.until <= now or any kept in held.holds {
+        kept.process == earlier.process and kept.until >= earlier.until
+      }
+    }
+  }
+
   edit access = @access else return none
   if not access.covers(job.length, now) { return none }
   until = now + job.length
@@ -182,6 +229,19 @@ pub fn Login.watched(self) -> List<ProcessId> {
 
 // Ends the holds and the waits of these processes.
 pub fn Login.release(edit self, finished: [ProcessId]) {
+  claim if @access is some(access) {
+    every hold in access.holds {
+      not (hold.process is some(process) and finished.has(process))
+    }
+  }
+
+  // Every other job keeps its hold.
+  claim if old @access is some(was) {
+    @access is some(access) and every hold in was.holds {
+      access.holds.has(hold) or (hold.process is some(process) and finished.has(process))
+    }
+  }
+
   edit access = @access else return
   access.holds.retain(hold => not (hold.process is some(process) and finished.has(process)))
   access.waiters.retain(helper => not finished.has(helper))

@@ -14,6 +14,11 @@ import ./processes { Pid }
 import ./renewer
 import ./tokens { Token }
 
+// There's no way around the functions whose claims guard these steps.
+claim never uses renewer.Running.send except [keeper.hand_over]
+claim never uses login.Login.restore_unsent except [keeper.hand_over, keeper.settle]
+claim never uses keeper.renew except [keeper.take_turn]
+
 // Shares a rotating access token among scripts, and spends each renewal token once.
 data Options {
   folder: cli.File,  // the private folder that holds the login

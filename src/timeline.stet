@@ -16,7 +16,8 @@ pub fn Reading.current(self) -> Reading { @advance(Clock.now(), read_uptime()) }
 // Either clock can miss some time: the date when it's set back, and the uptime when the machine is
 // off. So the one that shows more is believed.
 fn Reading.advance(self, date: Moment, uptime: Duration) -> Reading {
-  claim if uptime >= 0s { result.now >= @now }
+  require uptime >= 0s
+  claim result.now >= @now
   claim result.now >= @now + (date - @date) and result.now >= @now + (uptime - @uptime)
 
   has_rebooted = uptime < @uptime
