@@ -475,3 +475,76 @@ test "a folder that nobody has signed in to asks for that" {
     expect run_command("other status").exit_code == 77
   })
 }
+
+type Event =
+  | short_job
+  | long_job
+  | endless_job
+  | pause
+  | long_pause
+  | complaint(age: Age)
+  | broken_command
+  | mended_command
+
+type Age = Int where 0 <= it <= 2
+type Events = List<Event> where it.size <= 30
+
+// The spec's rules, in seconds. Tokens are numbered in the order that they're issued.
+type Model {
+  now: Int = 0,
+  number: Int = 0,
+  expiry: Int = 3600,
+  held_until: Int = 0,
+  is_broken: Bool = false,
+}
+
+fn Model.ask(edit self, length: Int) -> CommandResult {
+  if @now + length > @expiry {
+    if length > 3600 and @number > 0 and @now < @expiry { return refuses(:job_too_long) }
+    if @now < @held_until { return refuses(:busy) }
+    if @is_broken { return refuses(:not_sent) }
+    @number += 1
+    @expiry = @now + 3600
+    if length > 3600 { return refuses(:job_too_long) }
+  }
+
+  @held_until = max(@held_until, @now + length)
+  gives("access-{@number}")
+}
+
+// Jobs last for an odd half minute, so the moments that the commands themselves take decide
+// nothing.
+test "any run of jobs, pauses and complaints matches a plain model" (events: Events) {
+  set_time_limit(120s)
+  signed_in(() => {
+    var model = Model {}
+    for event in events {
+      match event {
+        :short_job | :long_job | :endless_job => {
+          length = match event {
+            :short_job => 630
+            :long_job => 2430
+            else => 7230
+          }
+
+          expect run_command("shop get --wait 0s --for {length}s") == model.ask(length)
+        }
+        :pause | :long_pause => {
+          seconds = if event is :pause { 600 } else { 1500 }
+          wait(1s * seconds, jumps: 1)
+          model.now += seconds
+        }
+        :complaint(age) => {
+          expect run_command("shop rejected", input: "access-{model.number - age}").exit_code == 0
+          if age == 0 { (model.expiry, model.held_until) = (0, 0) }
+        }
+        :broken_command | :mended_command => {
+          model.is_broken = event is :broken_command
+          Market.behavior = if model.is_broken { :broken } else { :normal }
+        }
+      }
+
+      expect Market.spent.size == model.number
+    }
+  })
+}
