@@ -281,6 +281,9 @@ test "a signal at any file operation of the helper never costs the login" {
     wait(1h)
     operation = each(1..=last_operation)
     signal: unix.SignalKind = each(:kill, :term)
+
+    // Only after a kill do we depend on the command to say that it got no token.
+    if signal is :term { Market.behavior = :careless }
     helper = start_command("shop get --for 1m")
     (_, sent) = sim.pause_at_file_operation(
       operation,

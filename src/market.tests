@@ -7,6 +7,7 @@ pub type Conduct =
   | normal
   | slow                 // It takes 10s to print the reply.
   | offline              // It takes 10s to say that it didn't send the token.
+  | careless             // It prints nothing if it gets no token.
   | broken               // It exits without reading its input.
   | loses_reply          // It reaches the marketplace, and prints nothing.
   | prints(reply: Text)  // It reaches the marketplace, and prints this.
@@ -37,6 +38,7 @@ pub fn renewal_command() -> u8 {
   conduct = Market.conduct()
   if conduct is :broken { return 1 }
   input = (io.read_stdin() catch _ { return 1 }).utf8_lossy()
+  if conduct is :careless and input.is_empty() { return 1 }
   token = input.strip_suffix("\n") else return say_not_sent()
   if conduct is :offline {
     _ = tasks.sleep(10s)
@@ -45,7 +47,7 @@ pub fn renewal_command() -> u8 {
 
   answer = Market.renew(token)
   match conduct {
-    :normal => Console.print(answer)
+    :normal | :careless => Console.print(answer)
     :slow => {
       _ = tasks.sleep(10s)
       Console.print(answer)
