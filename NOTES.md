@@ -2,16 +2,45 @@
 
 ## Open questions
 - **Does a renewal cancel the access token that it replaces?** The spec doesn't say. We assume that it
-  does, so a renewal waits for the jobs that hold the token.
+  does, so a renewal waits for the jobs that hold the token, unless the setup has `--overlap`.
 - **What does the supplied command look like?** The spec doesn't say. It reads the renewal token on
   standard input, and prints an OAuth token reply. Its exit code is ignored, since that isn't saved if
   the helper has died.
+- **Does an error from the marketplace, such as a 429 or a 503, spend the token?** We assume that it
+  may, and ask for a sign-in. A command that knows better can print `{"not_sent": true}` instead.
 
 ## Rules that must always hold
 1. A renewal token that may have been spent is never sent again, whatever is killed or loses power.
 2. A complaint about a token that has been replaced never causes another renewal.
 3. A script only gets a token whose recorded lifetime covers the job that it declared.
-4. A token isn't renewed from under a job that's still within the time that it declared.
+4. A token isn't renewed from under a job that's still within the time that it declared, unless it
+   has been rejected or replaced by a sign-in, or tokens overlap.
 5. Nobody is asked to sign in again while the saved evidence has a reply to adopt, or shows that the
    renewal token was never sent.
 6. Other users of the machine can't read the tokens.
+
+## Other rules
+- A token's lifetime counts from the start of its renewal, or of the `sign-in` command. A job's time
+  counts from when its hold is recorded.
+- Setting the date back doesn't lengthen a lifetime or a hold. Setting it forward shortens both.
+- While a script waits to renew, a new job gets the old token only if it will end by the time the
+  others do. Otherwise it waits for the new token.
+- A job that's as long as a renewed token's whole lifetime is refused, with no renewal until that
+  token expires.
+- `rejected` prints `dropped` or `not current`, and exits with 0 either way. The next job renews.
+  Tokens are compared by their text, so one that the marketplace issues again is current again.
+- A reply without a usable access token still gives its renewal token, and a sign-in needs only that.
+  A reply whose renewal token is missing or already spent still gives its access token.
+- While a sign-in is needed, the access token still goes to the jobs that it covers, with a warning.
+  The exception is while an overdue renewal command is running.
+- An overdue command that has read the token is never killed. One that hasn't is killed, with its
+  process group, if the helper that started it is still there.
+- A sign-in gives up on any renewal that's under way, and ends all holds. One with a spent renewal
+  token is refused, and one with the current renewal token changes nothing.
+- The renewal command gets the working folder and PATH of `setup`, and the other variables of
+  whichever script renews.
+- A folder that's another user's, or is open to others, is refused.
+- Processes are looked up in /proc. A job from another container or an earlier boot may not be found
+  there, and then holds the token for all of its declared time.
+- A fingerprint of each spent token is kept for good, which is 300 KB a year at one renewal
+  an hour.
