@@ -15,7 +15,15 @@ data Saved { clock: Reading, login: Login }
 Saved is Json { is_saved = true }
 
 // The folder stays locked until this is dropped.
-pub type Folder { path: Path, lock: io.Lock, pub readonly setup: Setup, found: Saved }
+pub type Folder {
+  path: Path,
+  lock: io.Lock,
+  pub readonly setup: Setup,
+  found: Login,
+  clock: Reading,  // The latest reading.
+}
+  // The time never runs backward, even if the date is changed while the folder is open.
+  claim every method { @clock.now >= old @clock.now }
 
 // Creates the folder if it's missing. A login that it already has is kept.
 pub fn set_up(path: Path, setup: Setup) {
@@ -27,19 +35,35 @@ pub fn set_up(path: Path, setup: Setup) {
 pub fn Folder.open(path: Path, patience: Duration = forever) -> Folder {
   lock = lock_private(path, patience)
   setup = read_saved<Setup>("{path}/setup.json") else fail Problem.not_set_up
-  found = read_saved<Saved>("{path}/login.json")
+  saved = read_saved<Saved>("{path}/login.json")
     else Saved { clock: timeline.start(), login: Login.new() }
-  Folder { path, lock, setup, found }
+  Folder { path, lock, setup, found: saved.login, clock: saved.clock }
 }
 
 // Returns the login as it was when the folder was opened.
-pub fn Folder.login(self) -> Login { @found.login }
+pub fn Folder.login(self) -> Login { @found }
 
-pub fn Folder.now(self) -> Moment { @found.clock.current().now }
+pub fn Folder.now(edit self) -> Moment {
+  claim last Reading.current returned reading and result == reading.now and @clock == reading
+
+  @clock = @clock.current()
+  @clock.now
+}
 
 // The login is on the disk when this returns.
-pub fn Folder.save(self, login: Login) {
-  io.save_private("{@path}/login.json", json.encode(Saved { clock: @found.clock.current(), login }))
+pub fn Folder.save(edit self, login: Login) {
+  // What's written is this login, with a time that's no earlier than any that it was given.
+  claim before io.save_private(_, contents) {
+    last json.encode<Saved>(saved) returned text
+      and contents == text.bytes
+      and identical(saved.login, login)
+      and saved.clock.now >= old @clock.now
+  }
+
+  claim if succeeds { io.save_private returned _ }
+
+  @clock = @clock.current()
+  io.save_private("{@path}/login.json", json.encode(Saved { clock: @clock, login }))
 }
 
 // A renewal command writes straight to its attempt's files, so what it prints outlives us.

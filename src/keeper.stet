@@ -14,9 +14,9 @@ import ./tokens { Token, Tokens, fingerprint }
 const poll_interval = 200ms
 
 pub fn sign_in(path: Path, tokens: Tokens, started: MonotonicTime) {
-  folder = Folder.open(path)
+  var folder = Folder.open(path)
   var login = folder.login()
-  _ = settle(folder, edit login)
+  _ = settle(edit folder, edit login)
   login.sign_in(tokens, issued_at: folder.now() - clock.since(started))
   folder.save(login)
 }
@@ -25,18 +25,18 @@ pub fn sign_in(path: Path, tokens: Tokens, started: MonotonicTime) {
 pub fn reject(path: Path, token: Token) -> Bool {
   claim never uses renewer.start
 
-  folder = Folder.open(path)
+  var folder = Folder.open(path)
   var login = folder.login()
-  _ = settle(folder, edit login)
+  _ = settle(edit folder, edit login)
   was_current = login.reject(token)
   if was_current { folder.save(login) }
   was_current
 }
 
 pub fn status(path: Path) -> Status {
-  folder = Folder.open(path)
+  var folder = Folder.open(path)
   var login = folder.login()
-  verdict = settle(folder, edit login)
+  verdict = settle(edit folder, edit login)
   login.release(finished_processes(login, asking: none))
   Status { login, verdict, now: folder.now() }
 }
@@ -64,17 +64,17 @@ pub fn obtain(path: Path, job: Job, patience: Duration) -> Token {
 }
 
 // Renews at most once. Returns none if the job has to wait for another turn.
-fn take_turn(folder: Folder, job: Job) -> Token? {
+fn take_turn(take folder: Folder, job: Job) -> Token? {
   claim before renew(_, _) { last Login.next_step returned :renew }
   claim renew.calls.size <= 1
 
   var login = folder.login()
-  if is_unanswered(settle(folder, edit login)) { return none }
+  if is_unanswered(settle(edit folder, edit login)) { return none }
   saved_access = copy login.access
   login.release(finished_processes(login, asking: job.process))
   step = login.next_step(job.length, folder.now())
   match step {
-    :hand_out => hand_out(folder, login, job)
+    :hand_out => hand_out(edit folder, login, job)
     :wait_to_renew | :give_way => {
       if step is :wait_to_renew { login.add_waiter(processes.own()) }
       if login.access != saved_access { folder.save(login) }
@@ -82,9 +82,9 @@ fn take_turn(folder: Folder, job: Job) -> Token? {
     }
     :refuse(problem) => fail problem
     :renew => {
-      verdict = renew(folder, edit login)
+      verdict = renew(edit folder, edit login)
       if is_unanswered(verdict) { return none }
-      hand_out(folder, login, job) else fail why_no_token(verdict, login)
+      hand_out(edit folder, login, job) else fail why_no_token(verdict, login)
     }
   }
 }
@@ -107,7 +107,7 @@ fn why_no_token(verdict: Verdict?, login: Login) -> Problem {
 }
 
 // Records the job's hold and returns the token, or returns none if that doesn't cover the job.
-fn hand_out(folder: Folder, login: Login, job: Job) -> Token? {
+fn hand_out(edit folder: Folder, login: Login, job: Job) -> Token? {
   claim if succeeds and result is some(token) { is_covered(token, job) }
 
   var held = copy login
@@ -131,15 +131,15 @@ fn hand_out(folder: Folder, login: Login, job: Job) -> Token? {
 
 // The command is started before the token is marked as spent, so one that can't start costs
 // nothing. It's given the token only once that mark is on the disk.
-fn renew(folder: Folder, edit login: Login) -> Verdict? {
+fn renew(edit folder: Folder, edit login: Login) -> Verdict? {
   id = folder.prepare_attempt()
   running = renewer.start(folder.setup, folder.reply_file(id), folder.log_file(id))
-  token = without_interruption(() => hand_over(folder, edit login, id, running))
+  token = without_interruption(() => hand_over(edit folder, edit login, id, running))
   running.wait(folder.setup.timeout)
-  settle(folder, edit login, was_taken_back: running.take_back(token))
+  settle(edit folder, edit login, was_taken_back: running.take_back(token))
 }
 
-fn hand_over(folder: Folder, edit login: Login, id: AttemptId, running: Running) -> Token {
+fn hand_over(edit folder: Folder, edit login: Login, id: AttemptId, running: Running) -> Token {
   // The token wasn't on record as spent before, and is on the disk as spent when it's sent.
   claim before Running.send(_, sent, _) {
     not (old login).spent.has(fingerprint(sent))
@@ -174,7 +174,7 @@ fn without_interruption<E>(work: fn() -> Token fails E) -> Token {
 
 // Acts on the evidence of a renewal that's under way, whoever began it. Returns none if there's no
 // such renewal.
-fn settle(folder: Folder, edit login: Login, was_taken_back: Bool = false) -> Verdict? {
+fn settle(edit folder: Folder, edit login: Login, was_taken_back: Bool = false) -> Verdict? {
   claim before Login.restore_unsent(_) { last Evidence.verdict returned :retry }
 
   :sent(attempt) = copy login.renewal else return none

@@ -433,6 +433,21 @@ test "setting the date back lengthens neither a token's life nor a hold" {
   })
 }
 
+test "a date that's put right in mid-renewal doesn't lengthen the new token's life" {
+  signed_in(() => {
+    move_clock(24h)
+    Market.behavior = :slow
+    helper = start_command("shop get --for 1m")
+    wait(1s)
+    move_clock(-24h)
+    expect helper.wait_for_exit(1m) == 0 and helper.stdout() == "access-1\n"
+    wait(30m)
+    expect run_command("shop get --for 1m") == gives("access-1")
+    wait(30m)
+    expect run_command("shop get --for 1m") == gives("access-2")
+  })
+}
+
 test "time that only the date shows counts against a token" {
   signed_in(() => {
     move_clock(50m)

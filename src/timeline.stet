@@ -20,6 +20,13 @@ fn Reading.advance(self, date: Moment, uptime: Duration) -> Reading {
   claim result.now >= @now
   claim result.now >= @now + (date - @date) and result.now >= @now + (uptime - @uptime)
 
+  // Nor does it run ahead of both clocks, which would end holds early.
+  claim if uptime >= @uptime {
+    result.now == @now + (date - @date) or result.now == @now + (uptime - @uptime)
+  }
+
+  claim result.date == date and result.uptime == uptime
+
   has_rebooted = uptime < @uptime
   time_up = if has_rebooted { uptime } else { uptime - @uptime }
   Reading { now: @now + max(date - @date, time_up), date, uptime }
