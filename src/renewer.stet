@@ -50,6 +50,9 @@ pub fn Running.process(self) -> ProcessId? { processes.identify(try Pid.of(Exec.
 // Writes the token as the command's only line of input. A failed write may have delivered it all
 // the same, so only the evidence says what came of it.
 pub fn Running.send(self, token: Token, timeout: Duration) {
+  claim before Net.write(_, written) { is_whole(written, token) }
+  claim Net.write.calls.size == 1
+
   _ = tasks.limit_waits(timeout, () => Net.write(@writing_end, line(token)))
   Net.close(@writing_end)
 }
@@ -62,14 +65,26 @@ pub fn Running.wait(self, timeout: Duration) {
 // Empties the pipe, and returns whether the whole token was still in it. If so, the command never
 // saw the token and now never can, so it's killed if it's still running.
 pub fn Running.take_back(self, token: Token) -> Bool {
+  // A command that took even one byte may have the token, and isn't killed.
+  claim last Running.drain returned unread and result == is_whole(unread, token)
+  claim before exec.stop(_, _, _) {
+    last Running.drain returned unread and is_whole(unread, token)
+  }
+
+  if @drain() != line(token).bytes { return false }
+  _ = exec.stop(@child, :kill, 0s)
+  true
+}
+
+spec fn is_whole(unread: [u8], token: Token) -> Bool { unread == token.bytes + ['\n'] }
+
+fn Running.drain(self) -> List<u8> {
   var unread = List<u8>()
   tasks.limit_waits(1s, () => {
     while Net.read(@reading_end, edit unread, 1 << 16) is :ok(_) {}
   })
 
-  if unread != line(token).bytes { return false }
-  _ = exec.stop(@child, :kill, 0s)
-  true
+  unread
 }
 
 fn line(token: Token) -> Text { "{token}\n" }

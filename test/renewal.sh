@@ -50,6 +50,24 @@ for command in 'exit 1' 'sleep 20; ./renew'; do
   expect_equal "$(shop get --for 1m)" access-1
 done
 
+echo "a command that reads any of the token, even without its newline, never gets it again"
+for count in 1 8 9; do
+  sign_in 1
+  shop setup sh -c "dd bs=1 count=$count >> spent"
+  expect_exit 77 shop get --for 1m
+  expect_exit 77 shop get --for 1m
+  expect_equal "$(cat spent)" "$(printf renewal-0 | head -c "$count")"
+done
+
+echo "an overdue command that left only the newline isn't killed, and its reply is adopted"
+sign_in 1
+touch stall
+shop setup --timeout 2s sh -c '{ dd bs=1 count=9; echo; } | ./renew'
+expect_exit 77 shop get --for 1m
+rm stall
+wait_until shop status > /dev/null
+expect_equal "$(shop get --for 1m) $(cat spent)" "access-1 renewal-0"
+
 echo "a token that's larger than a pipe arrives whole"
 sign_in 1
 large=$(head -c 300000 /dev/zero | tr '\0' x)
