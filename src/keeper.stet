@@ -9,15 +9,30 @@ import ./problems { Problem }
 import ./processes { ProcessId }
 import ./renewer { Running }
 import ./status { Status }
+import ./timeline { Reading }
 import ./tokens { Token, Tokens, fingerprint }
 
 const poll_interval = 200ms
 
-pub fn sign_in(path: Path, tokens: Tokens, started: MonotonicTime) {
+pub fn sign_in(path: Path, tokens: Tokens, started: Reading) {
+  // The lifetime counts from when the command started, however long that has waited since.
+  claim before Login.sign_in(_, given, issued_at) {
+    given == tokens
+      and last Folder.now returned now
+      and last Reading.age(started) returned waited
+      and issued_at == now - waited
+      and issued_at <= now
+  }
+
+  claim if succeeds {
+    last Folder.save(_, saved) returned _
+      and any Login.sign_in(signed_in, _, _) returned _ { identical(saved, signed_in) }
+  }
+
   var folder = Folder.open(path)
   var login = folder.login()
   _ = settle(edit folder, edit login)
-  login.sign_in(tokens, issued_at: folder.now() - clock.since(started))
+  login.sign_in(tokens, issued_at: folder.now() - started.age())
   folder.save(login)
 }
 

@@ -50,6 +50,13 @@ pub Login is Json
 pub fn Login.new() -> Login { Login {} }
 
 pub fn Login.sign_in(edit self, tokens: Tokens, issued_at: Moment) {
+  claim succeeds == (tokens.renewal is some(next) and not (old @spent).has(fingerprint(next)))
+  claim if succeeds and tokens.renewal is some(next) and old @renewal != :ready(next) {
+    @renewal == :ready(next) and is_recorded(@access, tokens, issued_at)
+  } else {
+    identical(self, old self)
+  }
+
   renewal = tokens.renewal else fail Problem.not_a_reply
   if @spent.has(fingerprint(renewal)) { fail Problem.already_spent }
 
@@ -62,7 +69,8 @@ pub fn Login.sign_in(edit self, tokens: Tokens, issued_at: Moment) {
 // Marks the renewal token as spent, and returns it. Save the login before sending it.
 pub fn Login.spend(edit self, id: AttemptId, now: Moment, command: ProcessId?) -> Token {
   claim old @renewal == :ready(result) and not (old @spent).has(fingerprint(result))
-  claim @renewal is :sent(attempt) and attempt.token == result and @spent.has(fingerprint(result))
+  claim @renewal == :sent(Attempt { id, token: result, started_at: now, command })
+  claim @spent.has(fingerprint(result))
 
   :ready(token) = copy @renewal else panic("a renewal is only started with a token that's ready")
   @renewal = :sent(Attempt { id, token, started_at: now, command })
@@ -92,11 +100,7 @@ pub fn Login.adopt(edit self, attempt: Attempt, tokens: Tokens) {
     @renewal == :ready(next)
   }
 
-  claim if tokens.access is some(grant) {
-    @access is some(access)
-      and access.token == grant.token
-      and access.expires_at == attempt.started_at + grant.lifetime
-  }
+  claim is_recorded(@access, tokens, attempt.started_at)
 
   @access = access_from(tokens, attempt.started_at, is_from_renewal: true)
   @renewal = if tokens.renewal is some(next) and not @spent.has(fingerprint(next)) {
@@ -118,6 +122,14 @@ pub fn Login.reject(edit self, token: Token) -> Bool {
   if @access?.token != token { return false }
   @access = none
   true
+}
+
+// The access token is the reply's, with the reply's lifetime. If that had none, no older one stays.
+spec fn is_recorded(access: Access?, tokens: Tokens, issued_at: Moment) -> Bool {
+  grant = tokens.access else return access is none
+  access is some(recorded)
+    and recorded.token == grant.token
+    and recorded.expires_at == issued_at + grant.lifetime
 }
 
 fn access_from(tokens: Tokens, issued_at: Moment, is_from_renewal: Bool) -> Access? {

@@ -12,6 +12,7 @@ import ./login { Job }
 import ./problems { Problem }
 import ./processes { Pid }
 import ./renewer
+import ./timeline
 import ./tokens { Token }
 
 // There's no way around the functions whose claims guard these steps.
@@ -78,8 +79,13 @@ fn set_up(path: Path, program: Str, arguments: [Text], options: SetupOptions) {
 }
 
 fn sign_in(path: Path) {
+  claim before io.read_stdin(_) { timeline.start called }
+  claim before keeper.sign_in(_, _, started) {
+    timeline.start.calls.size == 1 and timeline.start returned started
+  }
+
   // In `curl … | tokenshare … sign-in`, the token may be issued at any time from now on.
-  started = Clock.monotonic()
+  started = timeline.start()
   :tokens(given) = tokens.parse_reply(io.read_stdin()) else fail Problem.not_a_reply
   keeper.sign_in(path, given, started)
 }

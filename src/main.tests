@@ -164,6 +164,22 @@ test "signing in with the same reply doesn't lengthen its token's life" {
   })
 }
 
+test "a sign-in's token ages while the command waits for its input" {
+  signed_in(() => {
+    helper = start_command("shop sign-in")
+    wait(1s)
+
+    // While the machine sleeps, the date moves on and the monotonic clock doesn't.
+    is_asleep = each(false, true)
+    if is_asleep { move_clock(50m) } else { wait(50m) }
+    helper.type_text(reply("fresh"))
+    helper.close_input()
+    expect helper.wait_for_exit(1s) == 0
+    expect run_command("shop get --for 9m") == gives("access-fresh")
+    expect run_command("shop get --for 11m") == gives("access-1")
+  })
+}
+
 // Starts a renewal, and kills the helper a second later. The renewal command runs on.
 fn kill_during_renewal(conduct: market.Conduct) {
   wait(1h)

@@ -13,6 +13,14 @@ pub fn start() -> Reading {
 
 pub fn Reading.current(self) -> Reading { @advance(Clock.now(), read_uptime()) }
 
+// How long ago the reading was taken. Unlike the monotonic clock, this counts time spent asleep.
+pub fn Reading.age(self) -> Duration {
+  claim last Reading.current(self) returned later and result == later.now - @now
+  claim result >= 0s
+
+  @current().now - @now
+}
+
 // Either clock can miss some time: the date when it's set back, and the uptime when the machine is
 // off. So the one that shows more is believed.
 fn Reading.advance(self, date: Moment, uptime: Duration) -> Reading {
