@@ -1,11 +1,12 @@
 // These tests run the real main on a simulated machine.
 import exec
+import json
 import sim
 import tasks
 import unix
 import server/scenarios {
-  CommandResult, HostProcess, move_clock, power_loss, read_file, run_command, set_disk_fault,
-  start_command, wait, write_file,
+  CommandResult, HostProcess, move_clock, power_loss, process_with_pid, read_file, run_command,
+  set_disk_fault, start_command, wait, write_file,
 }
 import ./market { FakeMarket, Market, reply }
 
@@ -468,6 +469,67 @@ test "time that only the date shows counts against a token" {
   signed_in(() => {
     move_clock(50m)
     expect run_command("shop get --for 20m") == gives("access-1")
+  })
+}
+
+// Lists a process for the commands that follow. A new process 1 puts them in another container.
+fn list_process(pid: Int, start_time: Int) {
+  Machine.processes[pid] = unix.ProcessInfo { name: "job", parent: 0, memory: none, start_time }
+}
+
+// With half an hour left on the token, process 70 holds it for ten minutes.
+fn hold_as_process() {
+  wait(30m)
+  list_process(70, start_time: 500)
+  expect run_command("shop get --for 10m --pid 70") == gives("access-0")
+  expect run_command("shop get --for 45m --wait 0s") == refuses(:busy)
+}
+
+test "a hold ends with its process, even if the pid is reused" {
+  signed_in(() => {
+    hold_as_process()
+    _ = Machine.processes.swap_remove(70)
+    if each(false, true) { list_process(70, start_time: 900) }
+    expect run_command("shop get --for 45m --wait 0s") == gives("access-1")
+  })
+}
+
+test "a job in another container holds the token for all of its declared time" {
+  signed_in(() => {
+    hold_as_process()
+    list_process(1, start_time: 8)
+    _ = Machine.processes.swap_remove(70)
+    wait(9m)
+    expect run_command("shop get --for 45m --wait 0s") == refuses(:busy)
+    wait(1m)
+    expect run_command("shop get --for 45m --wait 0s") == gives("access-1")
+  })
+}
+
+// The command of the latest attempt.
+fn renewal_pid() -> Int {
+  saved = json.parse(read_file("shop/login.json") else "") catch _ { panic("the login is JSON") }
+  saved.root().at("login").at("renewal").at("sent").at("command").at("pid").as_int()
+    else panic("a renewal is under way")
+}
+
+test "a command in another container is given its whole timeout" {
+  signed_in(() => {
+    kill_during_renewal(:slow)
+    process_with_pid(renewal_pid()).signal(:kill)
+    list_process(1, start_time: 8)
+    expect run_command("shop get --for 1m --wait 55s") == refuses(:busy)
+    expect run_command("shop get --for 1m --wait 5s") == refuses(:renewal_lost)
+  })
+}
+
+test "a stranger with a dead command's pid isn't waited for" {
+  signed_in(() => {
+    kill_during_renewal(:offline)
+    pid = renewal_pid()
+    wait(10s)
+    list_process(pid, start_time: 900)
+    expect run_command("shop get --for 1m --wait 0s") == gives("access-1")
   })
 }
 

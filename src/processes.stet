@@ -11,6 +11,10 @@ pub type Liveness = running | ended | unknown
 
 // Returns none if there's no such process.
 pub fn identify(pid: Pid) -> ProcessId? {
+  // A process that can't be looked up for another reason may still be there.
+  claim if result is none { last Machine.process(pid) returned :failed(:missing) }
+  claim if result is some(process) { process.pid == pid }
+
   start_time = match Machine.process(pid) {
     :ok(process) => process.start_time
     :failed(:missing) => return none
@@ -25,10 +29,26 @@ pub fn own() -> ProcessId {
 }
 
 pub fn ProcessId.liveness(self) -> Liveness {
+  // Nothing is concluded about a process from another container or boot.
+  claim result is :unknown or any init_start_time returned here { here == @init_start_time }
+
+  // It's only running if its pid still has its start time, and has only ended if that's ruled out.
+  claim result is not :running
+    or last identify(@pid) returned some(current)
+      and @start_time is not none
+      and current.start_time == @start_time
+  claim result is not :ended
+    or last identify(@pid) returned none
+    or last identify(@pid) returned some(current) and is_reused(self, current)
+
   if @init_start_time != init_start_time() { return :unknown }
   current = identify(@pid) else return :ended
   if @start_time is none or current.start_time is none { return :unknown }
   if current.start_time == @start_time { :running } else { :ended }
+}
+
+spec fn is_reused(recorded: ProcessId, current: ProcessId) -> Bool {
+  recorded.start_time is some(was) and current.start_time is some(now) and was != now
 }
 
 fn init_start_time() -> Int? {
