@@ -8,6 +8,9 @@
   the helper has died.
 - **Does an error from the marketplace, such as a 429 or a 503, spend the token?** We assume that it
   may, and ask for a sign-in. A command that knows better can print `{"not_sent": true}` instead.
+- **When has a renewal command in another container ended?** We can't see it, and can't tell it from
+  one that ended in a reboot. Once its timeout is over we believe its `not_sent`, as rule 5 asks. If it
+  sent the token even later, that would break rule 1.
 
 ## Rules that must always hold
 1. A renewal token that may have been spent is never sent again, whatever is killed or loses power.
@@ -41,6 +44,7 @@
   whichever script renews.
 - A folder that's another user's, or is open to others, is refused.
 - Processes are looked up in /proc. A job from another container or an earlier boot may not be found
-  there, and then holds the token for all of its declared time.
+  there, and then holds the token for all of its declared time. Such a renewal command is taken to run
+  until its timeout, so its `not_sent` only counts from then.
 - A fingerprint of each spent token is kept for good, which is 300 KB a year at one renewal
   an hour.

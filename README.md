@@ -66,7 +66,7 @@ script acts on what it finds:
 | Evidence | What happens |
 |-|-|
 | A reply with tokens, however late | It's adopted |
-| No mark, `not_sent` from a command that has ended, or a token that tokenshare got back unread from the pipe | The token is tried again |
+| No mark, `not_sent` from a command that has ended (or can't be looked up and is past its timeout), or a token that tokenshare got back unread from the pipe | The token is tried again |
 | A command that's still running | The script waits, and exits with 77 after the timeout |
 | Anything else, such as an error, or a reply lost to a power cut or a full disk | You're asked to sign in |
 

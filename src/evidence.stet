@@ -23,20 +23,24 @@ pub fn Evidence.verdict(self) -> Verdict {
 
   // A token is tried again only on evidence that it wasn't sent, and then it always is.
   claim (result is :retry)
-    == (@reply is not :tokens(_)
-      and (@was_taken_back or (@reply is :not_sent and @command is not :running)))
+    == (@reply is not :tokens(_) and (@was_taken_back or (@reply is :not_sent and @is_over())))
 
   // Nobody gives up on a command that may still answer in time.
   claim if result is :lost | :overdue { @command is :ended or @is_overdue }
+
+  // Nor is a script kept waiting for a command that can't.
+  claim if result is :pending { @command is not :ended and not @is_overdue }
 
   if @reply is :tokens(tokens) { return :adopt(tokens) }
   if @was_taken_back { return :retry }
 
   // Until the command has ended, it could still send the token after all.
-  if @reply is :not_sent and @command is not :running { return :retry }
-  match @command {
-    :running => if @is_overdue { :overdue } else { :pending }
-    :unknown => if @is_overdue { :lost } else { :pending }
-    :ended => :lost
-  }
+  if @command is not :ended and not @is_overdue { return :pending }
+  if @command is :running { return :overdue }
+  if @reply is :not_sent { :retry } else { :lost }
+}
+
+// A command that can't be looked up is taken to run until its timeout.
+spec fn Evidence.is_over(self) -> Bool {
+  @command is :ended or (@command is :unknown and @is_overdue)
 }

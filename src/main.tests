@@ -523,6 +523,25 @@ test "a command in another container is given its whole timeout" {
   })
 }
 
+test "a command that may still be running isn't taken at its word that it sent nothing" {
+  signed_in(() => {
+    kill_during_renewal(:tries_again)
+    if each(false, true) { list_process(1, start_time: 8) }
+    expect run_command("shop get --for 1m") == refuses(:renewal_lost)
+    expect Market.spent == ["renewal-0"]
+  })
+}
+
+test "a token that wasn't sent before a reboot is tried again once the timeout is over" {
+  signed_in(() => {
+    kill_during_renewal(:offline)
+    wait(10s)
+    list_process(1, start_time: 8)
+    expect run_command("shop get --for 1m --wait 45s") == refuses(:busy)
+    expect run_command("shop get --for 1m --wait 5s") == gives("access-1")
+  })
+}
+
 test "a stranger with a dead command's pid isn't waited for" {
   signed_in(() => {
     kill_during_renewal(:offline)

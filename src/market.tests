@@ -7,6 +7,7 @@ pub type Conduct =
   | normal
   | slow                 // It takes 10s to print the reply.
   | offline              // It takes 10s to say that it didn't send the token.
+  | tries_again          // It says that it didn't send the token, and sends it 10s later.
   | careless             // It prints nothing if it gets no token.
   | broken               // It exits without reading its input.
   | loses_reply          // It reaches the marketplace, and prints nothing.
@@ -45,9 +46,14 @@ pub fn renewal_command() -> u8 {
     return say_not_sent()
   }
 
+  if conduct is :tries_again {
+    _ = say_not_sent()
+    _ = tasks.sleep(10s)
+  }
+
   answer = Market.renew(token)
   match conduct {
-    :normal | :careless => Console.print(answer)
+    :normal | :careless | :tries_again => Console.print(answer)
     :slow => {
       _ = tasks.sleep(10s)
       Console.print(answer)
