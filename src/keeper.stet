@@ -4,7 +4,7 @@ import sockets
 import tasks
 import ./evidence { Evidence, Verdict }
 import ./folders { Folder }
-import ./login { AttemptId, Job, Login, lasts }
+import ./login { Attempt, AttemptId, Job, Login, has_adopted, lasts }
 import ./problems { Problem }
 import ./processes { ProcessId }
 import ./renewer { Running }
@@ -147,6 +147,13 @@ fn hand_out(edit folder: Folder, login: Login, job: Job) -> Token? {
 // The command is started before the token is marked as spent, so one that can't start costs
 // nothing. It's given the token only once that mark is on the disk.
 fn renew(edit folder: Folder, edit login: Login) -> Verdict? {
+  // The token only counts as unread if the one that was sent came back out of the pipe.
+  claim before settle(_, _, was_taken_back) {
+    last Running.send(_, sent, _) returned _
+      and last Running.take_back(_, sent) returned is_back
+      and was_taken_back == is_back
+  }
+
   id = folder.prepare_attempt()
   running = renewer.start(folder.setup, folder.reply_file(id), folder.log_file(id))
   token = without_interruption(() => hand_over(edit folder, edit login, id, running))
@@ -192,9 +199,38 @@ fn without_interruption<E>(work: fn() -> Token fails E) -> Token {
 fn settle(edit folder: Folder, edit login: Login, was_taken_back: Bool = false) -> Verdict? {
   claim before Login.restore_unsent(_) { last Evidence.verdict returned :retry }
 
-  :sent(attempt) = copy login.renewal else return none
-
   // The reply is read last, so that it's complete if the command is seen to have ended.
+  claim before ProcessId.liveness(_) { Folder.read_reply never called }
+  claim before Folder.now(_) { Folder.read_reply never called }
+
+  // The verdict is on this attempt's own evidence.
+  claim before Evidence.verdict(evidence) {
+    old login.renewal is :sent(attempt)
+      and was_observed(evidence, attempt, old folder.setup.timeout)
+      and evidence.was_taken_back == was_taken_back
+  }
+
+  claim if succeeds { (result is none) == (old login.renewal is not :sent(_)) }
+  claim if succeeds and result is some(verdict) { last Evidence.verdict returned verdict }
+
+  // A verdict that ends the attempt is acted on and saved. No other changes anything.
+  claim if succeeds {
+    if result is some(:adopt(_) | :retry) {
+      last Folder.save(_, saved) returned _ and identical(saved, login)
+    } else {
+      identical(login, old login)
+    }
+  }
+
+  claim if succeeds and old login.renewal is :sent(attempt) {
+    match result {
+      some(:adopt(tokens)) => has_adopted(login, attempt, tokens)
+      some(:retry) => login.renewal == :ready(attempt.token) and login.access == old login.access
+      else => true
+    }
+  }
+
+  :sent(attempt) = copy login.renewal else return none
   command = attempt.command?.liveness() else :ended
   is_overdue = folder.now() - attempt.started_at >= folder.setup.timeout
   verdict =
@@ -207,4 +243,17 @@ fn settle(edit folder: Folder, edit login: Login, was_taken_back: Bool = false) 
 
   folder.save(login)
   verdict
+}
+
+spec fn was_observed(evidence: Evidence, attempt: Attempt, timeout: Duration) -> Bool {
+  last Folder.read_reply(_, id) returned reply
+    and id == attempt.id
+    and evidence.reply == reply
+    and last Folder.now returned now
+    and evidence.is_overdue == (now - attempt.started_at >= timeout)
+    and if attempt.command is some(command) {
+      last ProcessId.liveness(command) returned seen and evidence.command == seen
+    } else {
+      evidence.command is :ended
+    }
 }

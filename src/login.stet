@@ -95,12 +95,8 @@ pub fn Login.restore_unsent(edit self) {
 // Takes the tokens from a renewal's reply. Their lifetime counts from the start of the attempt,
 // since the marketplace may have issued them at any time after that.
 pub fn Login.adopt(edit self, attempt: Attempt, tokens: Tokens) {
-  // A new renewal token is never dropped.
-  claim if tokens.renewal is some(next) and not @spent.has(fingerprint(next)) {
-    @renewal == :ready(next)
-  }
-
-  claim is_recorded(@access, tokens, attempt.started_at)
+  claim has_adopted(self, attempt, tokens)
+  claim @spent == old @spent
 
   @access = access_from(tokens, attempt.started_at, is_from_renewal: true)
   @renewal = if tokens.renewal is some(next) and not @spent.has(fingerprint(next)) {
@@ -108,6 +104,16 @@ pub fn Login.adopt(edit self, attempt: Attempt, tokens: Tokens) {
   } else {
     :missing
   }
+}
+
+// The attempt is over, its access token is recorded, and a new renewal token is never dropped.
+pub spec fn has_adopted(login: Login, attempt: Attempt, tokens: Tokens) -> Bool {
+  is_recorded(login.access, tokens, attempt.started_at)
+    and if tokens.renewal is some(next) and not login.spent.has(fingerprint(next)) {
+      login.renewal == :ready(next)
+    } else {
+      login.renewal is :missing
+    }
 }
 
 // Drops the access token if it's the one that was rejected, so that the next job renews it. Returns

@@ -506,17 +506,38 @@ test "a job in another container holds the token for all of its declared time" {
   })
 }
 
-// The command of the latest attempt.
-fn renewal_pid() -> Int {
+// Returns the id of the renewal that's under way, and the pid of its command.
+fn saved_attempt() -> (Int, Int) {
   saved = json.parse(read_file("shop/login.json") else "") catch _ { panic("the login is JSON") }
-  saved.root().at("login").at("renewal").at("sent").at("command").at("pid").as_int()
+  attempt = saved.root().at("login").at("renewal").at("sent")
+  (some(id), some(pid)) = (attempt.at("id").as_int(), attempt.at("command").at("pid").as_int())
     else panic("a renewal is under way")
+  (id, pid)
+}
+
+test "a reply is adopted if its command ends at any point of another script's turn" {
+  signed_in(() => {
+    kill_during_renewal(:slow)
+    (id, pid) = saved_attempt()
+    operation = each(1..=last_operation)
+    (result, _) = sim.pause_at_file_operation(
+      operation,
+      1s,
+      () => run_command("shop get --for 1m"),
+      _ => {
+        write_file("shop/renewal-{id}.reply", reply("1"))
+        process_with_pid(pid).signal(:kill)
+      },
+    )
+    expect result == gives("access-1")
+  })
 }
 
 test "a command in another container is given its whole timeout" {
   signed_in(() => {
     kill_during_renewal(:slow)
-    process_with_pid(renewal_pid()).signal(:kill)
+    (_, pid) = saved_attempt()
+    process_with_pid(pid).signal(:kill)
     list_process(1, start_time: 8)
     expect run_command("shop get --for 1m --wait 55s") == refuses(:busy)
     expect run_command("shop get --for 1m --wait 5s") == refuses(:renewal_lost)
@@ -545,7 +566,7 @@ test "a token that wasn't sent before a reboot is tried again once the timeout i
 test "a stranger with a dead command's pid isn't waited for" {
   signed_in(() => {
     kill_during_renewal(:offline)
-    pid = renewal_pid()
+    (_, pid) = saved_attempt()
     wait(10s)
     list_process(pid, start_time: 900)
     expect run_command("shop get --for 1m --wait 0s") == gives("access-1")
