@@ -27,12 +27,18 @@ pub type Folder {
 
 // Creates the folder if it's missing. A login that it already has is kept.
 pub fn set_up(path: Path, setup: Setup) {
+  claim before io.save_private(_, _) { lock_private(path) returned _ }
+
   io.make_private_folders(path)
   _lock = lock_private(path, forever)
   io.save_private("{path}/setup.json", json.encode(setup))
 }
 
 pub fn Folder.open(path: Path, patience: Duration = forever) -> Folder {
+  // Nothing is read until the folder has been checked and locked.
+  claim before io.read(_, _) { lock_private(path) returned _ }
+  claim if succeeds { lock_private(path) returned _ and result.path == path }
+
   lock = lock_private(path, patience)
   setup = read_saved<Setup>("{path}/setup.json") else fail Problem.not_set_up
   saved = read_saved<Saved>("{path}/login.json")
@@ -87,6 +93,10 @@ pub fn Folder.read_reply(self, id: AttemptId) -> Reply {
 
 // Whoever could write to the folder could also choose the command that we run.
 fn lock_private(path: Path, patience: Duration) -> io.Lock {
+  claim before io.lock(_, _, _) { is_private(path) }
+  claim before io.lock(_, _, is_shared) { not is_shared }
+  claim if succeeds { last io.lock returned _ }
+
   details = file_details.metadata(path, follow: true) else fail Problem.not_set_up
   if details.user != Process.user() or (details.mode & 0o077) != 0 { fail Problem.not_private }
 
@@ -100,6 +110,14 @@ fn lock_private(path: Path, patience: Duration) -> io.Lock {
       continue
     }
   }
+}
+
+// The folder is this user's, and nobody else has any access to it.
+spec fn is_private(path: Path) -> Bool {
+  last file_details.metadata(path, true) returned some(details)
+    and last Process.user returned user
+    and details.user == user
+    and details.mode % 0o100 == 0
 }
 
 fn read_saved<T: Json + Owned>(file: Path) -> T? {

@@ -20,6 +20,17 @@ claim never uses renewer.Running.send except [keeper.hand_over]
 claim never uses login.Login.restore_unsent except [keeper.hand_over, keeper.settle]
 claim never uses keeper.renew except [keeper.take_turn]
 
+// Every file and folder that's made is private.
+claim never uses files except [
+  files.read,
+  io.save_private,
+  io.make_private_folders,
+  io.remove,
+  io.lock,
+  renewer.start,
+  exec.replace,
+]
+
 // Shares a rotating access token among scripts, and spends each renewal token once.
 data Options {
   folder: cli.File,  // the private folder that holds the login

@@ -1,5 +1,6 @@
 // These tests run the real main on a simulated machine.
 import exec
+import file_details
 import json
 import sim
 import tasks
@@ -74,6 +75,34 @@ test "a damaged login is reported, and left alone" {
 test "a folder that's open to others is refused" {
   scenarios.run(main, autostart: false, files: [("open/notes", "")], () => {
     expect run_command("open get --for 1m") == refuses(:not_private)
+  })
+}
+
+// Runs one of the commands that use a login, and expects it to be refused.
+fn expect_not_private() {
+  saved = read_file("shop/login.json")
+  (command, input): (Text, Text) = each(
+    ("get --for 1m", ""),
+    ("run --for 1m job", ""),
+    ("status", ""),
+    ("rejected", "access-0"),
+    ("sign-in", reply("fresh")),
+  )
+  expect run_command("shop {command}", input: input) == refuses(:not_private)
+  expect read_file("shop/login.json") == saved
+}
+
+test "a folder that's another user's is refused, however private it is" {
+  signed_in(() => {
+    file_details.chown("shop", user: 1000, group: none) catch _ { panic("root can give it away") }
+    expect_not_private()
+  })
+}
+
+test "any one permission for others gets a folder refused" {
+  signed_in(() => {
+    file_details.chmod("shop", 0o700 | (1 << each(0..6))) catch _ { panic("the folder is ours") }
+    expect_not_private()
   })
 }
 

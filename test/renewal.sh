@@ -16,6 +16,13 @@ expect_equal "$(find shop -perm /077)" ""
 chmod g+rx shop
 expect_exit 74 shop get --for 1m
 
+echo "no token is in the renewal command's arguments or variables"
+sign_in 1
+shop setup sh -c 'cat /proc/$$/cmdline /proc/$$/environ > seen; exec ./renew'
+expect_exit 0 shop get --for 1m
+shop run --for 1m sh -c 'cat /proc/$$/cmdline >> seen'
+expect_exit 1 grep -aE '(access|renewal)-[01]\b' seen
+
 echo "a script with another folder and PATH can renew"
 sign_in 1
 here=$PWD
