@@ -4,10 +4,10 @@ import sockets
 import tasks
 import ./evidence { Evidence, Verdict }
 import ./folders { Folder }
-import ./login { Attempt, AttemptId, Job, Login, has_adopted, lasts }
+import ./login { Attempt, AttemptId, Hold, Job, Login, has_adopted, lasts }
 import ./problems { Problem }
 import ./processes { ProcessId }
-import ./renewer { Running }
+import ./renewer { Running, Setup }
 import ./status { Status }
 import ./timeline { Reading }
 import ./tokens { Token, Tokens, fingerprint }
@@ -64,10 +64,27 @@ spec fn is_covered(token: Token, job: Job) -> Bool {
     and lasts(access, job.length, now)
 }
 
+// The last thing that was saved has the job's hold on this token, for all of its declared time.
+spec fn is_hold_saved(token: Token, job: Job) -> Bool {
+  last Login.hold(_, job, start) returned _
+    and Folder.now returned start
+    and last Folder.save(_, saved) returned _
+    and saved.access is some(access)
+    and access.token == token
+    and access.holds.has(Hold { until: start + job.length, process: job.process })
+}
+
+// What has to be true of a token before a script gets it.
+pub spec fn may_hand_out(token: Token, job: Job) -> Bool {
+  is_covered(token, job)
+    and last folders.read_saved<Setup>(_) returned some(setup)
+    and (setup.tokens_overlap or is_hold_saved(token, job))
+}
+
 // Returns a token that lasts for the job. `patience` limits the wait for other scripts, but not
 // for a renewal that this call begins.
 pub fn obtain(path: Path, job: Job, patience: Duration) -> Token {
-  claim if succeeds { is_covered(result, job) }
+  claim if succeeds { may_hand_out(result, job) }
 
   start = Clock.monotonic()
   loop {
@@ -124,6 +141,9 @@ fn why_no_token(verdict: Verdict?, login: Login) -> Problem {
 // Records the job's hold and returns the token, or returns none if that doesn't cover the job.
 fn hand_out(edit folder: Folder, login: Login, job: Job) -> Token? {
   claim if succeeds and result is some(token) { is_covered(token, job) }
+  claim if succeeds and result is some(token) and not old folder.setup.tokens_overlap {
+    is_hold_saved(token, job)
+  }
 
   var held = copy login
   access = try held.hold(job, folder.now())

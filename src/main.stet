@@ -101,7 +101,17 @@ fn sign_in(path: Path) {
   keeper.sign_in(path, given, started)
 }
 
+// The token was obtained for the job that the script declared.
+spec fn is_token_for(token: Token, length: Duration, pid: Pid?) -> Bool {
+  last keeper.obtain(_, job, _) returned token
+    and job.length == length
+    and job.process?.pid == pid
+    and keeper.may_hand_out(token, job)
+}
+
 fn obtain(path: Path, length: Duration, pid: Pid?, wait: Duration?) -> Token {
+  claim if succeeds { is_token_for(result, length, pid) }
+
   var job = Job { length }
   if pid is some(number) {
     job.process = processes.identify(number) else fail Problem.no_such_process
@@ -111,12 +121,25 @@ fn obtain(path: Path, length: Duration, pid: Pid?, wait: Duration?) -> Token {
 }
 
 fn print_token(path: Path, options: GetOptions) {
+  claim before io.write_stdout(printed) {
+    last obtain returned token
+      and printed == "{token}\n".bytes
+      and is_token_for(token, options.length, options.pid)
+  }
+
   io.write_stdout("{obtain(path, options.length, options.pid, options.wait)}\n")
 }
 
 // The job takes this process's place. So its signals and exit code need no passing on, and its
 // hold ends just when it does.
 fn run_job(path: Path, program: Str, arguments: [Text], options: RunOptions) {
+  claim before exec.replace(_, _) {
+    last exec.any_env("ACCESS_TOKEN", given) returned _
+      and last obtain returned token
+      and given == token
+      and any Process.pid returned own { own > 0 and is_token_for(token, options.length, own) }
+  }
+
   token = obtain(path, options.length, Process.pid(), options.wait)
   start = exec.Start { settings: [exec.any_env("ACCESS_TOKEN", token)], passes_inherited_fds: true }
   fail CannotRun { program, reason: exec.replace(exec.any_program(program, arguments), start) }
