@@ -52,7 +52,7 @@ pub fn status(path: Path) -> Status {
   var folder = Folder.open(path)
   var login = folder.login()
   verdict = settle(edit folder, edit login)
-  login.release(finished_processes(login, asking: none))
+  release_finished(edit login, asking: none)
   Status { login, verdict, now: folder.now() }
 }
 
@@ -100,10 +100,24 @@ fn take_turn(take folder: Folder, job: Job) -> Token? {
   claim before renew(_, _) { last Login.next_step returned :renew }
   claim renew.calls.size <= 1
 
+  // No token is renewed from under a job whose hold was in the folder.
+  claim before renew(_, _) {
+    if (old folder).login().access is some(access) and Login.adopt never called {
+      every hold in access.holds { is_over(hold, job.process) }
+    }
+  }
+
+  // Nor is such a hold left out of anything that's saved, while its token is the current one.
+  claim before Folder.save(_, saved) {
+    if (old folder).login().access is some(access) and Login.adopt never called {
+      every hold in access.holds { is_over(hold, job.process) or saved.keeps(hold) }
+    }
+  }
+
   var login = folder.login()
   if is_unanswered(settle(edit folder, edit login)) { return none }
   saved_access = copy login.access
-  login.release(finished_processes(login, asking: job.process))
+  release_finished(edit login, asking: job.process)
   step = login.next_step(job.length, folder.now())
   match step {
     :hand_out => hand_out(edit folder, login, job)
@@ -122,8 +136,33 @@ fn take_turn(take folder: Folder, job: Job) -> Token? {
 }
 
 // A job that asks again is done with its earlier token, so it never waits for itself.
-fn finished_processes(login: Login, asking: ProcessId?) -> List<ProcessId> {
-  login.watched().filter(process => process == asking or process.liveness() is :ended)
+fn release_finished(edit login: Login, asking: ProcessId?) {
+  claim before Login.release(_, finished) {
+    every process in finished { is_finished(process, asking) }
+  }
+
+  claim if old login.access is some(was) {
+    login.access is some(access) and every hold in was.holds {
+      access.holds.has(hold) or (hold.process is some(process) and is_finished(process, asking))
+    }
+  }
+
+  finished = login.watched().filter(process => process == asking or process.liveness() is :ended)
+  prove every process in finished { is_finished(process, asking) }
+  login.release(finished)
+}
+
+spec fn is_finished(process: ProcessId, asking: ProcessId?) -> Bool {
+  process == asking or ProcessId.liveness(process) returned :ended
+}
+
+// The job's declared time has run out, or its process has ended or is asking again.
+spec fn is_over(hold: Hold, asking: ProcessId?) -> Bool {
+  has_run_out(hold) or (hold.process is some(process) and is_finished(process, asking))
+}
+
+spec fn has_run_out(hold: Hold) -> Bool {
+  any Folder.now returned now { hold.until <= now }
 }
 
 // Whether a renewal command may yet answer in time. Fails if one is past its timeout.
@@ -143,6 +182,12 @@ fn hand_out(edit folder: Folder, login: Login, job: Job) -> Token? {
   claim if succeeds and result is some(token) { is_covered(token, job) }
   claim if succeeds and result is some(token) and not old folder.setup.tokens_overlap {
     is_hold_saved(token, job)
+  }
+
+  claim before Folder.save(_, saved) {
+    if login.access is some(access) {
+      every hold in access.holds { has_run_out(hold) or saved.keeps(hold) }
+    }
   }
 
   var held = copy login
@@ -245,10 +290,12 @@ fn settle(edit folder: Folder, edit login: Login, was_taken_back: Bool = false) 
   claim if succeeds and old login.renewal is :sent(attempt) {
     match result {
       some(:adopt(tokens)) => has_adopted(login, attempt, tokens)
-      some(:retry) => login.renewal == :ready(attempt.token) and login.access == old login.access
+      some(:retry) => login.renewal == :ready(attempt.token)
       else => true
     }
   }
+
+  claim Login.adopt called or login.access == old login.access
 
   :sent(attempt) = copy login.renewal else return none
   command = attempt.command?.liveness() else :ended

@@ -45,6 +45,11 @@ pub type Login {
     every mark in old @spent { @spent.has(mark) }
   }
 
+  // Only a reply brings an access token or changes its recorded lifetime.
+  claim every method except [sign_in, adopt, reject] {
+    @access?.token == (old @access)?.token and @access?.expires_at == (old @access)?.expires_at
+  }
+
 pub Login is Json
 
 pub fn Login.new() -> Login { Login {} }
@@ -207,6 +212,12 @@ pub fn Login.next_step(self, length: Duration, now: Moment) -> Step {
     :sent(_) => :refuse(:renewal_lost)
     :missing => :refuse(:signed_out)
   }
+}
+
+// Whether the login has this hold, or a longer one that stands for it.
+pub spec fn Login.keeps(self, hold: Hold) -> Bool {
+  @access is some(access)
+    and any kept in access.holds { kept.process == hold.process and kept.until >= hold.until }
 }
 
 // Records that a job starts now. Returns its token, or none if the token doesn't cover it.

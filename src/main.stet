@@ -19,6 +19,7 @@ import ./tokens { Token }
 claim never uses renewer.Running.send except [keeper.hand_over]
 claim never uses login.Login.restore_unsent except [keeper.hand_over, keeper.settle]
 claim never uses keeper.renew except [keeper.take_turn]
+claim never uses login.Login.release except [keeper.release_finished]
 
 // Every file and folder that's made is private.
 claim never uses files except [
