@@ -14,6 +14,16 @@ import ./tokens { Token, Tokens, fingerprint }
 
 const poll_interval = 200ms
 
+// No spent token is forgotten, but for that of an attempt whose evidence says to try it again.
+pub spec fn remembers(login: Login, found: Login) -> Bool {
+  every mark in found.spent {
+    login.spent.has(mark)
+      or (found.renewal is :sent(attempt)
+        and mark == fingerprint(attempt.token)
+        and Evidence.verdict returned :retry)
+  }
+}
+
 pub fn sign_in(path: Path, tokens: Tokens, started: Reading) {
   // The lifetime counts from when the command started, however long that has waited since.
   claim before Login.sign_in(_, given, issued_at) {
@@ -100,6 +110,18 @@ fn take_turn(take folder: Folder, job: Job) -> Token? {
   claim before renew(_, _) { last Login.next_step returned :renew }
   claim renew.calls.size <= 1
 
+  // A token that the folder had as spent is only sent if its evidence says to try it again.
+  claim before Running.send(_, sent, _) {
+    not (old folder).login().spent.has(fingerprint(sent)) or last Evidence.verdict returned :retry
+  }
+
+  // Once it's been sent, nothing is saved that lacks it, unless the evidence of that says the same.
+  claim before Folder.save(_, saved) {
+    every Running.send(_, sent, _) returned _ {
+      saved.spent.has(fingerprint(sent)) or is_found_unsent()
+    }
+  }
+
   // No token is renewed from under a job whose hold was in the folder.
   claim before renew(_, _) {
     if (old folder).login().access is some(access) and Login.adopt never called {
@@ -133,6 +155,10 @@ fn take_turn(take folder: Folder, job: Job) -> Token? {
       hand_out(edit folder, login, job) else fail why_no_token(verdict, login)
     }
   }
+}
+
+spec fn is_found_unsent() -> Bool {
+  after Running.send(_, _, _) returned _ { Evidence.verdict returned :retry }
 }
 
 // A job that asks again is done with its earlier token, so it never waits for itself.

@@ -15,6 +15,9 @@ import ./renewer
 import ./timeline
 import ./tokens { Token }
 
+// Whatever any command saves has every spent token that it found in the folder.
+claim before folders.Folder.save(folder, saved) { keeper.remembers(saved, folder.login()) }
+
 // There's no way around the functions whose claims guard these steps.
 claim never uses renewer.Running.send except [keeper.hand_over]
 claim never uses login.Login.restore_unsent except [keeper.hand_over, keeper.settle]
