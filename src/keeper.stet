@@ -49,6 +49,15 @@ pub fn sign_in(path: Path, tokens: Tokens, started: Reading) {
 // Returns whether the token was the current one.
 pub fn reject(path: Path, token: Token) -> Bool {
   claim never uses renewer.start
+  claim if succeeds {
+    last Login.reject(_, token) returned was_current and result == was_current
+  }
+
+  // A complaint about another token saves nothing, and one about this token is saved.
+  claim after Login.reject(_, _) returned false { Folder.save never called }
+  claim if succeeds and result {
+    last Folder.save(_, saved) returned _ and saved.access is none
+  }
 
   var folder = Folder.open(path)
   var login = folder.login()
@@ -59,6 +68,12 @@ pub fn reject(path: Path, token: Token) -> Bool {
 }
 
 pub fn status(path: Path) -> Status {
+  // It only asks for a sign-in if there's no renewal token, and no renewal that may bring one.
+  claim if succeeds {
+    result.needs_sign_in()
+      == (result.login.renewal is :missing or Evidence.verdict returned :lost | :overdue)
+  }
+
   var folder = Folder.open(path)
   var login = folder.login()
   verdict = settle(edit folder, edit login)
@@ -109,6 +124,13 @@ pub fn obtain(path: Path, job: Job, patience: Duration) -> Token {
 fn take_turn(take folder: Folder, job: Job) -> Token? {
   claim before renew(_, _) { last Login.next_step returned :renew }
   claim renew.calls.size <= 1
+
+  // A renewal only costs a sign-in on the latest verdict about it.
+  claim if fails Problem.renewal_lost { last Evidence.verdict returned :lost }
+  claim if fails Problem.renewal_overdue { last Evidence.verdict returned :overdue }
+  claim if fails Problem.signed_out {
+    any Login.next_step(login, _, _) returned _ { login.renewal is :missing }
+  }
 
   // A token that the folder had as spent is only sent if its evidence says to try it again.
   claim before Running.send(_, sent, _) {
