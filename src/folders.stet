@@ -88,6 +88,13 @@ pub fn Folder.prepare_attempt(self) -> AttemptId {
 }
 
 pub fn Folder.read_reply(self, id: AttemptId) -> Reply {
+  // Nothing but what was read counts as a reply, so a missing file doesn't say "not sent".
+  claim if succeeds and result is not :unclear {
+    last io.read returned contents
+      and last tokens.parse_reply(contents) returned reply
+      and result == reply
+  }
+
   tokens.parse_reply(read_if_present(@reply_file(id)) else return :unclear)
 }
 

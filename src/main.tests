@@ -6,8 +6,8 @@ import sim
 import tasks
 import unix
 import server/scenarios {
-  CommandResult, HostProcess, move_clock, power_loss, process_with_pid, read_file, run_command,
-  set_disk_fault, start_command, wait, write_file,
+  CommandResult, HostProcess, move_clock, power_loss, process_with_pid, count_files_containing,
+  main_host, remove_file, read_file, run_command, set_disk_fault, start_command, wait, write_file,
 }
 import ./market { FakeMarket, Market, reply }
 
@@ -153,6 +153,48 @@ test "a lost reply calls for a fresh sign-in, and the old one is refused" {
     expect run_command("shop sign-in", input: reply("0")) == refuses(:already_spent)
     expect run_command("shop sign-in", input: reply("fresh")) == CommandResult {}
     expect run_command("shop get --for 1m") == gives("access-fresh")
+  })
+}
+
+test "a reply file that has gone missing doesn't show that nothing was sent" {
+  signed_in(() => {
+    kill_during_renewal(:slow)
+    (id, _) = saved_attempt()
+    wait(1m)
+    remove_file("shop/renewal-{id}.reply")
+    expect run_command("shop get --for 1m") == refuses(:renewal_lost)
+  })
+}
+
+test "a sign-in may reuse a token whose renewal was never sent" {
+  signed_in(() => {
+    kill_during_renewal(:offline)
+    wait(1m)
+    expect run_command("shop sign-in", input: reply("0")) == CommandResult {}
+    expect run_command("shop get --for 1m") == gives("access-1")
+  })
+}
+
+test "a token that an earlier version recorded as spent is still refused" {
+  signed_in(() => {
+    // This is the first half of the SHA-256 of "renewal-0".
+    write_file(
+      "shop/login.json",
+      `{"clock":{"now":"2027-03-01T09:00:00Z","date":"2027-03-01T09:00:00Z","uptime":0},`
+        + `"login":{"renewal":"missing","spent":["c4a7468079827ccec3f419b07b139243"]}}`,
+    )
+    expect run_command("shop sign-in", input: reply("0")) == refuses(:already_spent)
+  })
+}
+
+test "only the latest attempt's files are kept" {
+  signed_in(() => {
+    for number in 1..=2 {
+      wait(1h)
+      expect run_command("shop get --for 1m") == gives("access-{number}")
+    }
+
+    expect count_files_containing("access-1") == 0
   })
 }
 
@@ -326,10 +368,10 @@ test "a signal at any file operation of the helper never costs the login" {
   signed_in(() => {
     wait(1h)
     operation = each(1..=last_operation)
-    signal: unix.SignalKind = each(:kill, :term)
+    signal: unix.SignalKind = each(:kill, :term, :int, :hup)
 
     // Only after a kill do we depend on the command to say that it got no token.
-    if signal is :term { Market.behavior = :careless }
+    if signal is not :kill { Market.behavior = :careless }
     helper = start_command("shop get --for 1m")
     (_, sent) = sim.pause_at_file_operation(
       operation,
@@ -339,6 +381,19 @@ test "a signal at any file operation of the helper never costs the login" {
     )
     if operation == last_operation { expect sent is none }  // So no operation was left out.
     expect_recovery(may_lose_login: false)
+  })
+}
+
+test "a disk error before the token is sent never costs the login" {
+  signed_in(() => {
+    wait(1h)
+    Market.behavior = :careless
+    change = each(0..=last_operation)
+    main_host().edit_disk(disk => { disk.failing_changes = [change] })
+    result = run_command("shop get --for 1m")
+    if change == last_operation { expect result == gives("access-1") }  // So none was left out.
+    main_host().edit_disk(disk => { disk.failing_changes = [] })
+    expect_recovery(may_lose_login: not Market.spent.is_empty())
   })
 }
 
@@ -374,6 +429,15 @@ test "a complaint during an orphaned renewal causes no second one" {
   })
 }
 
+test "a complaint is judged against a reply that's waiting to be adopted" {
+  signed_in(() => {
+    kill_during_renewal(:slow)
+    wait(1m)
+    expect run_command("shop rejected", input: "access-0") == gives("not current")
+    expect run_command("shop rejected", input: "access-1\r\n") == gives("dropped")
+  })
+}
+
 test "a complaint has to name one token" {
   signed_in(() => {
     expect run_command("shop rejected", input: each("", "\n", "access-0\naccess-0\n"))
@@ -391,6 +455,29 @@ test "a renewal waits until the running jobs' declared time is over" {
     wait(29s)
     expect Market.spent.is_empty()
     expect long_job.wait_for_exit(2s) == 0 and long_job.stdout() == "access-1\n"
+  })
+}
+
+test "jobs that start together each keep their hold" {
+  signed_in(() => {
+    wait(30m)
+    for pid in 70..73 { list_process(pid, start_time: 500) }
+    results = simulate(only: [], () => {
+      tasks.map_index(3, index => run_command("shop get --for 10m --pid {70 + index}"))
+    })
+
+    expect results.all(result => result == gives("access-0"))
+    survivor = each(70..73)
+    Machine.processes.retain((pid, _) => pid == survivor)
+    expect run_command("shop get --for 45m --wait 0s") == refuses(:busy)
+  })
+}
+
+test "a token isn't handed out if its hold can't be saved" {
+  signed_in(() => {
+    set_disk_fault(each(:full, :error))
+    result = run_command("shop get --for 1m")
+    expect result.exit_code == 74 and result.stdout == ""
   })
 }
 

@@ -34,6 +34,7 @@ test "only a plain statement shows that nothing was sent" {
       `{"not_sent":false}`,
       `{"not_sent":"true"}`,
       `{"not_sent":true,"access_token":"a"}`,
+      `{"not_sent":true,"refresh_token":""}`,
       `{"not_sent":true}{"error":"timeout"}`,
       `{"error":"invalid_grant"}`,
       "[]",

@@ -57,6 +57,12 @@ for command in 'exit 1' 'sleep 20; ./renew'; do
   expect_equal "$(shop get --for 1m)" access-1
 done
 
+echo "a command that hangs without reading the token is killed"
+sign_in 1
+shop setup --timeout 1s sh -c 'exec flock hung sleep 60'
+expect_exit 75 shop get --for 1m
+expect_exit 0 flock --wait 10 hung true
+
 echo "a command that reads any of the token, even without its newline, never gets it again"
 for count in 1 8 9; do
   sign_in 1
