@@ -282,6 +282,16 @@ fn hand_over(edit folder: Folder, edit login: Login, id: AttemptId, running: Run
       and saved.spent.has(fingerprint(sent))
   }
 
+  // The attempt is on the disk too, dated from before the marketplace can have issued anything.
+  claim before Running.send(_, sent, _) {
+    last Folder.save(_, saved) returned _
+      and saved.renewal is :sent(attempt)
+      and attempt.id == id
+      and attempt.token == sent
+      and last Folder.now returned now
+      and attempt.started_at == now
+  }
+
   claim Running.send.calls.size <= 1
   claim before Login.restore_unsent(_) { Running.send never called }
 

@@ -6,6 +6,7 @@ import exec
 import io
 import system
 import unix
+import ./evidence
 import ./folders
 import ./keeper
 import ./login { Job }
@@ -18,11 +19,19 @@ import ./tokens { Token }
 // Whatever any command saves has every spent token that it found in the folder.
 claim before folders.Folder.save(folder, saved) { keeper.remembers(saved, folder.login()) }
 
+// No command treats a token as unread unless it has just come back out of the pipe.
+claim before keeper.settle(_, _, was_taken_back) {
+  not was_taken_back or last renewer.Running.take_back returned true
+}
+
 // There's no way around the functions whose claims guard these steps.
 claim never uses renewer.Running.send except [keeper.hand_over]
 claim never uses login.Login.restore_unsent except [keeper.hand_over, keeper.settle]
 claim never uses keeper.renew except [keeper.take_turn]
 claim never uses login.Login.release except [keeper.release_finished]
+claim never uses login.Login.adopt except [keeper.settle]
+claim never uses evidence.Evidence.verdict except [keeper.settle]
+claim never uses keeper.obtain except [print_token, run_job]
 
 // Every file and folder that's made is private.
 claim never uses files except [
