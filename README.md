@@ -73,23 +73,53 @@ script acts on what it finds:
 The latest attempt's output is in the folder, as `renewal-*.reply` and `renewal-*.log`.
 
 ## What's proved
-- A renewal token is only given to the command if it wasn't on record as spent, and after a login
-  that records it as spent has been saved. It only comes off that record if the save failed before it
-  was sent, or the evidence is judged to show that it wasn't sent.
-- A complaint about any token but the current one has no effect on the login, and `rejected` never
-  starts the renewal command.
-- The token that's chosen for a job has a recorded lifetime that covers it, as of the last look at
-  the clock. The folder's time never runs backward from its saved reading.
-- A renewal is only chosen when no recorded hold has time left, and a new job never puts off a
-  renewal that's recorded as waiting. Recording or ending one job's hold doesn't drop another's.
-- Evidence with tokens in it is always judged fit to adopt, and adopting keeps a new renewal token.
+The numbers are those of the rules in NOTES.md. "Saved" means that the system reported the write as
+done, and the time is the folder's own, which never runs backward from the reading that it was opened
+with or any since.
+
+1. **A renewal token is sent once.** It's only given to the command if it isn't on record as spent,
+   and after a login that records it as spent has been saved. No command saves a login that has lost
+   a spent token, unless the save failed before that was sent, or its attempt's evidence says that it
+   wasn't. That takes either the whole line back from the pipe, or `not_sent` from a command that has
+   ended, or can't be looked up and is past its timeout.
+2. **An old complaint does nothing.** A complaint about any token but the current one changes nothing
+   in the login, and `rejected` never starts the renewal command.
+3. **A token covers its job.** The token that `get` prints, or that `run` makes its variable from, has
+   a recorded lifetime that covers `--for`, as of the last look at the clock. That lifetime is the one
+   that was read from the reply, counted from before the renewal token was sent, or from before
+   `sign-in` read its input.
+4. **A job keeps its token.** Unless tokens overlap, its hold is saved before it gets the token.
+   `get` and `run` neither renew over a saved hold nor drop it, unless its time is up, its process is
+   found to have ended or is asking again, or they've just adopted a newer reply. A process is only
+   found to have ended if process 1 has the same start time as before, and its own pid is gone or has
+   another start time. A new job is never chosen to put off a renewal that's recorded as waiting.
+5. **A sign-in is the last resort.** The reply is read after the command and the clock have been
+   looked at. If tokens are read from it, they're adopted and saved, and a token that's shown to be
+   unsent is made ready again. `get`, `run` and `status` only ask for a sign-in if there's no renewal
+   token, or the attempt has neither of those to show and its command has ended or is overdue.
+6. **The folder is private.** It's only locked, and its login and setup only read, once it's been
+   seen to be this user's and closed to others. Files and folders are only made by the calls that make
+   private ones, apart from what the renewal command or a job does.
 
 ## What's only tested
-Everything that touches the system: the lock, what survives a crash, private file modes, gathering
-the evidence, telling whether a process has ended, and printing the token. So are reading replies
-and the fingerprints by which spent tokens are known. The tests run the program against a simulated
-marketplace with kills, power cuts and a failing disk, and with real processes that are killed at
-random.
+The proofs stop at the system, the libraries and the parsing:
+- That the lock keeps other scripts out, that a save survives a crash, and that the next command reads
+  back what was saved.
+- Reading the command line and replies, and the fingerprints by which spent tokens are known.
+- Emptying the pipe, reading the clocks and a process's start time, and putting off signals.
+- The files' modes, passing the variable to a job, and keeping tokens out of messages and arguments.
+- That a script does get a token in the end, and that a hold does end with its process.
 
-It has to trust that your command sends a token once and tells the truth, and that nobody restores
-the folder from a backup or uses a copy of the login elsewhere.
+The tests run the program against a simulated marketplace with kills, power cuts and a failing disk,
+and with real processes that are killed at random. Other containers, reused pids, other users and a
+sleeping machine are only simulated.
+
+**Checked at run time:** a token is one line of printable ASCII, and a login is refused as damaged if
+its next renewal token is on record as spent.
+
+**Neither proved nor tested:** tokenshare has to trust that
+- your command sends a token once and tells the truth
+- nobody restores the folder from a backup, or uses a copy of the login elsewhere
+- no other user can swap the folder for another, by writing in one above it
+- the date isn't set back across a reboot, when nothing else shows how long the machine was off
+- containers that share the folder differ in the start time of process 1, and don't both hide it
