@@ -187,6 +187,17 @@ test "a token that an earlier version recorded as spent is still refused" {
   })
 }
 
+test "a login whose next renewal token is on record as spent is refused" {
+  signed_in(() => {
+    saved = read_file("shop/login.json") else panic("the sign-in was saved")
+    mark = tokens.fingerprint("renewal-0")
+    write_file("shop/login.json", saved.replace(`"spent":[]`, "\"spent\":[\"{mark}\"]"))
+    wait(1h)
+    expect run_command("shop get --for 1m") == refuses(:damaged)
+    expect Market.spent.is_empty()
+  })
+}
+
 test "only the latest attempt's files are kept" {
   signed_in(() => {
     for number in 1..=2 {
