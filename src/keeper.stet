@@ -354,6 +354,7 @@ fn settle(edit folder: Folder, edit login: Login, was_taken_back: Bool = false) 
   }
 
   claim Login.adopt called or login.access == old login.access
+  claim before Folder.save(_, saved) { remembers(saved, old login) }
 
   :sent(attempt) = copy login.renewal else return none
   command = attempt.command?.liveness() else :ended

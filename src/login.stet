@@ -101,7 +101,7 @@ pub fn Login.restore_unsent(edit self) {
 // since the marketplace may have issued them at any time after that.
 pub fn Login.adopt(edit self, attempt: Attempt, tokens: Tokens) {
   claim has_adopted(self, attempt, tokens)
-  claim @spent == old @spent
+  claim identical(@spent, old @spent)
 
   @access = access_from(tokens, attempt.started_at, is_from_renewal: true)
   @renewal = if tokens.renewal is some(next) and not @spent.has(fingerprint(next)) {
