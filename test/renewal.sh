@@ -28,6 +28,11 @@ sign_in 1
 here=$PWD
 expect_equal "$(cd / && PATH=/nowhere "$PROGRAM" "$here/shop" get --for 1m)" access-1
 
+echo "a script in a folder of its own can renew"
+sign_in 1
+mkdir orders
+expect_equal "$(cd orders && "$PROGRAM" "$here/shop" get --for 1m)" access-1
+
 echo "the reply is adopted after the helper's whole process group is killed"
 sign_in 1
 touch stall
