@@ -229,6 +229,14 @@ test "a reply with only a renewal token keeps the login alive" {
   })
 }
 
+test "a reply that repeats its scope is adopted" {
+  signed_in(() => {
+    wait(1h)
+    Market.behavior = :prints(reply("1").replace("}", `,"scope":"stock","scope":"orders"}`))
+    expect run_command("shop get --for 1m") == gives("access-1")
+  })
+}
+
 test "a command that can't start spends nothing" {
   signed_in(() => {
     wait(1h)

@@ -46,6 +46,11 @@ rm stall
 wait
 expect_equal "$(cat token) $(cat spent)" "access-1 renewal-0"
 
+echo "a reply with the seller's name in Latin-1 is adopted"
+sign_in 1
+shop setup sh -c './renew | LC_ALL=C sed "$0"' "$(printf 's/}/,"seller":"M\374ller"}/')"
+expect_equal "$(shop get --for 1m)" access-1
+
 echo "a command that dies with the token calls for a sign-in"
 sign_in 1
 shop setup sh -c 'cat >> spent; kill -s KILL $$'
