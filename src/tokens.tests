@@ -35,10 +35,35 @@ test "only a plain statement shows that nothing was sent" {
       `{"not_sent":"true"}`,
       `{"not_sent":true,"access_token":"a"}`,
       `{"not_sent":true,"refresh_token":""}`,
+      `{"not_sent":false,"not_sent":true}`,
+      `{"not_sent":true,"access_token":"a","access_token":null}`,
       `{"not_sent":true}{"error":"timeout"}`,
       `{"error":"invalid_grant"}`,
       "[]",
       "<html>",
     )
   ) == :unclear
+}
+
+// A field that isn't one of ours. Its text is any bytes that can stand between quotes.
+data Extra { place: Place, name: ExtraName, text: List<u8> }
+type Place = Int where 0 <= it <= 3
+type ExtraName = scope | seller
+
+test "no other field, however it's encoded or repeated, changes the tokens" (extras: List<Extra>) {
+  var fields = [`"access_token":"a"`, `"expires_in":3600`, `"refresh_token":"r"`].map(
+    field => copy field.bytes
+  )
+  for extra in extras {
+    text = extra.text.filter(byte => byte >= ' ' and byte is not '"' | '\\')
+    fields.insert(extra.place, concat(["\"{extra.name.name}\":\"", text, "\""]))
+  }
+
+  expect parse_reply(concat(["\{", fields.join(","), "}"]))
+    == :tokens(Tokens { access: Grant { token: "a", lifetime: 1h }, renewal: "r" })
+}
+
+test "a token that isn't UTF-8 is never taken for another" {
+  byte = u8(each(0x80..=0xff))
+  expect parse_reply(concat([`{"refresh_token":"r`, [byte], `"}`])) == :unclear
 }
