@@ -26,14 +26,28 @@ pub type Reply =
 
 // Reads an OAuth token reply (RFC 6749, section 5.1), or `{"not_sent": true}`.
 pub fn parse_reply(bytes: [u8]) -> Reply {
-  document = json.parse(bytes) catch _ { return :unclear }
+  if read_tokens(bytes) is some(tokens) { return :tokens(tokens) }
+  if says_not_sent(bytes) { :not_sent } else { :unclear }
+}
+
+// A reply can't be asked for again, so other fields may be repeated or in another encoding.
+fn read_tokens(bytes: [u8]) -> Tokens? {
+  lenient = json.Options { allow_duplicates: true, keep_deeper_raw: true }
+  text = bytes.utf8_lossy()
+  document = json.parse_with(text, lenient) catch _ { return none }
   reply = document.root()
   tokens = Tokens { access: read_grant(reply), renewal: read_token(reply.at("refresh_token")) }
-  if tokens.access is not none or tokens.renewal is not none { return :tokens(tokens) }
+  if tokens.access is none and tokens.renewal is none { none } else { tokens }
+}
+
+// This has a token sent again, so it's read strictly.
+fn says_not_sent(bytes: [u8]) -> Bool {
+  document = json.parse(bytes) catch _ { return false }
+  reply = document.root()
 
   // Even a malformed token shows that the marketplace answered.
   was_answered = reply.at("access_token").has_value() or reply.at("refresh_token").has_value()
-  if reply.at("not_sent").as_bool() == true and not was_answered { :not_sent } else { :unclear }
+  reply.at("not_sent").as_bool() == true and not was_answered
 }
 
 fn read_grant(reply: json.Node) -> Grant? {
