@@ -229,6 +229,14 @@ test "a reply with only a renewal token keeps the login alive" {
   })
 }
 
+test "a reply with only the spent token asks for a sign-in at once" {
+  signed_in(() => {
+    wait(1h)
+    Market.behavior = :prints(`{"error":"invalid_grant","refresh_token":"renewal-0"}`)
+    expect run_command("shop get --for 1m") == refuses(:signed_out)
+  })
+}
+
 test "a reply that repeats its scope is adopted" {
   signed_in(() => {
     wait(1h)
@@ -596,6 +604,18 @@ test "a date that's put right in mid-renewal doesn't lengthen the new token's li
     wait(30m)
     expect run_command("shop get --for 1m") == gives("access-1")
     wait(30m)
+    expect run_command("shop get --for 1m") == gives("access-2")
+  })
+}
+
+test "a machine that sleeps in mid-renewal doesn't make a short job too long" {
+  signed_in(() => {
+    wait(1h)
+    Market.behavior = :slow
+    helper = start_command("shop get --for 1m")
+    wait(1s)
+    move_clock(2h)
+    expect helper.wait_for_exit(1m) == 75
     expect run_command("shop get --for 1m") == gives("access-2")
   })
 }
