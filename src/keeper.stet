@@ -132,6 +132,17 @@ fn take_turn(take folder: Folder, job: Job) -> Token? {
     any Login.next_step(login, _, _) returned _ { login.renewal is :missing }
   }
 
+  // A job is only called too long if it's as long as a token's whole lifetime.
+  claim if fails Problem.job_too_long {
+    (any Login.next_step(login, _, _) returned _ { login.is_outlasted_by(job.length) })
+      or any hand_out(_, login, _) returned none { login.is_outlasted_by(job.length) }
+  }
+
+  // After a reply, a script is only told to try again if there's a renewal token to try.
+  claim if fails Problem.no_access_token {
+    any hand_out(_, login, _) returned none { login.renewal is :ready(_) }
+  }
+
   // A token that the folder had as spent is only sent if its evidence says to try it again.
   claim before Running.send(_, sent, _) {
     not (old folder).login().spent.has(fingerprint(sent)) or last Evidence.verdict returned :retry

@@ -161,6 +161,12 @@ fn Access.rules_out(self, length: Duration, now: Moment) -> Bool {
   @is_from_renewal and now < @expires_at and length >= @expires_at - @issued_at
 }
 
+// Even if it had started as the token was issued, such a job would have had no time to spare.
+pub spec fn Login.is_outlasted_by(self, length: Duration) -> Bool {
+  @access is some(access)
+    and access.issued_at.micros() + length.micros() >= access.expires_at.micros()
+}
+
 // Returns when the last job that holds the token has to be done, or none if none holds it.
 pub fn Access.held_until(self, now: Moment) -> Moment? {
   @holds.map(hold => hold.until).filter(until => until > now).max()
@@ -181,6 +187,7 @@ pub fn Login.next_step(self, length: Duration, now: Moment) -> Step {
   }
 
   claim if result is :renew { @renewal is :ready(_) }
+  claim if result is :refuse(:job_too_long) { @is_outlasted_by(length) }
 
   // A job that the token covers gets it at once, unless a renewal is waiting.
   claim if @access is some(access) and lasts(access, length, now) and access.waiters.is_empty() {
