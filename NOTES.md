@@ -29,7 +29,8 @@
 - While a script waits to renew, a new job gets the old token only if it will end by the time the
   others do. Otherwise it waits for the new token.
 - A job that's as long as a renewed token's whole lifetime is refused, with no renewal until that
-  token expires.
+  token expires. A shorter one that the new token doesn't cover, because the renewal took so long, is
+  told to try again.
 - `rejected` prints `dropped` or `not current`, and exits with 0 either way. The next job renews.
   Tokens are compared by their text, so one that the marketplace issues again is current again.
 - A reply without a usable access token still gives its renewal token, and a sign-in needs only that.

@@ -129,7 +129,8 @@ fn take_turn(take folder: Folder, job: Job) -> Token? {
   claim if fails Problem.renewal_lost { last Evidence.verdict returned :lost }
   claim if fails Problem.renewal_overdue { last Evidence.verdict returned :overdue }
   claim if fails Problem.signed_out {
-    any Login.next_step(login, _, _) returned _ { login.renewal is :missing }
+    (any Login.next_step(login, _, _) returned _ { login.renewal is :missing })
+      or any hand_out(_, login, _) returned none { login.renewal is :missing }
   }
 
   // A job is only called too long if it's as long as a token's whole lifetime.
@@ -139,7 +140,7 @@ fn take_turn(take folder: Folder, job: Job) -> Token? {
   }
 
   // After a reply, a script is only told to try again if there's a renewal token to try.
-  claim if fails Problem.no_access_token {
+  claim if fails Problem.no_access_token | Problem.slow_renewal {
     any hand_out(_, login, _) returned none { login.renewal is :ready(_) }
   }
 
@@ -185,7 +186,7 @@ fn take_turn(take folder: Folder, job: Job) -> Token? {
     :renew => {
       verdict = renew(edit folder, edit login)
       if is_unanswered(verdict) { return none }
-      hand_out(edit folder, login, job) else fail why_no_token(verdict, login)
+      hand_out(edit folder, login, job) else fail why_no_token(verdict, login, job)
     }
   }
 }
@@ -230,10 +231,12 @@ fn is_unanswered(verdict: Verdict?) -> Bool {
   verdict is some(:pending)
 }
 
-fn why_no_token(verdict: Verdict?, login: Login) -> Problem {
+fn why_no_token(verdict: Verdict?, login: Login, job: Job) -> Problem {
   if verdict is some(:retry) { return :not_sent }
   if verdict is some(:lost) { return :renewal_lost }
-  if login.access is none { :no_access_token } else { :job_too_long }
+  if login.access is some(access) and access.is_too_short_for(job.length) { return :job_too_long }
+  if login.renewal is :missing { return :signed_out }
+  if login.access is none { :no_access_token } else { :slow_renewal }
 }
 
 // Records the job's hold and returns the token, or returns none if that doesn't cover the job.

@@ -155,10 +155,14 @@ pub spec fn lasts(access: Access, length: Duration, now: Moment) -> Bool {
 
 pub fn Access.covers(self, length: Duration, now: Moment) -> Bool { length <= @expires_at - now }
 
+pub fn Access.is_too_short_for(self, length: Duration) -> Bool {
+  length >= @expires_at - @issued_at
+}
+
 // Whether the marketplace's tokens are known to be too short for such a job, so that a renewal
 // would be wasted on it.
 fn Access.rules_out(self, length: Duration, now: Moment) -> Bool {
-  @is_from_renewal and now < @expires_at and length >= @expires_at - @issued_at
+  @is_from_renewal and now < @expires_at and @is_too_short_for(length)
 }
 
 // Even if it had started as the token was issued, such a job would have had no time to spare.

@@ -615,7 +615,7 @@ test "a machine that sleeps in mid-renewal doesn't make a short job too long" {
     helper = start_command("shop get --for 1m")
     wait(1s)
     move_clock(2h)
-    expect helper.wait_for_exit(1m) == 75
+    expect helper.wait_for_exit(1m) == 75 and helper.stderr() == refuses(:slow_renewal).stderr
     expect run_command("shop get --for 1m") == gives("access-2")
   })
 }

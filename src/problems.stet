@@ -10,6 +10,7 @@ pub table Problem | exit_code: u8 | message: Str {
   damaged         | 74            | "a file in the folder is damaged, or is from a newer version"
   busy            | 75            | "try again: other scripts are still using or renewing the token"
   no_access_token | 75            | "try again: the renewal's reply had no usable access_token and expires_in"
+  slow_renewal    | 75            | "try again: the renewal took so long that its token no longer covers this job"
   not_sent        | 75            | "try again: the renewal command didn't reach the marketplace (see renewal-*.log)"
   renewal_overdue | 77            | "sign in again, unless the renewal command answers: it's past its timeout"
   renewal_lost    | 77            | "sign in again: a renewal left no usable reply (see renewal-*)"
