@@ -1,6 +1,7 @@
 // These tests run the real main on a simulated machine.
 import exec
 import file_details
+import io
 import json
 import sim
 import tasks
@@ -94,7 +95,7 @@ fn expect_not_private() {
 
 test "a folder that's another user's is refused, however private it is" {
   signed_in(() => {
-    file_details.chown("shop", user: 1000, group: none) catch _ { panic("root can give it away") }
+    give_away("shop")
     expect_not_private()
   })
 }
@@ -103,6 +104,33 @@ test "any one permission for others gets a folder refused" {
   signed_in(() => {
     file_details.chmod("shop", 0o700 | (1 << each(0..6))) catch _ { panic("the folder is ours") }
     expect_not_private()
+  })
+}
+
+// Makes a second login, `other`, which is another user's.
+fn set_up_stranger() {
+  expect run_command("other setup renew") == CommandResult {}
+  expect run_command("other sign-in", input: reply("other")) == CommandResult {}
+  give_away("other")
+}
+
+fn swap_folders() {
+  expect io.swap("shop", "other", durable: false) catch _ { false }
+}
+
+fn give_away(folder: Path) {
+  file_details.chown(folder, user: 1000, group: none) catch _ { panic("root can give it away") }
+}
+
+test "a stranger's folder isn't used if it's swapped in while a script waits for the lock" {
+  signed_in(() => {
+    set_up_stranger()
+    lock = io.lock("shop/") catch _ { panic("nobody has the lock") }
+    waiting = start_command("shop get --for 1m")
+    wait(1s)
+    swap_folders()
+    _ = take lock
+    expect waiting.wait_for_exit(1m) == 0 and waiting.stdout() == "access-0\n"
   })
 }
 

@@ -91,6 +91,21 @@ rm stall
 wait_until shop status > /dev/null
 expect_equal "$(shop get --for 1m) $(cat spent)" "access-1 renewal-0"
 
+echo "a link that's pointed at another login in mid-renewal leaves that one alone"
+sign_in 1
+"$PROGRAM" other setup ./renew
+echo '{"refresh_token":"other"}' | "$PROGRAM" other sign-in
+saved=$(cat other/login.json)
+ln -s shop current
+shop setup sh -c 'until grep -q sent shop/login.json; do sleep 0.05; done; ln -sfn other current'
+expect_exit 75 "$PROGRAM" current get --for 1m
+expect_equal "$(cat other/login.json)" "$saved"
+
+echo "the reply is adopted if the folder is moved in mid-renewal"
+sign_in 1
+shop setup sh -c './renew; mv shop moved'
+expect_equal "$(shop get --for 1m)" access-1
+
 echo "a token that's larger than a pipe arrives whole"
 sign_in 1
 large=$(head -c 300000 /dev/zero | tr '\0' x)
