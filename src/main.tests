@@ -134,6 +134,38 @@ test "a stranger's folder isn't used if it's swapped in while a script waits for
   })
 }
 
+// The simulator looks a child's output up by its path at each write, as Linux doesn't. So the
+// renewal command here prints nothing, and test/renewal.sh moves the folder under one that does.
+test "whenever a stranger's folder is swapped in, no command uses it or writes to it" {
+  set_time_limit(120s)
+  signed_in(() => {
+    set_up_stranger()
+    theirs = (read_file("other/login.json"), read_file("other/setup.json"))
+    Market.behavior = :broken
+    (command, input, usual): (Text, Text, CommandResult) = each(
+      ("get --for 1m", "", gives("access-0")),
+      ("get --for 1h", "", refuses(:not_sent)),
+      ("rejected", "access-0", gives("dropped")),
+      ("sign-in", reply("fresh"), CommandResult {}),
+    )
+    operation = each(1..=last_operation)
+    (result, swapped) = sim.pause_at_file_operation(
+      operation,
+      1s,
+      () => run_command("shop {command}", input: input),
+      _ => swap_folders(),
+    )
+    if operation == last_operation { expect swapped is none }  // So no operation was left out.
+    if swapped is none { return }
+
+    // Only a renewal needs the path again, and it may stop short for that reason.
+    was_stopped = command == "get --for 1h" and result.stderr.contains("the folder was moved")
+    expect result == usual or result == refuses(:not_private) or was_stopped
+    expect (read_file("shop/login.json"), read_file("shop/setup.json")) == theirs
+    expect (io.list_names("shop") catch _ { [] }) == ["login.json", "setup.json"]
+  })
+}
+
 test "a folder has to be set up first" {
   scenarios.run(main, autostart: false, () => {
     expect run_command("shop sign-in", input: reply("0")) == refuses(:not_set_up)
