@@ -45,7 +45,8 @@
   token is refused, and one with the current renewal token changes nothing.
 - The renewal command gets the working folder and PATH of `setup`, and the other variables of
   whichever script renews.
-- A folder that's another user's, or is open to others, is refused.
+- A folder that's another user's, or is open to others, is refused. A command keeps to the folder that
+  it began in, even if that's moved, but it won't start a renewal once the path leads elsewhere.
 - Processes are looked up in /proc. A job from another container or an earlier boot may not be found
   there, and then holds the token for all of its declared time. Such a renewal command is taken to run
   until its timeout, so its `not_sent` only counts from then.

@@ -120,6 +120,6 @@ its next renewal token is on record as spent.
 **Neither proved nor tested:** tokenshare has to trust that
 - your command sends a token once and tells the truth
 - nobody restores the folder from a backup, or uses a copy of the login elsewhere
-- no other user can swap the folder for another, by writing in one above it
+- no other user can swap the folder out and back just as a renewal starts, by writing in one above it
 - the date isn't set back across a reboot, when nothing else shows how long the machine was off
 - containers that share the folder differ in the start time of process 1, and don't both hide it

@@ -1,5 +1,6 @@
 // The private folder that holds a login. Commands take turns at it, by a lock that the system
-// releases however they end.
+// releases however they end. Its path is looked up once, so a command keeps to the folder that it
+// checked and locked, even if the path comes to lead elsewhere.
 import file_details
 import io
 import json { Json }
@@ -10,6 +11,8 @@ import ./renewer { Setup }
 import ./timeline { Reading }
 import ./tokens { Reply }
 
+const private_mode = 0o600
+
 // What login.json holds.
 data Saved { clock: Reading, login: Login }
 Saved is Json { is_saved = true }
@@ -17,6 +20,7 @@ Saved is Json { is_saved = true }
 // The folder stays locked until this is dropped.
 pub type Folder {
   path: Path,
+  files: io.Folder,
   lock: io.Lock,
   pub readonly setup: Setup,
   found: Login,
@@ -27,23 +31,25 @@ pub type Folder {
 
 // Creates the folder if it's missing. A login that it already has is kept.
 pub fn set_up(path: Path, setup: Setup) {
-  claim before io.save_private(_, _) { lock_private(path) returned _ }
+  claim before io.Folder.save(written, _, _, _, _) { lock_private(written) returned _ }
 
   io.make_private_folders(path)
-  _lock = lock_private(path, forever)
-  io.save_private("{path}/setup.json", json.encode(setup))
+  files = look_up(path)
+  _lock = lock_private(files, forever)
+  files.save("setup.json", json.encode(setup), private_mode)
 }
 
 pub fn Folder.open(path: Path, patience: Duration = forever) -> Folder {
   // Nothing is read until the folder has been checked and locked.
-  claim before io.read(_, _) { lock_private(path) returned _ }
-  claim if succeeds { lock_private(path) returned _ and result.path == path }
+  claim before io.Folder.read(source, _, _) { lock_private(source) returned _ }
+  claim if succeeds { lock_private(result.files) returned _ }
 
-  lock = lock_private(path, patience)
-  setup = read_saved<Setup>("{path}/setup.json") else fail Problem.not_set_up
-  saved = read_saved<Saved>("{path}/login.json")
+  files = look_up(path)
+  lock = lock_private(files, patience)
+  setup = read_saved<Setup>(files, "setup.json") else fail Problem.not_set_up
+  saved = read_saved<Saved>(files, "login.json")
     else Saved { clock: timeline.start(), login: Login.new() }
-  Folder { path, lock, setup, found: saved.login, clock: saved.clock }
+  Folder { path, files, lock, setup, found: saved.login, clock: saved.clock }
 }
 
 // Returns the login as it was when the folder was opened.
@@ -59,52 +65,71 @@ pub fn Folder.now(edit self) -> Moment {
 // The login is on the disk when this returns.
 pub fn Folder.save(edit self, login: Login) {
   // What's written is this login, with a time that's no earlier than any that it was given.
-  claim before io.save_private(_, contents) {
+  claim before io.Folder.save(_, _, contents, _, _) {
     last json.encode<Saved>(saved) returned text
       and contents == text.bytes
       and identical(saved.login, login)
       and saved.clock.now >= old @clock.now
   }
 
-  claim if succeeds { io.save_private returned _ }
+  claim if succeeds { io.Folder.save(durable: true) returned _ }
 
   @clock = @clock.current()
-  io.save_private("{@path}/login.json", json.encode(Saved { clock: @clock, login }))
+  @files.save("login.json", json.encode(Saved { clock: @clock, login }), private_mode)
 }
 
 // A renewal command writes straight to its attempt's files, so what it prints outlives us.
-pub fn Folder.reply_file(self, id: AttemptId) -> Path { "{@path}/renewal-{Int(id)}.reply" }
-pub fn Folder.log_file(self, id: AttemptId) -> Path { "{@path}/renewal-{Int(id)}.log" }
+fn reply_name(id: AttemptId) -> Text { "renewal-{Int(id)}.reply" }
+fn log_name(id: AttemptId) -> Text { "renewal-{Int(id)}.log" }
+
+// A child's output can only be named by a path, so call `check_unmoved` before and after its start.
+pub fn Folder.reply_file(self, id: AttemptId) -> Path { "{@path}/{reply_name(id)}" }
+pub fn Folder.log_file(self, id: AttemptId) -> Path { "{@path}/{log_name(id)}" }
+
+// Fails if the path no longer leads to this folder.
+pub fn Folder.check_unmoved(self) {
+  own = file_details.metadata_of(@files)
+  found = file_details.metadata(@path, follow: true)
+  if found?.device != own.device or found?.inode != own.inode { fail Problem.moved }
+}
 
 // Makes the files for a new attempt, and removes those of earlier ones. The id is random, so that
 // a command that's left over from another attempt can't supply this one's evidence.
 pub fn Folder.prepare_attempt(self) -> AttemptId {
-  earlier = io.list_names(@path).filter(name => is_evidence(name))
+  earlier = @files.list_names().filter(name => is_evidence(name))
   id = AttemptId(Random.below(1 << 50))
-  io.save_private(@reply_file(id), "")
-  io.save_private(@log_file(id), "")
-  for name in earlier { io.remove("{@path}/{name}", durable: false) }
+  @files.save(reply_name(id), "", private_mode)
+  @files.save(log_name(id), "", private_mode)
+  for name in earlier { @files.remove(name, durable: false) }
   id
 }
 
 pub fn Folder.read_reply(self, id: AttemptId) -> Reply {
   // Nothing but what was read counts as a reply, so a missing file doesn't say "not sent".
   claim if succeeds and result is not :unclear {
-    last io.read returned contents
+    last io.Folder.read returned contents
       and last tokens.parse_reply(contents) returned reply
       and result == reply
   }
 
-  tokens.parse_reply(read_if_present(@reply_file(id)) else return :unclear)
+  tokens.parse_reply(read_if_present(@files, reply_name(id)) else return :unclear)
+}
+
+fn look_up(path: Path) -> io.Folder {
+  io.Folder.open_to_edit(path) catch e {
+    if e.reason is :missing { fail Problem.not_set_up }
+    if e.reason is :denied { fail Problem.not_private }
+    fail e
+  }
 }
 
 // Whoever could write to the folder could also choose the command that we run.
-fn lock_private(path: Path, patience: Duration) -> io.Lock {
-  claim before io.lock(_, _, _) { is_private(path) }
-  claim before io.lock(_, _, is_shared) { not is_shared }
-  claim if succeeds { last io.lock returned _ }
+fn lock_private(files: io.Folder, patience: Duration) -> io.Lock {
+  claim before io.Folder.lock(locked, _, _) { is_private(locked) }
+  claim before io.Folder.lock(_, _, is_shared) { not is_shared }
+  claim if succeeds { last io.Folder.lock(files) returned _ }
 
-  details = file_details.metadata(path, follow: true) else fail Problem.not_set_up
+  details = file_details.metadata_of(files)
   if details.user != Process.user() or (details.mode & 0o077) != 0 { fail Problem.not_private }
 
   // One endless wait would log advice to kill the lock's holder, which may be in mid-renewal.
@@ -112,7 +137,7 @@ fn lock_private(path: Path, patience: Duration) -> io.Lock {
   loop {
     wait = min(time_left, 1m)
     time_left -= wait
-    return io.lock("{path}/", wait) catch io.Error { reason: :busy, .. } {
+    return files.lock(wait) catch io.Error { reason: :busy, .. } {
       if time_left <= 0s { fail Problem.busy }
       continue
     }
@@ -120,19 +145,21 @@ fn lock_private(path: Path, patience: Duration) -> io.Lock {
 }
 
 // The folder is this user's, and nobody else has any access to it.
-spec fn is_private(path: Path) -> Bool {
-  last file_details.metadata(path, true) returned some(details)
+spec fn is_private(files: io.Folder) -> Bool {
+  last file_details.metadata_of<io.Folder>(files) returned details
     and last Process.user returned user
     and details.user == user
     and details.mode % 0o100 == 0
 }
 
-fn read_saved<T: Json + Owned>(file: Path) -> T? {
-  json.decode_saved<T>(try read_if_present(file)) catch json.Error(_) { fail Problem.damaged }
+fn read_saved<T: Json + Owned>(files: io.Folder, name: Str) -> T? {
+  json.decode_saved<T>(try read_if_present(files, name)) catch json.Error(_) {
+    fail Problem.damaged
+  }
 }
 
-fn read_if_present(file: Path) -> List<u8>? {
-  io.read(file) catch io.Error { reason: :missing, .. } { none }
+fn read_if_present(files: io.Folder, name: Str) -> List<u8>? {
+  files.read(name) catch io.Error { reason: :missing, .. } { none }
 }
 
 fn is_evidence(name: Str) -> Bool {

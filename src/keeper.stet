@@ -102,7 +102,7 @@ spec fn is_hold_saved(token: Token, job: Job) -> Bool {
 // What has to be true of a token before a script gets it.
 pub spec fn may_hand_out(token: Token, job: Job) -> Bool {
   is_covered(token, job)
-    and last folders.read_saved<Setup>(_) returned some(setup)
+    and last folders.read_saved<Setup>(_, _) returned some(setup)
     and (setup.tokens_overlap or is_hold_saved(token, job))
 }
 
@@ -281,8 +281,16 @@ fn renew(edit folder: Folder, edit login: Login) -> Verdict? {
       and was_taken_back == is_back
   }
 
+  // The command only gets the token if the path that it prints to still led here once it had
+  // started.
+  claim before Running.send(_, _, _) {
+    after renewer.start(_, _, _) returned _ { Folder.check_unmoved returned _ }
+  }
+
   id = folder.prepare_attempt()
+  folder.check_unmoved()
   running = renewer.start(folder.setup, folder.reply_file(id), folder.log_file(id))
+  folder.check_unmoved()
   token = without_interruption(() => hand_over(edit folder, edit login, id, running))
   running.wait(folder.setup.timeout)
   settle(edit folder, edit login, was_taken_back: running.take_back(token))

@@ -33,13 +33,16 @@ claim never uses login.Login.adopt except [keeper.settle]
 claim never uses evidence.Evidence.verdict except [keeper.settle]
 claim never uses keeper.obtain except [print_token, run_job]
 
-// Every file and folder that's made is private.
+// Every file and folder that's made is private, and files are only changed through the open folder.
+claim before io.Folder.save(_, _, _, mode, _) { mode == 0o600 }
+
 claim never uses files except [
   files.read,
-  io.save_private,
   io.make_private_folders,
-  io.remove,
-  io.lock,
+  io.Folder.open_to_edit,
+  io.Folder.lock,
+  io.Folder.save,
+  io.Folder.remove,
   renewer.start,
   exec.replace,
 ]

@@ -9,6 +9,7 @@ pub table Problem | exit_code: u8 | message: Str {
   not_private     | 74            | "the folder has to be yours, and closed to others (chmod 700)"
   damaged         | 74            | "a file in the folder is damaged, or is from a newer version"
   busy            | 75            | "try again: other scripts are still using or renewing the token"
+  moved           | 75            | "try again: the folder was moved or replaced while it was in use"
   no_access_token | 75            | "try again: the renewal's reply had no usable access_token and expires_in"
   slow_renewal    | 75            | "try again: the renewal took so long that its token no longer covers this job"
   not_sent        | 75            | "try again: the renewal command didn't reach the marketplace (see renewal-*.log)"
