@@ -58,6 +58,24 @@ expect_exit 77 shop get --for 1m
 expect_exit 77 shop get --for 1m
 expect_equal "$(cat spent)" renewal-0
 
+echo "a reply that's still in a filter as the command exits is adopted"
+sign_in 1
+shop setup bash -c 'exec > >(sleep 0.5; cat); ./renew'
+expect_equal "$(shop get --for 1m --wait 0s)" access-1
+
+echo "not_sent isn't believed while a child, or a command in another container, can still print"
+for send_later in '(echo "$token" | ./renew) &' 'echo "$token" | ./renew'; do
+  sign_in 1
+  touch stall
+  shop setup --timeout 1s sh -c "read -r token; echo '{\"not_sent\": true}'; $send_later"
+  expect_exit 77 shop get --for 1m
+  sed -i 's/"init_start_time":[0-9]*/"init_start_time":-1/' shop/login.json
+  expect_exit 77 shop get --for 1m
+  rm stall
+  wait_until grep -q access-1 shop/renewal-*.reply
+  expect_equal "$(cat spent)" renewal-0
+done
+
 echo "a command that exits or hangs without reading the token costs nothing"
 for command in 'exit 1' 'sleep 20; ./renew'; do
   sign_in 1
