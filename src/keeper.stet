@@ -1,5 +1,6 @@
 // What each command does with the folder.
 import clock
+import io
 import sockets
 import tasks
 import ./evidence { Evidence, Verdict }
@@ -347,6 +348,13 @@ fn settle(edit folder: Folder, edit login: Login, was_taken_back: Bool = false) 
   // The reply is read last, so that it's complete if the command is seen to have ended.
   claim before ProcessId.liveness(_) { Folder.read_reply never called }
   claim before Folder.now(_) { Folder.read_reply never called }
+
+  // A renewal is still running unless the system has been asked who can print its reply, and
+  // hasn't found anyone.
+  claim before Evidence.verdict(evidence) {
+    evidence.command is :running
+      or (last io.Folder.is_open_for_writing returned is_open and is_open != true)
+  }
 
   // The verdict is on this attempt's own evidence.
   claim before Evidence.verdict(evidence) {
