@@ -8,9 +8,6 @@
   the helper has died.
 - **Does an error from the marketplace, such as a 429 or a 503, spend the token?** We assume that it
   may, and ask for a sign-in. A command that knows better can print `{"not_sent": true}` instead.
-- **When has a renewal command in another container ended?** We can't see it, and can't tell it from
-  one that ended in a reboot. Once its timeout is over we believe its `not_sent`, as rule 5 asks. If it
-  sent the token even later, that would break rule 1.
 
 ## Rules that must always hold
 1. A renewal token that may have been spent is never sent again, whatever is killed or loses power.
@@ -39,6 +36,9 @@
   field the last counts. Neither is allowed with `not_sent`.
 - While a sign-in is needed, the access token still goes to the jobs that it covers, with a warning.
   The exception is while an overdue renewal command is running.
+- A renewal command counts as running while any process has its output open, even one that it left
+  behind. That doesn't hold up a reply with tokens, but `not_sent` only counts once it's closed. Only
+  a local disk shows this.
 - An overdue command that has read the token is never killed. One that hasn't is killed, with its
   process group, if the helper that started it is still there.
 - A sign-in gives up on any renewal that's under way, and ends all holds. One with a spent renewal
@@ -49,6 +49,6 @@
   it began in, even if that's moved, but it won't start a renewal once the path leads elsewhere.
 - Processes are looked up in /proc. A job from another container or an earlier boot may not be found
   there, and then holds the token for all of its declared time. Such a renewal command is taken to run
-  until its timeout, so its `not_sent` only counts from then.
+  at least until its timeout.
 - A fingerprint of each spent token is kept for good, which is 300 KB a year at one renewal
   an hour.

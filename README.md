@@ -67,7 +67,7 @@ script acts on what it finds:
 |-|-|
 | A reply with tokens, however late | It's adopted |
 | No mark, `not_sent` from a command that has ended (or can't be looked up and is past its timeout), or a token that tokenshare got back unread from the pipe | The token is tried again |
-| A command that's still running | The script waits, and exits with 77 after the timeout |
+| A command that's still running, or has left a process that can print its reply | The script waits, and exits with 77 after the timeout |
 | Anything else, such as an error, or a reply lost to a power cut or a full disk | You're asked to sign in |
 
 The latest attempt's output is in the folder, as `renewal-*.reply` and `renewal-*.log`.
@@ -81,7 +81,7 @@ with or any since.
    and after a login that records it as spent has been saved. No command saves a login that has lost
    a spent token, unless the save failed before that was sent, or its attempt's evidence says that it
    wasn't. That takes either the whole line back from the pipe, or `not_sent` from a command that has
-   ended, or can't be looked up and is past its timeout.
+   ended, or can't be looked up and is past its timeout, with no process found to have its output open.
 2. **An old complaint does nothing.** A complaint about any token but the current one changes nothing
    in the login, and `rejected` never starts the renewal command.
 3. **A token covers its job.** The token that `get` prints, or that `run` makes its variable from, has

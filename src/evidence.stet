@@ -3,8 +3,8 @@ import ./processes { Liveness }
 import ./tokens { Reply, Tokens }
 
 pub data Evidence {
-  reply: Reply,  // What the renewal command has printed.
-  command: Liveness,
+  reply: Reply,          // What the renewal command has printed.
+  command: Liveness,     // It counts as running while any process can print to the reply.
   is_overdue: Bool,      // The command's timeout has passed.
   was_taken_back: Bool,  // We got the whole token back out of the command's input.
 }

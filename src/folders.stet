@@ -104,6 +104,16 @@ pub fn Folder.prepare_attempt(self) -> AttemptId {
   id
 }
 
+// Whether a process is known to have the reply open for writing. Unlike a pid, this shows the
+// command's children too, and a command in another container.
+pub fn Folder.is_reply_open(self, id: AttemptId) -> Bool {
+  claim if succeeds {
+    last io.Folder.is_open_for_writing returned is_open and result == (is_open == true)
+  }
+
+  @files.is_open_for_writing(reply_name(id)) == true
+}
+
 pub fn Folder.read_reply(self, id: AttemptId) -> Reply {
   // Nothing but what was read counts as a reply, so a missing file doesn't say "not sent".
   claim if succeeds and result is not :unclear {

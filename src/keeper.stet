@@ -293,8 +293,20 @@ fn renew(edit folder: Folder, edit login: Login) -> Verdict? {
   running = renewer.start(folder.setup, folder.reply_file(id), folder.log_file(id))
   folder.check_unmoved()
   token = without_interruption(() => hand_over(edit folder, edit login, id, running))
-  running.wait(folder.setup.timeout)
+  wait_for_reply(folder, id, running)
   settle(edit folder, edit login, was_taken_back: running.take_back(token))
+}
+
+// A process that the command started may print the reply after the command has exited, as tee does.
+// It may also stay for good, so tokens end the wait.
+fn wait_for_reply(folder: Folder, id: AttemptId, running: Running) {
+  start = Clock.monotonic()
+  running.wait(folder.setup.timeout)
+  while clock.since(start) < folder.setup.timeout
+      and folder.is_reply_open(id)
+      and folder.read_reply(id) is not :tokens(_) {
+    _ = tasks.sleep(poll_interval)
+  }
 }
 
 fn hand_over(edit folder: Folder, edit login: Login, id: AttemptId, running: Running) -> Token {
@@ -347,6 +359,7 @@ fn settle(edit folder: Folder, edit login: Login, was_taken_back: Bool = false) 
 
   // The reply is read last, so that it's complete if the command is seen to have ended.
   claim before ProcessId.liveness(_) { Folder.read_reply never called }
+  claim before Folder.is_reply_open(_, _) { Folder.read_reply never called }
   claim before Folder.now(_) { Folder.read_reply never called }
 
   // A renewal is still running unless the system has been asked who can print its reply, and
@@ -387,7 +400,8 @@ fn settle(edit folder: Folder, edit login: Login, was_taken_back: Bool = false) 
   claim before Folder.save(_, saved) { remembers(saved, old login) }
 
   :sent(attempt) = copy login.renewal else return none
-  command = attempt.command?.liveness() else :ended
+  process = attempt.command?.liveness() else :ended
+  command = if folder.is_reply_open(attempt.id) { :running } else { process }
   is_overdue = folder.now() - attempt.started_at >= folder.setup.timeout
   verdict =
     Evidence { reply: folder.read_reply(attempt.id), command, is_overdue, was_taken_back }.verdict()
@@ -407,7 +421,10 @@ spec fn was_observed(evidence: Evidence, attempt: Attempt, timeout: Duration) ->
     and evidence.reply == reply
     and last Folder.now returned now
     and evidence.is_overdue == (now - attempt.started_at >= timeout)
-    and if attempt.command is some(command) {
+    and last Folder.is_reply_open(_, attempt.id) returned is_open
+    and if is_open {
+      evidence.command is :running
+    } else if attempt.command is some(command) {
       last ProcessId.liveness(command) returned seen and evidence.command == seen
     } else {
       evidence.command is :ended

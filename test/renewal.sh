@@ -63,6 +63,12 @@ sign_in 1
 shop setup bash -c 'exec > >(sleep 0.5; cat); ./renew'
 expect_equal "$(shop get --for 1m --wait 0s)" access-1
 
+echo "a process that the command leaves behind doesn't hold up a reply that has come"
+sign_in 1
+shop setup sh -c 'sleep 60 & echo $! > leftover; ./renew'
+expect_exit 0 timeout 30 "$PROGRAM" shop get --for 1m
+kill "$(cat leftover)"
+
 echo "not_sent isn't believed while a child, or a command in another container, can still print"
 for send_later in '(echo "$token" | ./renew) &' 'echo "$token" | ./renew'; do
   sign_in 1
