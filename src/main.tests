@@ -636,6 +636,20 @@ test "new jobs go ahead of a waiting renewal only if they don't put it off" {
   })
 }
 
+test "two jobs that wait to renew don't keep writing to the disk" {
+  signed_in(() => {
+    wait(30m)
+    expect run_command("shop get --for 10m") == gives("access-0")
+    _stock = start_command("shop run --for 45m job")
+    wait(100ms)
+    _orders = start_command("shop run --for 45m job")
+    wait(2s)
+    saved = read_file("shop/login.json")
+    wait(2s)
+    expect read_file("shop/login.json") == saved
+  })
+}
+
 test "a waiter that has gone holds nobody up" {
   signed_in(() => {
     start_waiter().signal(:kill)
