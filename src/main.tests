@@ -650,6 +650,28 @@ test "two jobs that wait to renew don't keep writing to the disk" {
   })
 }
 
+table Waiting | arguments: Str {
+  get_long    | "get --for 45m"
+  get_pid     | "get --for 45m --pid 70"
+  run_long    | "run --for 45m job"
+  run_short   | "run --for 11m job"
+}
+
+type Crowd = List<Waiting> where it.size <= 4
+
+test "whichever scripts wait, nothing is written while nothing happens" (crowd: Crowd) {
+  set_time_limit(120s)
+  signed_in(() => {
+    list_process(70, start_time: 500)
+    _first = start_waiter()
+    _others = crowd.map(script => start_command("shop {script.arguments}"))
+    wait(1s)
+    saved = read_file("shop/login.json")
+    wait(1s)
+    expect read_file("shop/login.json") == saved
+  })
+}
+
 test "a waiter that has gone holds nobody up" {
   signed_in(() => {
     start_waiter().signal(:kill)
