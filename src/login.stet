@@ -257,8 +257,11 @@ pub fn Login.hold(edit self, job: Job, now: Moment) -> Access? {
   copy access
 }
 
+// The waiters are kept in order, so one that's released and waits again leaves nothing to save.
 pub fn Login.add_waiter(edit self, helper: ProcessId) {
-  if edit @access is some(access) { _ = access.waiters.push_unique(helper) }
+  edit access = @access else return
+  _ = access.waiters.push_unique(helper)
+  access.waiters.sort_by(waiter => (waiter.pid, waiter.init_start_time else 0))
 }
 
 // The processes that hold the token or are waiting to renew it.
