@@ -44,6 +44,12 @@ pub fn Folder.open(path: Path, patience: Duration = forever) -> Folder {
   claim before io.Folder.read(source, _, _) { lock_private(source) returned _ }
   claim if succeeds { lock_private(result.files) returned _ }
 
+  // The login is the one that was read, and only starts afresh if its file is missing.
+  claim if succeeds {
+    last read_if_present(_, "login.json") returned none
+      or last json.decode_saved<Saved>(_) returned saved and identical(result.found, saved.login)
+  }
+
   files = look_up(path)
   lock = lock_private(files, patience)
   setup = read_saved<Setup>(files, "setup.json") else fail Problem.not_set_up
@@ -169,6 +175,10 @@ fn read_saved<T: Json + Owned>(files: io.Folder, name: Str) -> T? {
 }
 
 fn read_if_present(files: io.Folder, name: Str) -> List<u8>? {
+  claim if succeeds and result is none {
+    io.Folder.read(_, name, _) failed io.Error { reason: :missing, .. }
+  }
+
   files.read(name) catch io.Error { reason: :missing, .. } { none }
 }
 

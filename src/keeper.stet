@@ -323,6 +323,8 @@ fn hand_over(edit folder: Folder, edit login: Login, id: AttemptId, running: Run
       and saved.renewal is :sent(attempt)
       and attempt.id == id
       and attempt.token == sent
+      and last Running.process returned command
+      and attempt.command == command
       and last Folder.now returned now
       and attempt.started_at == now
   }

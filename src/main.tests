@@ -73,6 +73,22 @@ test "a damaged login is reported, and left alone" {
   })
 }
 
+test "a login that can't be read isn't taken for a new one" {
+  signed_in(() => {
+    wait(1h)
+    expect run_command("shop get --for 1m") == gives("access-1")
+    file_details.chmod("shop/login.json", 0o200) catch _ { panic("the file is ours") }
+    expect run_command("shop sign-in", input: reply("0")).exit_code == 74
+  })
+}
+
+test "a folder that can't be opened is refused" {
+  signed_in(() => {
+    file_details.chmod("shop", 0) catch _ { panic("the folder is ours") }
+    expect run_command("shop get --for 1m") == refuses(:not_private)
+  })
+}
+
 test "a folder that's open to others is refused" {
   scenarios.run(main, autostart: false, files: [("open/notes", "")], () => {
     expect run_command("open get --for 1m") == refuses(:not_private)

@@ -60,7 +60,7 @@ expect_equal "$(cat spent)" renewal-0
 
 echo "a reply that's still in a filter as the command exits is adopted"
 sign_in 1
-shop setup bash -c 'exec > >(sleep 0.5; cat); ./renew'
+shop setup bash -c 'exec 2> /dev/null; exec > >(sleep 0.5; cat); ./renew'
 expect_equal "$(shop get --for 1m --wait 0s)" access-1
 
 echo "a process that the command leaves behind doesn't hold up a reply that has come"
