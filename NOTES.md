@@ -8,13 +8,28 @@
   the helper has died.
 - **Does an error from the marketplace, such as a 429 or a 503, spend the token?** We assume that it
   may, and ask for a sign-in. A command that knows better can print `{"not_sent": true}` instead.
+- **What if the marketplace leaves out `expires_in`, as OAuth allows?** No script ever gets a token,
+  and each request spends a renewal and says to try again. For now your command has to add the field.
+  `setup` could take a lifetime to assume.
+- **How old may a sign-in's reply be?** Its lifetime counts from the `sign-in` command, so a file that
+  was saved 50 minutes ago gives jobs a token that ends 50 minutes before they expect. We could drop a
+  sign-in's access token, at the cost of one renewal.
+- **Should a helper that's suspended in mid-renewal hold up everyone?** After Ctrl-Z it keeps the lock,
+  so every other command waits, even `status`, and even if the reply has come. Resuming or killing it
+  clears that. It could let go of the lock while the command runs.
+- **Should a job that asks again keep its hold if it's refused?** It loses it, so that two such jobs
+  can't wait for each other. One that goes on with its old token after exit code 75 may have it renewed
+  away.
+- **Should a folder be refused if others can write in one above it?** It isn't, since that would refuse
+  some ordinary shared setups. Someone who swaps it out and back just as a renewal command starts
+  could get that renewal's reply.
 
 ## Rules that must always hold
 1. A renewal token that may have been spent is never sent again, whatever is killed or loses power.
 2. A complaint about a token that has been replaced never causes another renewal.
 3. A script only gets a token whose recorded lifetime covers the job that it declared.
-4. A token isn't renewed from under a job that's still within the time that it declared, unless it
-   has been rejected or replaced by a sign-in, or tokens overlap.
+4. A token isn't renewed from under a job that's still within the time that it declared, unless that
+   job has asked again, the token has been rejected or replaced by a sign-in, or tokens overlap.
 5. Nobody is asked to sign in again while the saved evidence has a reply to adopt, or shows that the
    renewal token was never sent.
 6. Other users of the machine can't read the tokens.
@@ -43,6 +58,7 @@
   process group, if the helper that started it is still there.
 - A sign-in gives up on any renewal that's under way, and ends all holds. One with a spent renewal
   token is refused, and one with the current renewal token changes nothing.
+- Under `--overlap` no holds are recorded, so a setup without it only protects the jobs that follow.
 - The renewal command gets the working folder and PATH of `setup`, and the other variables of
   whichever script renews.
 - A folder that's another user's, or is open to others, is refused. A command keeps to the folder that

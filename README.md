@@ -68,7 +68,7 @@ script acts on what it finds:
 | A reply with tokens, however late | It's adopted |
 | No mark, `not_sent` from a command that has ended (or can't be looked up and is past its timeout), or a token that tokenshare got back unread from the pipe | The token is tried again |
 | A command that's still running, or has left a process that can print its reply | The script waits, and exits with 77 after the timeout |
-| Anything else, such as an error, or a reply lost to a power cut or a full disk | You're asked to sign in |
+| Anything else, such as an error, text around the JSON, or a reply lost to a power cut or a full disk | You're asked to sign in |
 
 The latest attempt's output is in the folder, as `renewal-*.reply` and `renewal-*.log`.
 
@@ -78,10 +78,11 @@ done, and the time is the folder's own, which never runs backward from the readi
 with or any since.
 
 1. **A renewal token is sent once.** It's only given to the command if it isn't on record as spent,
-   and after a login that records it as spent has been saved. No command saves a login that has lost
-   a spent token, unless the save failed before that was sent, or its attempt's evidence says that it
-   wasn't. That takes either the whole line back from the pipe, or `not_sent` from a command that has
-   ended, or can't be looked up and is past its timeout, with no process found to have its output open.
+   and after a login that records it as spent has been saved. A login that can't be read is never
+   taken for a new one. No command saves a login that has lost a spent token, unless the save failed
+   before that was sent, or its attempt's evidence says that it wasn't. That takes either the whole
+   line back from the pipe, or `not_sent` from a command that's over: no process is found to have its
+   output open, and it has ended, or can't be looked up and is past its timeout.
 2. **An old complaint does nothing.** A complaint about any token but the current one changes nothing
    in the login, and `rejected` never starts the renewal command.
 3. **A token covers its job.** The token that `get` prints, or that `run` makes its variable from, has
@@ -97,16 +98,20 @@ with or any since.
    looked at. If tokens are read from it, they're adopted and saved, and a token that's shown to be
    unsent is made ready again. `get`, `run` and `status` only ask for a sign-in if there's no renewal
    token, or the attempt has neither of those to show and its command has ended or is overdue.
-6. **The folder is private.** It's only locked, and its login and setup only read, once it's been
-   seen to be this user's and closed to others. Files and folders are only made by the calls that make
-   private ones, apart from what the renewal command or a job does.
+6. **The folder is private.** It's only locked, and its login and setup only read, once the folder
+   that was opened has been seen to be this user's and closed to others. A new folder is private, and
+   a new file is saved with mode 600, apart from what the renewal command prints or does, or a job does.
+
+Exit code 69 is only given to a job that's as long as the token's whole recorded lifetime.
 
 ## What's only tested
 The proofs stop at the system, the libraries and the parsing:
 - That the lock keeps other scripts out, that a save survives a crash, and that the next command reads
   back what was saved.
+- That a command keeps to its folder if that's moved or swapped, and looks at the right attempt's files.
 - Reading the command line and replies, and the fingerprints by which spent tokens are known.
-- Emptying the pipe, reading the clocks and a process's start time, and putting off signals.
+- Emptying the pipe, reading the clocks and a process's start time, seeing who has a reply open, and
+  putting off signals.
 - The files' modes, passing the variable to a job, and keeping tokens out of messages and arguments.
 - That a script does get a token in the end, and that a hold does end with its process.
 
@@ -123,3 +128,4 @@ its next renewal token is on record as spent.
 - no other user can swap the folder out and back just as a renewal starts, by writing in one above it
 - the date isn't set back across a reboot, when nothing else shows how long the machine was off
 - containers that share the folder differ in the start time of process 1, and don't both hide it
+- they agree on the time since boot, or else tokens and holds end early

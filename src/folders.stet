@@ -1,6 +1,6 @@
 // The private folder that holds a login. Commands take turns at it, by a lock that the system
-// releases however they end. Its path is looked up once, so a command keeps to the folder that it
-// checked and locked, even if the path comes to lead elsewhere.
+// releases however they end. It's opened once, so a command keeps to the folder that it checked and
+// locked, even if the path comes to lead elsewhere.
 import file_details
 import io
 import json { Json }
@@ -88,7 +88,8 @@ pub fn Folder.save(edit self, login: Login) {
 fn reply_name(id: AttemptId) -> Text { "renewal-{Int(id)}.reply" }
 fn log_name(id: AttemptId) -> Text { "renewal-{Int(id)}.log" }
 
-// A child's output can only be named by a path, so call `check_unmoved` before and after its start.
+// The command's output is opened by path, since a simulated child can't be given an open file. So
+// call `check_unmoved` before and after its start.
 pub fn Folder.reply_file(self, id: AttemptId) -> Path { "{@path}/{reply_name(id)}" }
 pub fn Folder.log_file(self, id: AttemptId) -> Path { "{@path}/{log_name(id)}" }
 
