@@ -321,6 +321,22 @@ test "a reply that repeats its scope is adopted" {
   })
 }
 
+test "a reply is adopted despite a line before it or a status after it" {
+  signed_in(() => {
+    wait(1h)
+    Market.behavior = :prints(each("renewing\n{reply("1")}", "{reply("1")}200"))
+    expect run_command("shop get --for 1m") == gives("access-1")
+  })
+}
+
+test "a sign-in's reply may come with its headers and status" {
+  signed_in(() => {
+    input = "HTTP/1.1 200 OK\r\n\r\n{reply("fresh")}\n200\n"
+    expect run_command("shop sign-in", input: input) == CommandResult {}
+    expect run_command("shop get --for 1m") == gives("access-fresh")
+  })
+}
+
 test "a command that can't start spends nothing" {
   signed_in(() => {
     wait(1h)
