@@ -26,6 +26,9 @@ pub type Reply =
 
 // Reads an OAuth token reply (RFC 6749, section 5.1), or `{"not_sent": true}`.
 pub fn parse_reply(bytes: [u8]) -> Reply {
+  // Text around `not_sent` may be a sign that the token was sent after all.
+  claim if result is :not_sent { json.parse(bytes) returned _ }
+
   if read_tokens(bytes) is some(tokens) { return :tokens(tokens) }
   if says_not_sent(bytes) { :not_sent } else { :unclear }
 }

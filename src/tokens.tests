@@ -67,3 +67,34 @@ test "a token that isn't UTF-8 is never taken for another" {
   byte = u8(each(0x80..=0xff))
   expect parse_reply(concat([`{"refresh_token":"r`, [byte], `"}`])) == :unclear
 }
+
+// Any bytes that may be printed around a reply, but for a brace that would extend it.
+data Noise { before: List<u8>, after: List<u8> }
+
+fn Noise.around(self, reply: Str) -> List<u8> {
+  concat([@before.filter(byte => byte != '{'), reply, @after.filter(byte => byte != '}')])
+}
+
+const nested = `{"access_token":"a","shop":{"motto":"}{"},"expires_in":3600,"refresh_token":"r"}`
+
+test "nothing that's printed around a reply changes its tokens" (noise: Noise) {
+  expect parse_reply(noise.around(each(whole, nested))) == parse_reply(whole)
+}
+
+test "two objects, or a part of one, give nothing whatever is around them" (noise: Noise) {
+  other = each(whole, `{"not_sent":true}`, "\{}")
+  for reply in ["{whole}\n{other}", "{other}\n{whole}"] {
+    expect parse_reply(noise.around(reply)) == :unclear
+  }
+
+  for size in 0..nested.size { expect parse_reply(noise.around(nested[..size])) == :unclear }
+}
+
+test "not_sent only counts with no text around it" (noise: Noise) {
+  statement = `{"not_sent":true}`
+  output = noise.around(statement)
+  byte_order_mark: [u8; 3] = [0xef, 0xbb, 0xbf]
+  text = output.strip_prefix(byte_order_mark) else output[..]
+  is_alone = text.trim_chars(ascii_set(" \t\r\n")) == statement.bytes
+  expect parse_reply(output) == if is_alone { :not_sent } else { :unclear }
+}
