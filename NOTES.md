@@ -47,8 +47,8 @@
   Tokens are compared by their text, so one that the marketplace issues again is current again.
 - A reply without a usable access token still gives its renewal token, and a sign-in needs only that.
   A reply whose renewal token is missing or already spent still gives its access token.
-- A reply has to be one JSON object, with no text around it. It needn't be UTF-8, and of a repeated
-  field the last counts. Neither is allowed with `not_sent`.
+- A reply needn't be UTF-8, and of a repeated field the last counts. Neither is allowed with
+  `not_sent`.
 - While a sign-in is needed, the access token still goes to the jobs that it covers, with a warning.
   The exception is while an overdue renewal command is running.
 - A renewal command counts as running while any process has its output open, even one that it left

@@ -21,7 +21,11 @@ printf %s "$token" | curl -q -sS --netrc-optional \
 case $? in 6 | 7) not_sent ;; esac  # curl couldn't find the host, or couldn't connect.
 ```
 
-Then name it, and pass in the reply that the marketplace gave when you signed in:
+Tokens are read from the text between the first `{` and the last `}` of a reply, which has to be one
+JSON object. So other lines can't have a `{` before the reply or a `}` after it, and two objects, or
+one that's cut short, give nothing. `not_sent` only counts with no text around it.
+
+Then name the command, and pass in the reply that the marketplace gave when you signed in:
 
 ```sh
 tokenshare ~/.shop setup ./renew.sh https://market.example/oauth/token
@@ -68,7 +72,7 @@ script acts on what it finds:
 | A reply with tokens, however late | It's adopted |
 | No mark, `not_sent` from a command that has ended (or can't be looked up and is past its timeout), or a token that tokenshare got back unread from the pipe | The token is tried again |
 | A command that's still running, or has left a process that can print its reply | The script waits, and exits with 77 after the timeout |
-| Anything else, such as an error, text around the JSON, or a reply lost to a power cut or a full disk | You're asked to sign in |
+| Anything else, such as an error, two objects, text around `not_sent`, or a reply lost to a power cut or a full disk | You're asked to sign in |
 
 The latest attempt's output is in the folder, as `renewal-*.reply` and `renewal-*.log`.
 

@@ -33,14 +33,21 @@ pub fn parse_reply(bytes: [u8]) -> Reply {
   if says_not_sent(bytes) { :not_sent } else { :unclear }
 }
 
-// A reply can't be asked for again, so other fields may be repeated or in another encoding.
+// A reply can't be asked for again, so it may have text around it, and other fields may be repeated
+// or in another encoding.
 fn read_tokens(bytes: [u8]) -> Tokens? {
   lenient = json.Options { allow_duplicates: true, keep_deeper_raw: true }
-  text = bytes.utf8_lossy()
+  text = (try outermost_braces(bytes)).utf8_lossy()
   document = json.parse_with(text, lenient) catch _ { return none }
   reply = document.root()
   tokens = Tokens { access: read_grant(reply), renewal: read_token(reply.at("refresh_token")) }
   if tokens.access is none and tokens.renewal is none { none } else { tokens }
+}
+
+// Returns the part from the first `{` to the last `}`.
+fn outermost_braces(bytes: [u8]) -> [u8]? {
+  rest = bytes[(try bytes.find('{'))..]
+  rest[..(try rest.find_last('}')) + 1]
 }
 
 // This has a token sent again, so it's read strictly.

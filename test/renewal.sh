@@ -51,6 +51,16 @@ sign_in 1
 shop setup sh -c './renew | LC_ALL=C sed "$0"' "$(printf 's/}/,"seller":"M\374ller"}/')"
 expect_equal "$(shop get --for 1m)" access-1
 
+echo "a reply with text around it is adopted, but not_sent with text around it isn't believed"
+sign_in 1
+shop setup sh -c 'echo renewing; ./renew; printf 200'
+expect_equal "$(shop get --for 1m)" access-1
+sign_in 1
+shop setup sh -c "echo '{\"not_sent\": true}'; ./renew > /dev/null; echo sent"
+expect_exit 77 shop get --for 1m
+expect_exit 77 shop get --for 1m
+expect_equal "$(cat spent)" renewal-0
+
 echo "a command that dies with the token calls for a sign-in"
 sign_in 1
 shop setup sh -c 'cat >> spent; kill -s KILL $$'
