@@ -337,6 +337,25 @@ test "a sign-in's reply may come with its headers and status" {
   })
 }
 
+fn without_lifetime(name: Str) -> Text { reply(name).replace(`,"expires_in":3600`, "") }
+
+test "a marketplace that leaves out expires_in is used once the setup gives a lifetime" {
+  signed_in(() => {
+    wait(1h)
+    Market.behavior = :prints(without_lifetime("1"))
+    refusal = run_command("shop get --for 1m")
+    expect refusal.exit_code == 78
+      and refusal.stdout == ""
+      and refusal.stderr.contains("--lifetime")
+
+    expect run_command("shop setup --lifetime 30m renew") == CommandResult {}
+    Market.behavior = :prints(without_lifetime("2"))
+    expect run_command("shop get --for 20m") == gives("access-2")
+    expect run_command("shop get --for 30m") == refuses(:job_too_long)
+    expect Market.spent == ["renewal-0", "renewal-1"]
+  })
+}
+
 test "a command that can't start spends nothing" {
   signed_in(() => {
     wait(1h)
