@@ -356,6 +356,75 @@ test "a marketplace that leaves out expires_in is used once the setup gives a li
   })
 }
 
+// What a reply may say about its lifetime, and how many seconds that gives, if any.
+table Expiry | field: Str                | is_given: Bool | seconds: Int? {
+  absent     | ""                        | false          | none
+  null       | `,"expires_in":null`      | false          | none
+  short      | `,"expires_in":600`       | true           | 600
+  long       | `,"expires_in":"7200"`    | true           | 7200
+  zero       | `,"expires_in":0`         | true           | none
+  negative   | `,"expires_in":-5`        | true           | none
+  words      | `,"expires_in":"an hour"` | true           | none
+  off        | `,"expires_in":false`     | true           | none
+}
+
+// Runs `setup` with or without a lifetime, and returns the seconds that such a reply then lasts
+// for.
+fn set_up_for(expiry: Expiry, assumed_seconds: Int?) -> Int? {
+  option = if assumed_seconds is some(seconds) { "--lifetime {seconds}s" } else { "" }
+  expect run_command("shop setup {option} renew") == CommandResult {}
+  if expiry.is_given { expiry.seconds } else { assumed_seconds }
+}
+
+// The token was issued within the last second.
+fn expect_lifetime(seconds: Int?) {
+  access = if seconds is some(whole) { "valid for {whole - 1}s" } else { "none" }
+  expect run_command("shop status").stdout.starts_with("access token: {access}")
+}
+
+test "whatever a renewal's reply leaves out, its token lasts as told, or the script learns why not" {
+  set_time_limit(120s)
+  signed_in(() => {
+    expiry = each(Expiry.all)
+    seconds = set_up_for(expiry, each(none, 1800))
+    (is_access_good, has_renewal) = (each(true, false), each(true, false))
+    access = if is_access_good { "access-1" } else { "" }
+    renewal = if has_renewal { `,"refresh_token":"renewal-1"` } else { "" }
+    Market.behavior = :prints("\{\"access_token\":\"{access}\"{renewal}{expiry.field}}")
+    wait(1h)
+    result = run_command("shop get --for 1m")
+    if is_access_good and seconds is not none {
+      expect result == if has_renewal { gives(access) } else { gives_and_warns(access) }
+      expect_lifetime(seconds)
+    } else if not has_renewal {
+      expect result == refuses(:renewal_lost)
+    } else if is_access_good and not expiry.is_given {
+      expect result.exit_code == 78 and result.stderr.contains("--lifetime")
+    } else {
+      expect result == refuses(:no_access_token)
+    }
+
+    // The next renewal uses the new renewal token, and there's none without one.
+    Market.behavior = :normal
+    wait(2h)
+    expect run_command("shop get --for 1m").exit_code == if has_renewal { 0 } else { 77 }
+    expect Market.spent[1..] == if has_renewal { ["renewal-1"] } else { [] }
+  })
+}
+
+test "whatever a sign-in's reply says of its lifetime, its token lasts as told" {
+  signed_in(() => {
+    expiry = each(Expiry.all)
+    seconds = set_up_for(expiry, each(none, 1800))
+    input = without_lifetime("fresh").replace("}", "{expiry.field}}")
+    expect run_command("shop sign-in", input: input) == CommandResult {}
+    expect_lifetime(seconds)
+    wait(2h)
+    expect run_command("shop get --for 1m") == gives("access-1")
+    expect Market.spent == ["renewal-fresh"]
+  })
+}
+
 test "a command that can't start spends nothing" {
   signed_in(() => {
     wait(1h)
