@@ -8,9 +8,6 @@
   the helper has died.
 - **Does an error from the marketplace, such as a 429 or a 503, spend the token?** We assume that it
   may, and ask for a sign-in. A command that knows better can print `{"not_sent": true}` instead.
-- **What if the marketplace leaves out `expires_in`, as OAuth allows?** No script ever gets a token,
-  and each request spends a renewal and says to try again. For now your command has to add the field.
-  `setup` could take a lifetime to assume.
 - **How old may a sign-in's reply be?** Its lifetime counts from the `sign-in` command, so a file that
   was saved 50 minutes ago gives jobs a token that ends 50 minutes before they expect. We could drop a
   sign-in's access token, at the cost of one renewal.
@@ -33,6 +30,8 @@
 5. Nobody is asked to sign in again while the saved evidence has a reply to adopt, or shows that the
    renewal token was never sent.
 6. Other users of the machine can't read the tokens.
+7. A token is never recorded as lasting longer than its reply says, or than `--lifetime` where the
+   reply doesn't say.
 
 ## Other rules
 - A token's lifetime counts from the start of its renewal, or of the `sign-in` command. A job's time
@@ -47,6 +46,10 @@
   Tokens are compared by their text, so one that the marketplace issues again is current again.
 - A reply without a usable access token still gives its renewal token, and a sign-in needs only that.
   A reply whose renewal token is missing or already spent still gives its access token.
+- An `expires_in` that's there but unusable, such as 0, makes the access token unusable, whatever
+  `--lifetime` says.
+- Without `--lifetime`, a renewal whose reply has an access token and nothing else isn't adopted, and
+  asks for a sign-in. A later setup with the option lets it be adopted.
 - A reply needn't be UTF-8, and of a repeated field the last counts. Neither is allowed with
   `not_sent`.
 - While a sign-in is needed, the access token still goes to the jobs that it covers, with a warning.

@@ -36,6 +36,12 @@ Options go before the command. `--timeout 2m` changes how long it's given, from 
 access tokens keep working after a renewal, `--overlap` lets a renewal go ahead while jobs run. You
 can run `setup` again without losing the login.
 
+If the marketplace's replies have no `expires_in`, or a null one, `--lifetime 30m` says how long their
+tokens last, for renewals and sign-ins alike. A reply's own lifetime always wins. The setup in force
+when a reply is adopted decides, so a later one leaves a recorded lifetime alone, and one without the
+option stops assuming any. Without it, each request spends a renewal, keeps the new renewal token and
+exits with 78.
+
 ## In scripts
 ```sh
 tokenshare ~/.shop run --for 10m ./stock.sh          # The job finds the token in $ACCESS_TOKEN.
@@ -56,7 +62,7 @@ script's own next request may have to wait for it. `--wait 30s` limits the wait 
 |-|-|
 | 2, 65 | The command line, or standard input, is wrong |
 | 69 | The marketplace's tokens are too short for this job |
-| 74, 78 | The folder can't be used, or the renewal command isn't set up |
+| 74, 78 | The folder can't be used, or the setup lacks a working command or `--lifetime` |
 | 75 | Try again later |
 | 77 | Sign in again |
 

@@ -126,10 +126,11 @@ pub fn Folder.read_reply(self, id: AttemptId) -> Reply {
   claim if succeeds and result is not :unclear {
     last io.Folder.read returned contents
       and last tokens.parse_reply(contents) returned reply
-      and result == reply
+      and result == reply.assuming(@setup.lifetime)
   }
 
-  tokens.parse_reply(read_if_present(@files, reply_name(id)) else return :unclear)
+  output = read_if_present(@files, reply_name(id)) else return :unclear
+  tokens.parse_reply(output).assuming(@setup.lifetime)
 }
 
 fn look_up(path: Path) -> io.Folder {

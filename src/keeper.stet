@@ -26,10 +26,14 @@ pub spec fn remembers(login: Login, found: Login) -> Bool {
 }
 
 pub fn sign_in(path: Path, tokens: Tokens, started: Reading) {
+  claim before Login.sign_in(_, given, _) {
+    last folders.read_saved<Setup>(_, _) returned some(setup)
+      and given == tokens.assuming(setup.lifetime)
+  }
+
   // The lifetime counts from when the command started, however long that has waited since.
-  claim before Login.sign_in(_, given, issued_at) {
-    given == tokens
-      and last Folder.now returned now
+  claim before Login.sign_in(_, _, issued_at) {
+    last Folder.now returned now
       and last Reading.age(started) returned waited
       and issued_at == now - waited
       and issued_at <= now
@@ -43,7 +47,7 @@ pub fn sign_in(path: Path, tokens: Tokens, started: Reading) {
   var folder = Folder.open(path)
   var login = folder.login()
   _ = settle(edit folder, edit login)
-  login.sign_in(tokens, issued_at: folder.now() - started.age())
+  login.sign_in(tokens.assuming(folder.setup.lifetime), issued_at: folder.now() - started.age())
   folder.save(login)
 }
 
@@ -145,6 +149,11 @@ fn take_turn(take folder: Folder, job: Job) -> Token? {
     any hand_out(_, login, _) returned none { login.renewal is :ready(_) }
   }
 
+  // Nor is it told that if all that the reply lacked was a lifetime, which only a setup can mend.
+  claim if fails Problem.no_access_token {
+    last Evidence.verdict returned :adopt(tokens) and tokens.access is none
+  }
+
   // A token that the folder had as spent is only sent if its evidence says to try it again.
   claim before Running.send(_, sent, _) {
     not (old folder).login().spent.has(fingerprint(sent)) or last Evidence.verdict returned :retry
@@ -237,6 +246,7 @@ fn why_no_token(verdict: Verdict?, login: Login, job: Job) -> Problem {
   if verdict is some(:lost) { return :renewal_lost }
   if login.access is some(access) and access.is_too_short_for(job.length) { return :job_too_long }
   if login.renewal is :missing { return :signed_out }
+  if verdict is some(:adopt(tokens)) and tokens.lacks_lifetime() { return :no_lifetime }
   if login.access is none { :no_access_token } else { :slow_renewal }
 }
 

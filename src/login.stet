@@ -135,17 +135,19 @@ pub fn Login.reject(edit self, token: Token) -> Bool {
   true
 }
 
-// The access token is the reply's, with the reply's lifetime. If that had none, no older one stays.
+// The access token is the reply's, with the reply's lifetime. Without both, no older one stays.
 spec fn is_recorded(access: Access?, tokens: Tokens, issued_at: Moment) -> Bool {
   grant = tokens.access else return access is none
+  lifetime = grant.lifetime else return access is none
   access is some(recorded)
     and recorded.token == grant.token
-    and recorded.expires_at == issued_at + grant.lifetime
+    and recorded.expires_at == issued_at + lifetime
 }
 
 fn access_from(tokens: Tokens, issued_at: Moment, is_from_renewal: Bool) -> Access? {
   grant = try tokens.access
-  Access { token: grant.token, issued_at, expires_at: issued_at + grant.lifetime, is_from_renewal }
+  lifetime = try grant.lifetime
+  Access { token: grant.token, issued_at, expires_at: issued_at + lifetime, is_from_renewal }
 }
 
 // The rule for handing out a token, in exact arithmetic.

@@ -64,6 +64,7 @@ type Action =
 data SetupOptions {
   timeout: Length = 1m,  // how long to wait for the renewal command
   overlap: Bool,         // old tokens still work after a renewal, so it needn't wait for jobs
+  lifetime: Length?,     // how long a token lasts if its reply has no expires_in
 }
 
 data GetOptions {
@@ -81,7 +82,10 @@ type Length = Duration where it > 0s, "has to be longer than 0s"
 type Patience = Duration where it >= 0s, "can't be negative"
 
 Options is cli.Cli { folder as "FOLDER", action as "COMMAND" }
-SetupOptions is cli.Cli { timeout as "--timeout DURATION" }
+
+SetupOptions is cli.Cli {
+  timeout as "--timeout DURATION", lifetime as "--lifetime DURATION"
+}
 
 GetOptions is cli.Cli {
   length as "--for DURATION", wait as "--wait DURATION", pid as "--pid PID"
@@ -99,6 +103,7 @@ fn set_up(path: Path, program: Str, arguments: [Text], options: SetupOptions) {
     search_path: Env.get("PATH").map(folders => "{folders}"),
     timeout: options.timeout,
     tokens_overlap: options.overlap,
+    lifetime: options.lifetime,
   }
 
   renewer.check_exists(setup)

@@ -425,6 +425,64 @@ test "whatever a sign-in's reply says of its lifetime, its token lasts as told" 
   })
 }
 
+test "a lifetime has to be longer than 0s" {
+  signed_in(() => {
+    saved = read_file("shop/setup.json")
+    expect run_command("shop setup --lifetime={each("0s", "-1m", "soon")} renew").exit_code == 2
+    expect read_file("shop/setup.json") == saved
+  })
+}
+
+test "the setup in force when a reply is adopted gives its lifetime, and no later one changes it" {
+  signed_in(() => {
+    _ = set_up_for(:absent, each(none, 600, 7200))
+    kill_during_renewal(:slow)
+    (id, _) = saved_attempt()
+    wait(1m)
+    write_file("shop/renewal-{id}.reply", without_lifetime("1"))
+    seconds = set_up_for(:absent, each(none, 1800))
+
+    // The lifetime counts from the start of the renewal.
+    left = seconds.map(whole => whole - 61)
+    expect_lifetime(left)
+    _ = set_up_for(:absent, each(none, 600, 7200))
+    expect_lifetime(left)
+  })
+}
+
+test "a reply with just an access token is left as it is until a setup gives its lifetime" {
+  signed_in(() => {
+    wait(30m)
+    Market.behavior = :prints(`{"access_token":"access-1"}`)
+    expect run_command("shop get --for 45m") == refuses(:renewal_lost)
+    expect run_command("shop get --for 1m") == gives_and_warns("access-0")
+    expect run_command("shop setup --lifetime 1h renew") == CommandResult {}
+    expect run_command("shop get --for 45m") == gives_and_warns("access-1")
+  })
+}
+
+test "a reply with no lifetime and a spent renewal token asks for a sign-in" {
+  signed_in(() => {
+    wait(1h)
+    Market.behavior = :prints(without_lifetime("0"))
+    expect run_command("shop get --for 1m") == refuses(:signed_out)
+  })
+}
+
+test "a setup that an earlier version saved still works, and assumes no lifetime" {
+  signed_in(() => {
+    write_file(
+      "shop/setup.json",
+      `{"program":"renew","arguments":[],"working_folder":"/","timeout":60,"tokens_overlap":false}`,
+    )
+    wait(1h)
+    expect run_command("shop get --for 1m") == gives("access-1")
+    wait(1h)
+    Market.behavior = :prints(without_lifetime("2"))
+    expect run_command("shop get --for 1m") == refuses(:no_lifetime)
+  })
+}
+
 test "a command that can't start spends nothing" {
   signed_in(() => {
     wait(1h)

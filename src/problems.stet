@@ -17,5 +17,6 @@ pub table Problem | exit_code: u8 | message: Str {
   renewal_lost    | 77            | "sign in again: a renewal left no usable reply (see renewal-*)"
   not_set_up      | 78            | "the folder has no renewal command yet: run `setup`"
   cannot_start    | 78            | "the renewal command is missing or can't be run: mend it, or run `setup`"
+  no_lifetime     | 78            | "the renewal's reply had no expires_in: run `setup` with --lifetime"
   signed_out      | 77            | "sign in again: there's no renewal token"
 }

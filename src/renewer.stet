@@ -18,6 +18,7 @@ pub data Setup {
   search_path: Text?,
   timeout: time.Seconds,
   tokens_overlap: Bool,  // A renewal leaves the old access token working, so jobs needn't hold it.
+  lifetime: time.Seconds? = none,  // How long a token lasts if its reply doesn't say.
 }
 
 pub Setup is Json { is_saved = true }

@@ -13,16 +13,44 @@ fn is_token(text: Str) -> Bool {
 // Stands for a token that's no longer kept. A collision could only have a fresh token refused.
 pub fn fingerprint(token: Token) -> Text { codec.hex(sha256.sha256(token)[..16]) }
 
-pub data Grant { token: Token, lifetime: Duration }
+// The lifetime is none if the reply leaves it out, as OAuth allows.
+pub data Grant { token: Token, lifetime: Duration? }
 
 // Either part may be missing. A renewal token is too precious to drop because of a flaw in the
 // rest of its reply.
 pub data Tokens { access: Grant?, renewal: Token? }
 
+pub fn Tokens.lacks_lifetime(self) -> Bool { @access is some(grant) and grant.lifetime is none }
+
+// Returns the tokens as if their reply had given this lifetime, unless it gave its own.
+pub fn Tokens.assuming(self, lifetime: Duration?) -> Tokens {
+  claim result.renewal == @renewal and result.access?.token == @access?.token
+  claim if @lacks_lifetime() { result.access?.lifetime == lifetime } else { result == self }
+
+  grant = @access else return self
+  Tokens { ..self, access: Grant { ..grant, lifetime: grant.lifetime else lifetime } }
+}
+
 pub type Reply =
   | tokens(Tokens)
   | not_sent  // The renewal command says that the marketplace never got the renewal token.
   | unclear   // It's empty, cut short, an error or anything else.
+
+// An access token with no lifetime can't be handed out, so by itself it's nothing to adopt.
+pub fn Reply.assuming(self, lifetime: Duration?) -> Reply {
+  claim (result is :not_sent) == (self is :not_sent)
+  claim if result is :tokens(tokens) {
+    self is :tokens(given) and tokens == given.assuming(lifetime)
+  }
+
+  claim if self is :tokens(given) and result is :unclear {
+    given.renewal is none and given.lacks_lifetime() and lifetime is none
+  }
+
+  :tokens(given) = self else return self
+  tokens = given.assuming(lifetime)
+  if tokens.renewal is none and tokens.lacks_lifetime() { :unclear } else { :tokens(tokens) }
+}
 
 // Reads an OAuth token reply (RFC 6749, section 5.1), or `{"not_sent": true}`.
 pub fn parse_reply(bytes: [u8]) -> Reply {
@@ -61,10 +89,10 @@ fn says_not_sent(bytes: [u8]) -> Bool {
 }
 
 fn read_grant(reply: json.Node) -> Grant? {
-  Grant {
-    token: try read_token(reply.at("access_token")),
-    lifetime: try read_lifetime(reply.at("expires_in")),
-  }
+  token = try read_token(reply.at("access_token"))
+  expires_in = reply.at("expires_in")
+  if not expires_in.has_value() { return Grant { token, lifetime: none } }
+  Grant { token, lifetime: try read_lifetime(expires_in) }
 }
 
 fn read_token(field: json.Node) -> Token? { Token.of(try field.as_text()) }

@@ -16,9 +16,14 @@ test "the lifetime may be quoted or have a fraction" {
 }
 
 test "the renewal token is kept when the lifetime is unusable" {
-  seconds = each("0", "-5", "null", "1e300", `"soon"`, `"NaN"`, `"inf"`)
+  seconds = each("0", "-5", "1e300", `"soon"`, `"NaN"`, `"inf"`)
   expect parse_reply(whole.replace("3600", seconds))
     == :tokens(Tokens { access: none, renewal: "r" })
+}
+
+test "a lifetime that's absent or null is left for the setup to give" {
+  expect parse_reply(whole.replace(`"expires_in":3600,`, each("", `"expires_in":null,`)))
+    == :tokens(Tokens { access: Grant { token: "a", lifetime: none }, renewal: "r" })
 }
 
 test "a token is one line of printable ASCII" {
@@ -29,11 +34,11 @@ test "a token is one line of printable ASCII" {
 test "only a plain statement shows that nothing was sent" {
   expect parse_reply(`{"not_sent":true,"why":"no network"}`) == :not_sent
   expect parse_reply(`{"not_sent":true,"refresh_token":"r"}`) is :tokens(_)
+  expect parse_reply(`{"not_sent":true,"access_token":"a"}`).assuming(none) == :unclear
   expect parse_reply(
     each(
       `{"not_sent":false}`,
       `{"not_sent":"true"}`,
-      `{"not_sent":true,"access_token":"a"}`,
       `{"not_sent":true,"refresh_token":""}`,
       `{"not_sent":false,"not_sent":true}`,
       `{"not_sent":true,"access_token":"a","access_token":null}`,
