@@ -8,9 +8,6 @@
   the helper has died.
 - **Does an error from the marketplace, such as a 429 or a 503, spend the token?** We assume that it
   may, and ask for a sign-in. A command that knows better can print `{"not_sent": true}` instead.
-- **How old may a sign-in's reply be?** Its lifetime counts from the `sign-in` command, so a file that
-  was saved 50 minutes ago gives jobs a token that ends 50 minutes before they expect. We could drop a
-  sign-in's access token, at the cost of one renewal.
 - **Should a helper that's suspended in mid-renewal hold up everyone?** After Ctrl-Z it keeps the lock,
   so every other command waits, even `status`, and even if the reply has come. Resuming or killing it
   clears that. It could let go of the lock while the command runs.
@@ -34,8 +31,8 @@
    reply doesn't say.
 
 ## Other rules
-- A token's lifetime counts from the start of its renewal, or of the `sign-in` command. A job's time
-  counts from when its hold is recorded.
+- A renewed token's lifetime counts from the start of its renewal. A job's time counts from when its
+  hold is recorded.
 - Setting the date back doesn't lengthen a lifetime or a hold. Setting it forward shortens both.
 - While a script waits to renew, a new job gets the old token only if it will end by the time the
   others do. Otherwise it waits for the new token.

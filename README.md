@@ -32,6 +32,10 @@ tokenshare ~/.shop setup ./renew.sh https://market.example/oauth/token
 tokenshare ~/.shop sign-in < reply.json
 ```
 
+If that's a regular file, the token's lifetime counts from the file's modification time or the start
+of `sign-in`, whichever is earlier. If no time is left, the sign-in still succeeds, and the first job
+renews. Other input counts from the start of `sign-in`, so **a piped or copied reply has to be fresh.**
+
 Options go before the command. `--timeout 2m` changes how long it's given, from a minute. If old
 access tokens keep working after a renewal, `--overlap` lets a renewal go ahead while jobs run. You
 can run `setup` again without losing the login.

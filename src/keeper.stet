@@ -25,18 +25,24 @@ pub spec fn remembers(login: Login, found: Login) -> Bool {
   }
 }
 
-pub fn sign_in(path: Path, tokens: Tokens, started: Reading) {
+// `modified` is the date of the file that the reply came from, if it came from one.
+pub fn sign_in(path: Path, tokens: Tokens, started: Reading, modified: Moment?) {
   claim before Login.sign_in(_, given, _) {
     last folders.read_saved<Setup>(_, _) returned some(setup)
       and given == tokens.assuming(setup.lifetime)
   }
 
-  // The lifetime counts from when the command started, however long that has waited since.
+  // The lifetime counts from when the command started, however long that has waited since, or from
+  // the file's date if that's earlier.
   claim before Login.sign_in(_, _, issued_at) {
     last Folder.now returned now
       and last Reading.age(started) returned waited
-      and issued_at == now - waited
       and issued_at <= now
+      and if modified is some(date) and date < started.date {
+        issued_at == now - waited - (started.date - date)
+      } else {
+        issued_at == now - waited
+      }
   }
 
   claim if succeeds {
@@ -47,7 +53,11 @@ pub fn sign_in(path: Path, tokens: Tokens, started: Reading) {
   var folder = Folder.open(path)
   var login = folder.login()
   _ = settle(edit folder, edit login)
-  login.sign_in(tokens.assuming(folder.setup.lifetime), issued_at: folder.now() - started.age())
+
+  // The folder's time may be ahead of the date, so the file's date only tells us an age.
+  age_at_start = if modified is some(date) { max(started.date - date, 0s) } else { 0s }
+  issued_at = folder.now() - started.age() - age_at_start
+  login.sign_in(tokens.assuming(folder.setup.lifetime), issued_at)
   folder.save(login)
 }
 

@@ -111,15 +111,27 @@ fn set_up(path: Path, program: Str, arguments: [Text], options: SetupOptions) {
 }
 
 fn sign_in(path: Path) {
-  claim before io.read_stdin(_) { timeline.start called }
-  claim before keeper.sign_in(_, _, started) {
-    timeline.start.calls.size == 1 and timeline.start returned started
+  // Both times are taken before the input is read, so a file that's rewritten can't seem newer.
+  claim before io.read_stdin(_) { timeline.start called and input_modified called }
+  claim before keeper.sign_in(_, _, started, modified) {
+    timeline.start.calls.size == 1
+      and timeline.start returned started
+      and input_modified.calls.size == 1
+      and input_modified returned modified
   }
 
   // In `curl … | tokenshare … sign-in`, the token may be issued at any time from now on.
   started = timeline.start()
+  modified = input_modified()
   :tokens(given) = tokens.parse_reply(io.read_stdin()) else fail Problem.not_a_reply
-  keeper.sign_in(path, given, started)
+  keeper.sign_in(path, given, started, modified)
+}
+
+// Returns when standard input was last modified, or none if it isn't a regular file.
+fn input_modified() -> Moment? {
+  // `stat_file` needs no /proc, but misses a file that's partly read or is open for writing too.
+  stat = if Stdin.stat_file() is :ok(found) { found } else { try io.stat("/proc/self/fd/0") }
+  if stat.kind is :file { stat.modified.moment() } else { none }
 }
 
 // The token was obtained for the job that the script declared.

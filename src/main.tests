@@ -517,6 +517,23 @@ test "a sign-in's token ages while the command waits for its input" {
   })
 }
 
+test "a sign-in's file is as old as the date says, even if that was once set back" {
+  signed_in(() => {
+    move_clock(each(0s, -24h))
+    expect run_command("shop get --for 1s") == gives("access-0")
+
+    // A simulated command's input is a pipe, so this stands for the file that /proc would show.
+    write_file("/proc/self/fd/0", reply("fresh"))
+    wait(30m)
+    helper = start_command("shop sign-in")
+    wait(20m)
+    helper.type_text(reply("fresh"))
+    helper.close_input()
+    expect helper.wait_for_exit(1s) == 0
+    expect_lifetime(600)
+  })
+}
+
 // Starts a renewal, and kills the helper a second later. The renewal command runs on.
 fn kill_during_renewal(conduct: market.Conduct) {
   wait(1h)
