@@ -831,6 +831,30 @@ test "new jobs go ahead of a waiting renewal only if they don't put it off" {
   })
 }
 
+// The token has 20 minutes left and no holds, and a helper that waits to renew it is suspended.
+fn suspend_waiter() {
+  waiter = start_waiter()
+
+  // With the lock held here, the waiter can't be stopped in the middle of a turn.
+  lock = io.lock("shop/") catch _ { panic("the waiter lets go between turns") }
+  waiter.signal(:stop)
+  _ = take lock
+  wait(10m)
+  expect run_command("shop status").stdout.contains("s, 1 waiting to renew it")
+}
+
+test "a missing command only stops the jobs that need a renewal, even if another waits for one" {
+  signed_in(() => {
+    suspend_waiter()
+    Exec.only_scripts = true
+    expect run_command("shop get --for 10s") == gives("access-0")
+    expect run_command("shop get --for 30m") == refuses(:cannot_start)
+    expect Market.spent.is_empty()
+    Exec.only_scripts = false
+    expect run_command("shop get --for 30m") == gives("access-1")
+  })
+}
+
 test "two jobs that wait to renew don't keep writing to the disk" {
   signed_in(() => {
     wait(30m)
