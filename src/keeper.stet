@@ -140,6 +140,13 @@ fn take_turn(take folder: Folder, job: Job) -> Token? {
   claim before renew(_, _) { last Login.next_step returned :renew }
   claim renew.calls.size <= 1
 
+  // Unless a renewal is overdue, a job is only refused if the token doesn't cover it.
+  claim if fails Problem and not fails Problem.renewal_overdue {
+    last Folder.now returned now
+      and ((any Login.next_step(login, _, _) returned :refuse(_) { not login.serves(job, now) })
+        or any hand_out(_, login, _) returned none { not login.serves(job, now) })
+  }
+
   // A renewal only costs a sign-in on the latest verdict about it.
   claim if fails Problem.renewal_lost { last Evidence.verdict returned :lost }
   claim if fails Problem.renewal_overdue { last Evidence.verdict returned :overdue }

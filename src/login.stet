@@ -155,6 +155,10 @@ pub spec fn lasts(access: Access, length: Duration, now: Moment) -> Bool {
   now.micros() + length.micros() <= access.expires_at.micros()
 }
 
+pub spec fn Login.serves(self, job: Job, now: Moment) -> Bool {
+  @access is some(access) and lasts(access, job.length, now)
+}
+
 pub fn Access.covers(self, length: Duration, now: Moment) -> Bool { length <= @expires_at - now }
 
 pub fn Access.is_too_short_for(self, length: Duration) -> Bool {

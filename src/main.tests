@@ -855,6 +855,29 @@ test "a missing command only stops the jobs that need a renewal, even if another
   })
 }
 
+type Mishap = missing_command | broken_command | offline | moved_folder
+
+test "whatever keeps a waiter's renewal from being sent, a job that the token covers gets it" {
+  set_time_limit(120s)
+  signed_in(() => {
+    set_up_stranger()
+    suspend_waiter()
+    lock = io.lock("shop/") catch _ { panic("nobody has the lock") }
+    job = start_command("shop get --for 19m")
+    wait(1s)
+    match each(Mishap.all) {
+      :missing_command => Exec.only_scripts = true
+      :broken_command => Market.behavior = :broken
+      :offline => Market.behavior = :offline
+      :moved_folder => swap_folders()
+    }
+
+    _ = take lock
+    expect job.wait_for_exit(1m) == 0 and job.stdout() == "access-0\n" and job.stderr() == ""
+    expect Market.spent.is_empty()
+  })
+}
+
 test "two jobs that wait to renew don't keep writing to the disk" {
   signed_in(() => {
     wait(30m)
