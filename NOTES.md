@@ -36,6 +36,8 @@
 - Setting the date back doesn't lengthen a lifetime or a hold. Setting it forward shortens both.
 - While a script waits to renew, a new job gets the old token only if it will end by the time the
   others do. Otherwise it waits for the new token.
+- Once the holds have ended, any job tries the renewal that another is waiting for. If that can't
+  start or isn't sent, the job still gets the old token if that covers it.
 - A job that's as long as a renewed token's whole lifetime is refused, with no renewal until that
   token expires. A shorter one that the new token doesn't cover, because the renewal took so long, is
   told to try again.

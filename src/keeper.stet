@@ -211,7 +211,11 @@ fn take_turn(take folder: Folder, job: Job) -> Token? {
     }
     :refuse(problem) => fail problem
     :renew => {
-      verdict = renew(edit folder, edit login)
+      verdict = renew(edit folder, edit login) catch Problem(problem) {
+        // The renewal never began. If it was on a waiter's behalf, the token may still do for us.
+        return hand_out(edit folder, login, job) else fail problem
+      }
+
       if is_unanswered(verdict) { return none }
       hand_out(edit folder, login, job) else fail why_no_token(verdict, login, job)
     }
@@ -302,6 +306,8 @@ fn hand_out(edit folder: Folder, login: Login, job: Job) -> Token? {
 // The command is started before the token is marked as spent, so one that can't start costs
 // nothing. It's given the token only once that mark is on the disk.
 fn renew(edit folder: Folder, edit login: Login) -> Verdict? {
+  claim if fails Problem { Running.send never called and identical(login, old login) }
+
   // The token only counts as unread if the one that was sent came back out of the pipe.
   claim before settle(_, _, was_taken_back) {
     last Running.send(_, sent, _) returned _

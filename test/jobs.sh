@@ -64,6 +64,12 @@ wait_until grep -q "\"pid\":$waiter," shop/login.json
 flock shop sh -c 'kill -s STOP "$0"; sleep 0.2' "$waiter"
 expect_exit 75 shop get --for 2m --wait 0s
 kill "$job"
+
+# Nor does it if the renewal command has gone missing.
+mv renew elsewhere
+expect_equal "$(shop get --for 1s --wait 20s)" access-0
+expect_exit 78 shop get --for 20m --wait 20s
+mv elsewhere renew
 expect_equal "$(shop get --for 2m --wait 20s)" access-1
 kill -s CONT "$waiter"
 wait "$waiter"
