@@ -61,6 +61,27 @@ expect_exit 77 shop get --for 1m
 expect_exit 77 shop get --for 1m
 expect_equal "$(cat spent)" renewal-0
 
+echo "a marketplace whose replies come with text around them, and mostly have no lifetime"
+rm -rf shop
+cat > terse.sh <<'END'
+read -r token
+case $token in
+  r0) echo '{"access_token":"a1","refresh_token":"r1"}' ;;
+  r1) printf 'renewing\n{\n  "access_token": "a2",\n  "refresh_token": "r2",\n  "shop": {"id": 7}\n}200' ;;
+  r2) printf 'HTTP/1.1 200 OK\r\n\r\n{"access_token":"a3","refresh_token":"r3","expires_in":3600}\ndone\n' ;;
+  *) echo '{"error":"invalid_grant"}' ;;
+esac
+END
+shop setup sh terse.sh
+printf 'HTTP/1.1 200 OK\r\n\r\n{"access_token":"a0","refresh_token":"r0"}\n200\n' | shop sign-in
+expect_exit 78 shop get --for 1m
+grep -q -e --lifetime err || fail "the message doesn't name --lifetime: $(cat err)"
+shop setup --lifetime 30m sh terse.sh
+expect_equal "$(shop get --for 20m)" a2
+expect_exit 69 shop get --for 30m
+expect_equal "$(echo a2 | shop rejected)" dropped
+expect_equal "$(shop get --for 45m)" a3
+
 echo "a command that dies with the token calls for a sign-in"
 sign_in 1
 shop setup sh -c 'cat >> spent; kill -s KILL $$'
