@@ -1,22 +1,7 @@
 # Notes
 
 ## Open questions
-- **Does a renewal cancel the access token that it replaces?** The spec doesn't say. We assume that it
-  does, so a renewal waits for the jobs that hold the token, unless the setup has `--overlap`.
-- **What does the supplied command look like?** The spec doesn't say. It reads the renewal token on
-  standard input, and prints an OAuth token reply. Its exit code is ignored, since that isn't saved if
-  the helper has died.
-- **Does an error from the marketplace, such as a 429 or a 503, spend the token?** We assume that it
-  may, and ask for a sign-in. A command that knows better can print `{"not_sent": true}` instead.
-- **Should a helper that's suspended in mid-renewal hold up everyone?** After Ctrl-Z it keeps the lock,
-  so every other command waits, even `status`, and even if the reply has come. Resuming or killing it
-  clears that. It could let go of the lock while the command runs.
-- **Should a job that asks again keep its hold if it's refused?** It loses it, so that two such jobs
-  can't wait for each other. One that goes on with its old token after exit code 75 may have it renewed
-  away.
-- **Should a folder be refused if others can write in one above it?** It isn't, since that would refuse
-  some ordinary shared setups. Someone who swaps it out and back just as a renewal command starts
-  could get that renewal's reply.
+None.
 
 ## Rules that must always hold
 1. A renewal token that may have been spent is never sent again, whatever is killed or loses power.
@@ -31,6 +16,9 @@
    reply doesn't say.
 
 ## Other rules
+- The renewal command's exit code is ignored, since that isn't saved if the helper has died.
+- Any error from the marketplace, even a 429 or a 503, may have spent the token, so it calls for a
+  sign-in. A command that knows better can print `{"not_sent": true}` instead.
 - A renewed token's lifetime counts from the start of its renewal. A job's time counts from when its
   hold is recorded.
 - Setting the date back doesn't lengthen a lifetime or a hold. Setting it forward shortens both.
@@ -40,7 +28,7 @@
   start or isn't sent, the job still gets the old token if that covers it.
 - A job that's as long as a renewed token's whole lifetime is refused, with no renewal until that
   token expires. A shorter one that the new token doesn't cover, because the renewal took so long, is
-  told to try again.
+  told to try again. An assumed lifetime counts here too, even if `--lifetime` has since been raised.
 - `rejected` prints `dropped` or `not current`, and exits with 0 either way. The next job renews.
   Tokens are compared by their text, so one that the marketplace issues again is current again.
 - A reply without a usable access token still gives its renewal token, and a sign-in needs only that.
@@ -63,8 +51,9 @@
 - Under `--overlap` no holds are recorded, so a setup without it only protects the jobs that follow.
 - The renewal command gets the working folder and PATH of `setup`, and the other variables of
   whichever script renews.
-- A folder that's another user's, or is open to others, is refused. A command keeps to the folder that
-  it began in, even if that's moved, but it won't start a renewal once the path leads elsewhere.
+- A folder that's another user's, or is open to others, is refused, but those above it are trusted. A
+  command keeps to the folder that it began in, even if that's moved, but it won't start a renewal once
+  the path leads elsewhere.
 - Processes are looked up in /proc. A job from another container or an earlier boot may not be found
   there, and then holds the token for all of its declared time. Such a renewal command is taken to run
   at least until its timeout.

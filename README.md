@@ -36,9 +36,9 @@ If that's a regular file, the token's lifetime counts from the file's modificati
 of `sign-in`, whichever is earlier. If no time is left, the sign-in still succeeds, and the first job
 renews. Other input counts from the start of `sign-in`, so **a piped or copied reply has to be fresh.**
 
-Options go before the command. `--timeout 2m` changes how long it's given, from a minute. If old
-access tokens keep working after a renewal, `--overlap` lets a renewal go ahead while jobs run. You
-can run `setup` again without losing the login.
+Options go before the renewal command. `--timeout 2m` changes how long it's given, from a minute. A
+renewal is taken to cancel the old access token. If that keeps working, `--overlap` lets a renewal go
+ahead while jobs run. You can run `setup` again without losing the login.
 
 If the marketplace's replies have no `expires_in`, or a null one, `--lifetime 30m` says how long their
 tokens last, for renewals and sign-ins alike. A reply's own lifetime always wins. The setup in force
@@ -61,6 +61,14 @@ tokenshare ~/.shop status
 A job *holds* its token for the time that it declared, and a renewal waits for every hold. With `run`
 or `--pid`, the hold also ends when that process does, or asks again. Without either, even the
 script's own next request may have to wait for it. `--wait 30s` limits the wait for other scripts.
+
+A job that asks again gives up its hold, even if it's then told to try again, so that two such jobs
+can't wait for each other. Don't go on with the old token after that, since it may be renewed away.
+
+A tokenshare that's suspended while it has the folder locked, as by Ctrl-Z in mid-renewal, holds up
+every other command, even `status`. To clear that, find it in state T with `ps -C tokenshare -o
+pid,stat,args`, and resume it with `fg` or `kill -CONT`, or end it with `kill -KILL`. The next script
+then acts on the evidence, as below.
 
 | Exit code | Meaning |
 |-|-|
@@ -100,30 +108,38 @@ with or any since.
 2. **An old complaint does nothing.** A complaint about any token but the current one changes nothing
    in the login, and `rejected` never starts the renewal command.
 3. **A token covers its job.** The token that `get` prints, or that `run` makes its variable from, has
-   a recorded lifetime that covers `--for`, as of the last look at the clock. That lifetime is the one
-   that was read from the reply, counted from before the renewal token was sent, or from before
-   `sign-in` read its input.
+   a recorded lifetime that covers `--for`, as of the last look at the clock. Once the login
+   has been read, a job is only refused if the token has been found not to cover it, a renewal is
+   overdue, a file operation fails or `--wait` runs out.
 4. **A job keeps its token.** Unless tokens overlap, its hold is saved before it gets the token.
    `get` and `run` neither renew over a saved hold nor drop it, unless its time is up, its process is
    found to have ended or is asking again, or they've just adopted a newer reply. A process is only
    found to have ended if process 1 has the same start time as before, and its own pid is gone or has
    another start time. A new job is never chosen to put off a renewal that's recorded as waiting.
 5. **A sign-in is the last resort.** The reply is read after the command and the clock have been
-   looked at. If tokens are read from it, they're adopted and saved, and a token that's shown to be
-   unsent is made ready again. `get`, `run` and `status` only ask for a sign-in if there's no renewal
-   token, or the attempt has neither of those to show and its command has ended or is overdue.
+   looked at. If a renewal token, or an access token with a lifetime, is read from it, that's adopted
+   and saved, and a token that's shown to be unsent is made ready again. `get`, `run` and `status` only
+   ask for a sign-in if there's no renewal token, or the attempt has neither of those to show and its
+   command has ended or is overdue.
 6. **The folder is private.** It's only locked, and its login and setup only read, once the folder
    that was opened has been seen to be this user's and closed to others. A new folder is private, and
    a new file is saved with mode 600, apart from what the renewal command prints or does, or a job does.
+7. **A lifetime isn't stretched.** It's recorded as the one that was read from the reply, or as the
+   setup's if the reply was read as giving none. It counts from before the renewal token was sent. For
+   `sign-in`, it counts from before the input was read, or from the date that was found for its file
+   if that's earlier.
 
-Exit code 69 is only given to a job that's as long as the token's whole recorded lifetime.
+Exit code 69 is only given to a job that's as long as the token's whole recorded lifetime. `not_sent`
+only counts if the command's whole output parsed as JSON.
 
 ## What's only tested
 The proofs stop at the system, the libraries and the parsing:
 - That the lock keeps other scripts out, that a save survives a crash, and that the next command reads
   back what was saved.
 - That a command keeps to its folder if that's moved or swapped, and looks at the right attempt's files.
-- Reading the command line and replies, and the fingerprints by which spent tokens are known.
+- Reading the command line and replies, and the fingerprints by which spent tokens are known. That
+  includes finding a reply among other text, and telling a missing `expires_in` from an unusable one.
+- That `--lifetime` is saved and read back, and finding the date of a sign-in's file.
 - Emptying the pipe, reading the clocks and a process's start time, seeing who has a reply open, and
   putting off signals.
 - The files' modes, passing the variable to a job, and keeping tokens out of messages and arguments.
@@ -139,7 +155,7 @@ its next renewal token is on record as spent.
 **Neither proved nor tested:** tokenshare has to trust that
 - your command sends a token once and tells the truth
 - nobody restores the folder from a backup, or uses a copy of the login elsewhere
-- no other user can swap the folder out and back just as a renewal starts, by writing in one above it
+- no other user writes in the folders above the login's, to swap it out and back as a renewal starts
 - the date isn't set back across a reboot, when nothing else shows how long the machine was off
 - containers that share the folder differ in the start time of process 1, and don't both hide it
 - they agree on the time since boot, or else tokens and holds end early

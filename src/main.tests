@@ -553,6 +553,19 @@ test "the reply to a killed helper is adopted, whether or not it has come yet" {
   })
 }
 
+test "a helper that's suspended in mid-renewal holds up the others until it's resumed or killed" {
+  signed_in(() => {
+    wait(1h)
+    Market.behavior = :slow
+    helper = start_command("shop get --for 1m")
+    wait(1s)
+    helper.signal(:stop)
+    expect run_command("shop get --for 1m --wait 2m") == refuses(:busy)
+    helper.signal(each(:cont, :kill))
+    expect run_command("shop get --for 1m --wait 2m") == gives("access-1")
+  })
+}
+
 test "an adopted token's lifetime counts from its renewal" {
   signed_in(() => {
     kill_during_renewal(:slow)
@@ -983,6 +996,16 @@ test "a hold ends with its process, even if the pid is reused" {
     hold_as_process()
     _ = Machine.processes.swap_remove(70)
     if each(false, true) { list_process(70, start_time: 900) }
+    expect run_command("shop get --for 45m --wait 0s") == gives("access-1")
+  })
+}
+
+test "a job that asks again gives up its hold, even if it's told to try again" {
+  signed_in(() => {
+    hold_as_process()
+    expect run_command("shop get --for 1m") == gives("access-0")
+    expect run_command("shop get --for 45m --wait 0s --pid 70") == refuses(:busy)
+    wait(1m)
     expect run_command("shop get --for 45m --wait 0s") == gives("access-1")
   })
 }
