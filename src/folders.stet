@@ -129,6 +129,11 @@ pub fn Folder.read_reply(self, id: AttemptId) -> Reply {
       and result == reply.assuming(@setup.lifetime)
   }
 
+  // Nor is a reply that was read passed over.
+  claim if succeeds and last tokens.parse_reply returned reply {
+    result == reply.assuming(@setup.lifetime)
+  }
+
   output = read_if_present(@files, reply_name(id)) else return :unclear
   tokens.parse_reply(output).assuming(@setup.lifetime)
 }
