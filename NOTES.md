@@ -8,12 +8,17 @@ None.
 2. A complaint about a token that has been replaced never causes another renewal.
 3. A script only gets a token whose recorded lifetime covers the job that it declared.
 4. A token isn't renewed from under a job that's still within the time that it declared, unless that
-   job has asked again, the token has been rejected or replaced by a sign-in, or tokens overlap.
+   job has asked again, the token has been dropped or replaced by a sign-in, or tokens overlap.
 5. Nobody is asked to sign in again while the saved evidence has a reply to adopt, or shows that the
    renewal token was never sent.
 6. Other users of the machine can't read the tokens.
 7. A token is never recorded as lasting longer than its reply says, or than `--lifetime` where the
    reply doesn't say.
+8. A renewal never begins sooner than the pace after one that may have reached the marketplace,
+   whatever is killed or loses power.
+9. A complaint never takes away an unexpired token while the pace forbids its renewal.
+10. Without `--pace`, earlier renewals and dropped tokens hold up no job and no complaint. A folder
+    from before the option works on.
 
 ## Other rules
 - The renewal command's exit code is ignored, since that isn't saved if the helper has died.
@@ -21,16 +26,28 @@ None.
   sign-in. A command that knows better can print `{"not_sent": true}` instead.
 - A renewed token's lifetime counts from the start of its renewal. A job's time counts from when its
   hold is recorded.
-- Setting the date back doesn't lengthen a lifetime or a hold. Setting it forward shortens both.
+- Setting the date back doesn't lengthen a lifetime, a hold, the pace or a grace. Setting it forward
+  shortens them all.
 - While a script waits to renew, a new job gets the old token only if it will end by the time the
-  others do. Otherwise it waits for the new token.
-- Once the holds have ended, any job tries the renewal that another is waiting for. If that can't
-  start or isn't sent, the job still gets the old token if that covers it.
+  holds and the pace are both over. Otherwise it waits for the new token.
+- Once they're over, any job tries the renewal that another is waiting for. If that can't start or
+  isn't sent, the job still gets the old token if that covers it.
+- With both `--overlap` and `--pace`, a job that the token covers neither waits nor renews for another.
+- A renewal starts when its token is marked as spent, which is after its command is started and before
+  that gets the token. It counts for the pace until it's shown to be unsent. One that a sign-in gave
+  up on counts for good, whatever its command says later.
+- When `--wait` runs out, the message names `--pace` if that forbids the renewal that the job was
+  waiting for, even if holds do too, or the renewal is another's. It doesn't if the job was waiting
+  for a renewal that's under way, or never got the folder's lock.
 - A job that's as long as a renewed token's whole lifetime is refused, with no renewal until that
   token expires. A shorter one that the new token doesn't cover, because the renewal took so long, is
   told to try again. An assumed lifetime counts here too, even if `--lifetime` has since been raised.
-- `rejected` prints `dropped` or `not current`, and exits with 0 either way. The next job renews.
-  Tokens are compared by their text, so one that the marketplace issues again is current again.
+- `rejected` exits with 0 for `dropped` or `not current`, and with 75 for `kept`. After a drop, the next
+  job renews. Tokens are compared by their text, so one that's issued again is current again.
+- The seconds that come with `kept` run to the end of the grace or the token's expiry, whichever is
+  first. Like all of the pace's seconds, they're rounded up.
+- A renewal that finds no access token to replace leaves the count of dropped tokens alone, even if
+  that's because the last reply had none. The count goes on past 4, though the grace stops growing.
 - A reply without a usable access token still gives its renewal token, and a sign-in needs only that.
   A reply whose renewal token is missing or already spent still gives its access token.
 - An `expires_in` that's there but unusable, such as 0, makes the access token unusable, whatever
@@ -56,6 +73,6 @@ None.
   the path leads elsewhere.
 - Processes are looked up in /proc. A job from another container or an earlier boot may not be found
   there, and then holds the token for all of its declared time. Such a renewal command is taken to run
-  at least until its timeout.
+  at least until its timeout, and such a waiting script to wait until the token is replaced.
 - A fingerprint of each spent token is kept for good, which is 300 KB a year at one renewal
   an hour.
