@@ -65,11 +65,11 @@ pub fn sign_in(path: Path, tokens: Tokens, started: Reading, modified: Moment?) 
 pub fn reject(path: Path, token: Token) -> Bool {
   claim never uses renewer.start
   claim if succeeds {
-    last Login.reject(_, token) returned was_current and result == was_current
+    last Login.reject(_, token, _) returned was_current and result == was_current
   }
 
   // A complaint about another token saves nothing, and one about this token is saved.
-  claim after Login.reject(_, _) returned false { Folder.save never called }
+  claim after Login.reject(_, _, _) returned false { Folder.save never called }
   claim if succeeds and result {
     last Folder.save(_, saved) returned _ and saved.access is none
   }
@@ -77,7 +77,7 @@ pub fn reject(path: Path, token: Token) -> Bool {
   var folder = Folder.open(path)
   var login = folder.login()
   _ = settle(edit folder, edit login)
-  was_current = login.reject(token)
+  was_current = login.reject(token, folder.now())
   if was_current { folder.save(login) }
   was_current
 }
@@ -93,7 +93,7 @@ pub fn status(path: Path) -> Status {
   var login = folder.login()
   verdict = settle(edit folder, edit login)
   release_finished(edit login, asking: none)
-  Status { login, verdict, now: folder.now() }
+  Status { login, verdict, pace: folder.setup.pace, now: folder.now() }
 }
 
 // The token's recorded lifetime covers the job, as of the latest look at the clock.

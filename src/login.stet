@@ -36,6 +36,10 @@ pub type Login {
   pub readonly access: Access? = none,
   pub readonly renewal: Renewal = :missing,
   pub readonly spent: Set<Text> = Set(),  // The fingerprint of each token that may have been spent.
+
+  // When the last renewal began that has been adopted, or given up on by a sign-in.
+  pub readonly renewed_at: Moment? = none,
+  pub readonly dropped_in_a_row: Size = 0,
 }
   // The token that's next to be sent has never been spent.
   claim if @renewal is :ready(token) { not @spent.has(fingerprint(token)) }
@@ -54,6 +58,18 @@ pub Login is Json
 
 pub fn Login.new() -> Login { Login {} }
 
+// When the latest renewal began that may have sent its token. An attempt counts from the moment
+// that it's recorded, and leaves no trace if it's found to be unsent.
+pub fn Login.latest_renewal(self) -> Moment? {
+  if @renewal is :sent(attempt) { attempt.started_at } else { @renewed_at }
+}
+
+// How much is left of a period that starts with the latest renewal. It's 0s if either is missing.
+pub fn Login.left_of(self, period: Duration?, now: Moment) -> Duration {
+  (some(length), some(began)) = (period, @latest_renewal()) else return 0s
+  max(length - (now - began), 0s)
+}
+
 pub fn Login.sign_in(edit self, tokens: Tokens, issued_at: Moment) {
   claim succeeds == (tokens.renewal is some(next) and not (old @spent).has(fingerprint(next)))
   claim if succeeds and tokens.renewal is some(next) and old @renewal != :ready(next) {
@@ -67,6 +83,8 @@ pub fn Login.sign_in(edit self, tokens: Tokens, issued_at: Moment) {
 
   // The same reply given twice mustn't restart its access token's lifetime.
   if @renewal == :ready(renewal) { return }
+  @renewed_at = @latest_renewal()
+  @dropped_in_a_row = 0
   @access = access_from(tokens, issued_at, is_from_renewal: false)
   @renewal = :ready(renewal)
 }
@@ -103,6 +121,8 @@ pub fn Login.adopt(edit self, attempt: Attempt, tokens: Tokens) {
   claim has_adopted(self, attempt, tokens)
   claim identical(@spent, old @spent)
 
+  @renewed_at = attempt.started_at
+  if @access is not none { @dropped_in_a_row = 0 }
   @access = access_from(tokens, attempt.started_at, is_from_renewal: true)
   @renewal = if tokens.renewal is some(next) and not @spent.has(fingerprint(next)) {
     :ready(next)
@@ -123,14 +143,16 @@ pub spec fn has_adopted(login: Login, attempt: Attempt, tokens: Tokens) -> Bool 
 
 // Drops the access token if it's the one that was rejected, so that the next job renews it. Returns
 // whether it was.
-pub fn Login.reject(edit self, token: Token) -> Bool {
+pub fn Login.reject(edit self, token: Token, now: Moment) -> Bool {
   claim result == (old @access is some(access) and access.token == token)
   claim if result { @access is none and @renewal == old @renewal }
 
   // A complaint about any other token changes nothing, so it can't cause a renewal.
   claim if not result { identical(self, old self) }
 
-  if @access?.token != token { return false }
+  current = @access else return false
+  if current.token != token { return false }
+  @dropped_in_a_row = if now < current.expires_at { @dropped_in_a_row + 1 } else { 0 }
   @access = none
   true
 }

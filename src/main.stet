@@ -65,6 +65,7 @@ data SetupOptions {
   timeout: Length = 1m,  // how long to wait for the renewal command
   overlap: Bool,         // old tokens still work after a renewal, so it needn't wait for jobs
   lifetime: Length?,     // how long a token lasts if its reply has no expires_in
+  pace: Length?,         // the least time from the start of one renewal to the start of the next
 }
 
 data GetOptions {
@@ -84,7 +85,7 @@ type Patience = Duration where it >= 0s, "can't be negative"
 Options is cli.Cli { folder as "FOLDER", action as "COMMAND" }
 
 SetupOptions is cli.Cli {
-  timeout as "--timeout DURATION", lifetime as "--lifetime DURATION"
+  timeout as "--timeout DURATION", lifetime as "--lifetime DURATION", pace as "--pace DURATION"
 }
 
 GetOptions is cli.Cli {
@@ -104,6 +105,7 @@ fn set_up(path: Path, program: Str, arguments: [Text], options: SetupOptions) {
     timeout: options.timeout,
     tokens_overlap: options.overlap,
     lifetime: options.lifetime,
+    pace: options.pace,
   }
 
   renewer.check_exists(setup)

@@ -1128,6 +1128,149 @@ test "a folder that nobody has signed in to asks for that" {
   })
 }
 
+fn set_up_with(options: Str) {
+  expect run_command("shop setup {options} renew") == CommandResult {}
+}
+
+// Makes the first renewal, and then sets the pace. Its token has an hour left, and no hold.
+fn renew_under(options: Str) {
+  wait(1h)
+  expect run_command("shop get --for 1us") == gives("access-1")
+  set_up_with(options)
+}
+
+fn complain(token: Str) -> CommandResult { run_command("shop rejected", input: token) }
+
+fn expect_pace(seconds: Int, dropped: Int = 0) {
+  expect run_command("shop status").stdout.lines()[2..]
+    == ["pace: next renewal in {seconds}s, {dropped} dropped in a row"]
+}
+
+test "a pace has to be longer than 0s" {
+  signed_in(() => {
+    saved = read_file("shop/setup.json")
+    expect run_command("shop setup --pace={each("0s", "-1m", "soon")} renew").exit_code == 2
+    expect read_file("shop/setup.json") == saved
+  })
+}
+
+test "status shows the pace of the setup in force, from a renewal that was made before it" {
+  signed_in(() => {
+    set_up_with("--pace 5m")
+    expect_pace(0)
+    set_up_with("")
+    renew_under("--pace 5m")
+    expect_pace(300)
+    wait(258s)
+    expect_pace(42)
+    set_up_with("--pace 4m")
+    expect_pace(0)
+    set_up_with("")
+    expect_status("valid for 3341s", "ready")
+  })
+}
+
+test "a renewal counts however it ended, and a sign-in neither clears nor restarts the pace" {
+  signed_in(() => {
+    set_up_with("--pace 5m")
+    kill_during_renewal(each(:normal, :slow, :loses_reply, :prints(`{"refresh_token":"next"}`)))
+    wait(500ms)
+    expect_pace(299)
+    wait(2s)
+    expect run_command("shop sign-in", input: reply("fresh")) == CommandResult {}
+    expect_pace(297)
+  })
+}
+
+test "an unsent renewal doesn't count, and the one before it still does" {
+  signed_in(() => {
+    renew_under("--pace 5m")
+    kill_during_renewal(each(:offline, :broken))
+    wait(59.5s)
+    expect_pace(0)
+    set_up_with("--pace 2h")
+    expect_pace(3540)
+  })
+}
+
+test "the pace passes as a lifetime does, when the date is changed" {
+  signed_in(() => {
+    renew_under("--pace 5m")
+    wait(1m)
+    (change, seconds) = each((-24h, 240), (3m, 60))
+    move_clock(change)
+    expect_pace(seconds)
+  })
+}
+
+// Leaves access-2 as the current token, just renewed, under a pace of five minutes.
+fn drop_two_tokens() {
+  for number in 0..2 {
+    expect complain("access-{number}") == gives("dropped")
+    expect complain("access-{number}") == gives("not current")
+    expect run_command("shop get --for 1us") == gives("access-{number + 1}")
+  }
+
+  set_up_with("--pace 5m")
+  expect_pace(300, dropped: 2)
+}
+
+test "a run of dropped tokens ends when an expired one is dropped" {
+  signed_in(() => {
+    drop_two_tokens()
+    wait(1h)
+    expect_pace(0, dropped: 2)
+    expect complain("access-2") == gives("dropped")
+    expect_pace(0)
+  })
+}
+
+test "a run of dropped tokens ends when a renewal replaces one that wasn't dropped" {
+  signed_in(() => {
+    drop_two_tokens()
+    wait(each(30m, 2h))
+    expect run_command("shop get --for 45m") == gives("access-3")
+    expect_pace(300)
+  })
+}
+
+test "a run of dropped tokens ends with a sign-in, if that changes the login" {
+  signed_in(() => {
+    drop_two_tokens()
+    expect run_command("shop sign-in", input: reply("1")) == refuses(:already_spent)
+    expect run_command("shop sign-in", input: reply("2")) == CommandResult {}
+    expect_pace(300, dropped: 2)
+    expect run_command("shop sign-in", input: reply("fresh")) == CommandResult {}
+    expect_pace(300)
+  })
+}
+
+test "a run of dropped tokens outlasts a reply that has no access token" {
+  signed_in(() => {
+    expect complain("access-0") == gives("dropped")
+    Market.behavior = :prints(`{"refresh_token":"renewal-1"}`)
+    expect run_command("shop get --for 1m") == refuses(:no_access_token)
+    Market.behavior = :normal
+    expect run_command("shop get --for 1m") == gives("access-2")
+    set_up_with("--pace 5m")
+    expect_pace(300, dropped: 1)
+  })
+}
+
+test "a login that an earlier version saved can be paced" {
+  signed_in(() => {
+    write_file(
+      "shop/login.json",
+      `{"clock":{"now":"2027-03-01T09:00:00Z","date":"2027-03-01T09:00:00Z","uptime":0},`
+        + `"login":{"renewal":{"ready":"renewal-0"},"spent":[]}}`,
+    )
+    set_up_with("--pace 5m")
+    expect_pace(0)
+    expect run_command("shop get --for 1m --wait 0s") == gives("access-1")
+    expect_pace(300)
+  })
+}
+
 type Event =
   | short_job
   | long_job

@@ -19,6 +19,7 @@ pub data Setup {
   timeout: time.Seconds,
   tokens_overlap: Bool,  // A renewal leaves the old access token working, so jobs needn't hold it.
   lifetime: time.Seconds? = none,  // How long a token lasts if its reply doesn't say.
+  pace: time.Seconds? = none,  // The least time between the starts of two renewals.
 }
 
 pub Setup is Json { is_saved = true }

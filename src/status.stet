@@ -1,9 +1,10 @@
 // The report that `status` prints. It never shows a token.
 import ./evidence { Verdict }
 import ./login { Access, Attempt, Login }
+import ./pacing
 
 // `verdict` is about the renewal that was under way, if there was one.
-pub data Status { login: Login, verdict: Verdict?, now: Moment }
+pub data Status { login: Login, verdict: Verdict?, pace: Duration?, now: Moment }
 
 pub fn Status.needs_sign_in(self) -> Bool {
   match @login.renewal {
@@ -22,7 +23,10 @@ pub fn Status.report(self) -> Text {
   }
 
   advice = if @needs_sign_in() { ", sign in again" } else { "" }
-  "access token: {access}\nrenewal: {renewal}{advice}\n"
+  lines = "access token: {access}\nrenewal: {renewal}{advice}\n"
+  if @pace is none { return lines }
+  seconds = pacing.whole_seconds(@login.left_of(@pace, @now))
+  "{lines}pace: next renewal in {seconds}s, {@login.dropped_in_a_row} dropped in a row\n"
 }
 
 fn describe_access(access: Access, now: Moment) -> Text {
