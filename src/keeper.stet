@@ -6,6 +6,7 @@ import tasks
 import ./evidence { Evidence, Verdict }
 import ./folders { Folder }
 import ./login { Attempt, AttemptId, Hold, Job, Login, has_adopted, lasts }
+import ./pacing { TooSoon }
 import ./problems { Problem }
 import ./processes { ProcessId }
 import ./renewer { Running, Setup }
@@ -121,43 +122,57 @@ pub spec fn may_hand_out(token: Token, job: Job) -> Bool {
     and (setup.tokens_overlap or is_hold_saved(token, job))
 }
 
-// Returns a token that lasts for the job. `patience` limits the wait for other scripts, but not
-// for a renewal that this call begins.
+// Returns a token that lasts for the job. `patience` limits the wait for other scripts and for
+// the pace, but not for a renewal that this call begins.
 pub fn obtain(path: Path, job: Job, patience: Duration) -> Token {
   claim if succeeds { may_hand_out(result, job) }
 
   start = Clock.monotonic()
+  var paced_until = start  // As of the latest turn, since the wait may run out at the lock.
   loop {
     time_left = max(patience - clock.since(start), 0s)
-    if take_turn(Folder.open(path, time_left), job) is some(token) { return token }
-    if clock.since(start) >= patience { fail Problem.busy }
+    folder = Folder.open(path, time_left) catch Problem.busy { break }
+    match take_turn(take folder, job) {
+      :served(token) => return token
+      :waiting(pace_left) => paced_until = Clock.monotonic() + pace_left
+    }
+
+    if clock.since(start) >= patience { break }
     _ = tasks.sleep(poll_interval)
   }
+
+  pace_left = paced_until - Clock.monotonic()
+  if pace_left > 0s { fail TooSoon.to_renew(pace_left) }
+  fail Problem.busy
 }
 
-// Renews at most once. Returns none if the job has to wait for another turn.
-fn take_turn(take folder: Folder, job: Job) -> Token? {
+// `pace_left` is 0s if the job is only waiting for other scripts.
+type Turn = served(Token) | waiting(pace_left: Duration)
+
+// Renews at most once.
+fn take_turn(take folder: Folder, job: Job) -> Turn {
   claim before renew(_, _) { last Login.next_step returned :renew }
   claim renew.calls.size <= 1
 
   // Unless a renewal is overdue, a job is only refused if the token doesn't cover it.
   claim if fails Problem and not fails Problem.renewal_overdue {
     last Folder.now returned now
-      and ((any Login.next_step(login, _, _) returned :refuse(_) { not login.serves(job, now) })
-        or any hand_out(_, login, _) returned none { not login.serves(job, now) })
+      and ((any Login.next_step(login, _, _, _, _) returned :refuse(_) {
+        not login.serves(job, now)
+      }) or any hand_out(_, login, _) returned none { not login.serves(job, now) })
   }
 
   // A renewal only costs a sign-in on the latest verdict about it.
   claim if fails Problem.renewal_lost { last Evidence.verdict returned :lost }
   claim if fails Problem.renewal_overdue { last Evidence.verdict returned :overdue }
   claim if fails Problem.signed_out {
-    (any Login.next_step(login, _, _) returned _ { login.renewal is :missing })
+    (any Login.next_step(login, _, _, _, _) returned _ { login.renewal is :missing })
       or any hand_out(_, login, _) returned none { login.renewal is :missing }
   }
 
   // A job is only called too long if it's as long as a token's whole lifetime.
   claim if fails Problem.job_too_long {
-    (any Login.next_step(login, _, _) returned _ { login.is_outlasted_by(job.length) })
+    (any Login.next_step(login, _, _, _, _) returned _ { login.is_outlasted_by(job.length) })
       or any hand_out(_, login, _) returned none { login.is_outlasted_by(job.length) }
   }
 
@@ -198,26 +213,27 @@ fn take_turn(take folder: Folder, job: Job) -> Token? {
   }
 
   var login = folder.login()
-  if is_unanswered(settle(edit folder, edit login)) { return none }
+  if is_unanswered(settle(edit folder, edit login)) { return :waiting(0s) }
   saved_access = copy login.access
   release_finished(edit login, asking: job.process)
-  step = login.next_step(job.length, folder.now())
+  now = folder.now()
+  step = login.next_step(job.length, now, folder.setup.pace, folder.setup.tokens_overlap)
   match step {
-    :hand_out => hand_out(edit folder, login, job)
+    :hand_out => :served(hand_out(edit folder, login, job) else return :waiting(0s))
     :wait_to_renew | :give_way => {
       if step is :wait_to_renew { login.add_waiter(processes.own()) }
       if login.access != saved_access { folder.save(login) }
-      none
+      :waiting(login.left_of(folder.setup.pace, now))
     }
     :refuse(problem) => fail problem
     :renew => {
       verdict = renew(edit folder, edit login) catch Problem(problem) {
         // The renewal never began. If it was on a waiter's behalf, the token may still do for us.
-        return hand_out(edit folder, login, job) else fail problem
+        return :served(hand_out(edit folder, login, job) else fail problem)
       }
 
-      if is_unanswered(verdict) { return none }
-      hand_out(edit folder, login, job) else fail why_no_token(verdict, login, job)
+      if is_unanswered(verdict) { return :waiting(0s) }
+      :served(hand_out(edit folder, login, job) else fail why_no_token(verdict, login, job))
     }
   }
 }

@@ -64,6 +64,13 @@ pub fn Login.latest_renewal(self) -> Moment? {
   if @renewal is :sent(attempt) { attempt.started_at } else { @renewed_at }
 }
 
+// The pace allows no renewal before this much more time has passed.
+pub spec fn Login.is_paced_for(self, length: Duration, pace: Duration?, now: Moment) -> Bool {
+  pace is some(gap)
+    and @latest_renewal() is some(began)
+    and now.micros() + length.micros() <= began.micros() + gap.micros()
+}
+
 // How much is left of a period that starts with the latest renewal. It's 0s if either is missing.
 pub fn Login.left_of(self, period: Duration?, now: Moment) -> Duration {
   (some(length), some(began)) = (period, @latest_renewal()) else return 0s
@@ -207,12 +214,18 @@ pub fn Access.held_until(self, now: Moment) -> Moment? {
 pub type Step =
   | hand_out
   | renew
-  | wait_to_renew  // Other jobs hold the token.
+  | wait_to_renew  // Other jobs hold the token, or the pace forbids a renewal for now.
   | give_way       // The token covers this job, but the job would put off another's renewal.
   | refuse(Problem)
 
 // Decides what to do for a job of this length that starts now.
-pub fn Login.next_step(self, length: Duration, now: Moment) -> Step {
+pub fn Login.next_step(
+  self,
+  length: Duration,
+  now: Moment,
+  pace: Duration?,
+  tokens_overlap: Bool,
+) -> Step {
   // A token isn't renewed from under a job.
   claim if result is :renew and @access is some(access) {
     every hold in access.holds { hold.until <= now }
@@ -226,28 +239,34 @@ pub fn Login.next_step(self, length: Duration, now: Moment) -> Step {
     result is :hand_out
   }
 
-  // No new job puts off a renewal that's waiting.
+  // No new job puts off a renewal that's waiting. If tokens overlap it can't, since it has no hold.
   claim if result is :hand_out
       and @renewal is :ready(_)
       and @access is some(access)
       and not access.waiters.is_empty() {
-    any hold in access.holds { now.micros() + length.micros() <= hold.until.micros() }
+    (any hold in access.holds { now.micros() + length.micros() <= hold.until.micros() })
+      or @is_paced_for(length, pace, now)
+      or (tokens_overlap and pace is not none)
   }
 
+  pace_left = @left_of(pace, now)
+  holds_left = if @access?.held_until(now) is some(until) { until - now } else { 0s }
+  until_renewal = max(pace_left, holds_left)
   if @access is some(access) {
     if access.covers(length, now) {
       if access.waiters.is_empty() or @renewal is not :ready(_) { return :hand_out }
+      if tokens_overlap and pace is not none { return :hand_out }
 
       // Renewing on the waiters' behalf means that one that's been suspended holds nobody up.
-      held_until = access.held_until(now) else return :renew
-      return if length <= held_until - now { :hand_out } else { :give_way }
+      if until_renewal == 0s { return :renew }
+      return if length <= until_renewal { :hand_out } else { :give_way }
     }
 
     if access.rules_out(length, now) { return :refuse(:job_too_long) }
   }
 
   match @renewal {
-    :ready(_) => if @access?.held_until(now) is none { :renew } else { :wait_to_renew }
+    :ready(_) => if until_renewal == 0s { :renew } else { :wait_to_renew }
     :sent(_) => :refuse(:renewal_lost)
     :missing => :refuse(:signed_out)
   }

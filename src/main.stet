@@ -10,6 +10,7 @@ import ./evidence
 import ./folders
 import ./keeper
 import ./login { Job }
+import ./pacing { TooSoon }
 import ./problems { Problem }
 import ./processes { Pid }
 import ./renewer
@@ -70,13 +71,13 @@ data SetupOptions {
 
 data GetOptions {
   length: Length,   // how long the job needs the token, such as 10m
-  wait: Patience?,  // give up after waiting this long for other scripts
+  wait: Patience?,  // give up after waiting this long for other scripts or the pace
   pid: Pid?,        // the job is over once this process ends or asks again
 }
 
 data RunOptions {
   length: Length,   // how long the job needs the token, such as 10m
-  wait: Patience?,  // give up after waiting this long for other scripts
+  wait: Patience?,  // give up after waiting this long for other scripts or the pace
 }
 
 type Length = Duration where it > 0s, "has to be longer than 0s"
@@ -213,6 +214,8 @@ fn main() -> u8 {
     match e {
       Problem(problem) =>
         io.report(problem.exit_code, "tokenshare: {system.unquoted_line(problem.message)}")
+      TooSoon(refusal) =>
+        io.report(Problem.busy.exit_code, "tokenshare: {system.unquoted_line(refusal.message())}")
       CannotRun(job) => io.report(
         if job.reason is :missing { 127 } else { 126 },
         "tokenshare: can't run {job.program}: {job.reason}",

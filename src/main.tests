@@ -1271,6 +1271,145 @@ test "a login that an earlier version saved can be paced" {
   })
 }
 
+fn too_soon(seconds: Int) -> CommandResult {
+  CommandResult {
+    exit_code: 75,
+    stderr: "tokenshare: try again: --pace allows the next renewal in {seconds}s\n",
+  }
+}
+
+// The token has 30 minutes left and the pace has 10, and a job is waiting to renew.
+fn start_paced_waiter(options: Str = "") -> HostProcess {
+  renew_under("--pace 40m {options}")
+  wait(30m)
+  waiter = start_command("shop get --for 45m")
+  wait(1s)
+  waiter
+}
+
+test "jobs that need a renewal too soon wait for the pace, and then share one" {
+  signed_in(() => {
+    renew_under("--pace 30m")
+    wait(29m + 55s)
+    jobs = [0, 1, 2].map(_ => start_command("shop get --for 45m"))
+    wait(4s)
+    expect run_command("shop status").stdout.contains("s, 3 waiting to renew it")
+    expect Market.spent == ["renewal-0"]
+    for job in jobs {
+      expect job.wait_for_exit(2s) == 0 and job.stdout() == "access-2\n"
+    }
+
+    expect Market.spent == ["renewal-0", "renewal-1"]
+  })
+}
+
+test "a job whose wait runs out is told how long the pace has left, even with no token" {
+  signed_in(() => {
+    renew_under("--pace 2h")
+    wait(1h)
+    if each(false, true) { expect complain("access-1") == gives("dropped") }
+    expect run_command("shop get --for 1m --wait 0s") == too_soon(3600)
+    expect run_command("shop run --for 1m --wait 5s job") == too_soon(3595)
+    expect Market.spent == ["renewal-0"]
+  })
+}
+
+test "the pace is named while it forbids the renewal, and not once only a hold does" {
+  signed_in(() => {
+    renew_under("--pace 20m")
+    expect run_command("shop get --for 30m") == gives("access-1")
+    wait(19m + 58s)
+    expect run_command("shop get --for 45m --wait 0s") == too_soon(2)
+    expect run_command("shop get --for 45m --wait 3s") == refuses(:busy)
+  })
+}
+
+test "the pace is still named if the wait runs out while another command has the lock" {
+  signed_in(() => {
+    renew_under("--pace 40m")
+    wait(30m)
+    job = start_command("shop get --for 45m --wait 5s")
+    wait(1s)
+    _lock = io.lock("shop/") catch _ { panic("the job lets go between turns") }
+    expect job.wait_for_exit(5s) == 75 and job.stderr() == too_soon(595).stderr
+  })
+}
+
+test "a job that waits for the pace notices a sign-in or a new setup" {
+  signed_in(() => {
+    waiter = start_paced_waiter()
+    (command, input, token): (Text, Text, Text) = each(
+      ("sign-in", reply("fresh"), "access-fresh"),
+      ("setup --pace 30m renew", "", "access-2"),
+      ("setup renew", "", "access-2"),
+    )
+    expect run_command("shop {command}", input: input) == CommandResult {}
+    expect waiter.wait_for_exit(1s) == 0 and waiter.stdout() == "{token}\n"
+  })
+}
+
+test "a job that no renewal could help doesn't wait for the pace" {
+  signed_in(() => {
+    renew_under("--pace 5m")
+    expect run_command("shop get --for 2h") == refuses(:job_too_long)
+    expect_pace(300)
+    wait(1h)
+    (conduct, problem): (market.Conduct, Problem) =
+      each((:loses_reply, :renewal_lost), (:prints(`{"refresh_token":"renewal-0"}`), :signed_out))
+    Market.behavior = conduct
+    for _ in 0..2 { expect run_command("shop get --for 1m") == refuses(problem) }
+    expect_pace(300)
+    expect run_command("shop status").exit_code == 77
+  })
+}
+
+test "an unsent renewal can be tried again at once under a pace" {
+  signed_in(() => {
+    renew_under("--pace 5m")
+    wait(1h)
+    Market.behavior = each(:offline, :broken)
+    expect run_command("shop get --for 1m") == refuses(:not_sent)
+    Market.behavior = :normal
+    expect run_command("shop get --for 1m --wait 0s") == gives("access-2")
+  })
+}
+
+test "while a script waits, a new job gets the token if it ends before the renewal can begin" {
+  signed_in(() => {
+    (pace, hold) = each(("40m", "1us"), ("40m", "35m"), ("35m", "40m"))
+    renew_under("--pace {pace}")
+    expect run_command("shop get --for {hold}") == gives("access-1")
+    wait(30m)
+    waiter = start_command("shop get --for 45m")
+    wait(1s)
+    expect run_command("shop get --for 9m58s --wait 1s") == gives("access-1")
+    expect run_command("shop get --for 10m --wait 1s")
+      == too_soon(if pace == "40m" { 598 } else { 298 })
+    move_clock(9m + 55s)
+    expect run_command("shop get --for 10m") == gives("access-2")
+    expect waiter.wait_for_exit(1s) == 0 and waiter.stdout() == "access-2\n"
+  })
+}
+
+test "the pace holds up no covered job once its waiter has gone" {
+  signed_in(() => {
+    start_paced_waiter().signal(:kill)
+    expect run_command("shop get --for 20m --wait 1s") == gives("access-1")
+  })
+}
+
+test "the pace holds up no covered job if tokens overlap, even once it's over" {
+  signed_in(() => {
+    waiter = start_paced_waiter("--overlap")
+    lock = io.lock("shop/") catch _ { panic("the waiter lets go between turns") }
+    waiter.signal(:stop)
+    _ = take lock
+    wait(each(0s, 10m))
+    expect run_command("shop get --for 15m --wait 0s") == gives("access-1")
+    expect Market.spent == ["renewal-0"]
+  })
+}
+
 type Event =
   | short_job
   | long_job
