@@ -5,7 +5,7 @@ import sockets
 import tasks
 import ./evidence { Evidence, Verdict }
 import ./folders { Folder }
-import ./login { Attempt, AttemptId, Hold, Job, Login, has_adopted, lasts }
+import ./login { Attempt, AttemptId, Hold, Job, Login, Ruling, has_adopted, lasts }
 import ./pacing { TooSoon }
 import ./problems { Problem }
 import ./processes { ProcessId }
@@ -62,25 +62,24 @@ pub fn sign_in(path: Path, tokens: Tokens, started: Reading, modified: Moment?) 
   folder.save(login)
 }
 
-// Returns whether the token was the current one.
-pub fn reject(path: Path, token: Token) -> Bool {
+pub fn reject(path: Path, token: Token) -> Ruling {
   claim never uses renewer.start
   claim if succeeds {
-    last Login.reject(_, token, _) returned was_current and result == was_current
+    last Login.reject(_, token, _, _) returned ruling and result == ruling
   }
 
-  // A complaint about another token saves nothing, and one about this token is saved.
-  claim after Login.reject(_, _, _) returned false { Folder.save never called }
-  claim if succeeds and result {
+  // A complaint that drops the token is saved, and no other saves anything.
+  claim after Login.reject(_, _, _, _) returned :not_current | :kept(_) { Folder.save never called }
+  claim if succeeds and result is :dropped {
     last Folder.save(_, saved) returned _ and saved.access is none
   }
 
   var folder = Folder.open(path)
   var login = folder.login()
   _ = settle(edit folder, edit login)
-  was_current = login.reject(token, folder.now())
-  if was_current { folder.save(login) }
-  was_current
+  ruling = login.reject(token, folder.now(), folder.setup.pace)
+  if ruling is :dropped { folder.save(login) }
+  ruling
 }
 
 pub fn status(path: Path) -> Status {

@@ -1,6 +1,7 @@
 // The shared login, and the rules for handing out and renewing its token. Nothing here does any
 // I/O.
 import json { Json }
+import ./pacing
 import ./problems { Problem }
 import ./processes { ProcessId }
 import ./tokens { Token, Tokens, fingerprint }
@@ -148,20 +149,31 @@ pub spec fn has_adopted(login: Login, attempt: Attempt, tokens: Tokens) -> Bool 
     }
 }
 
-// Drops the access token if it's the one that was rejected, so that the next job renews it. Returns
-// whether it was.
-pub fn Login.reject(edit self, token: Token, now: Moment) -> Bool {
-  claim result == (old @access is some(access) and access.token == token)
-  claim if result { @access is none and @renewal == old @renewal }
+// What came of a complaint.
+pub type Ruling =
+  | dropped
+  | not_current
+  | kept(time_left: Duration)  // How long it is until a complaint would drop the token.
 
-  // A complaint about any other token changes nothing, so it can't cause a renewal.
-  claim if not result { identical(self, old self) }
+// Drops the access token if it's the one that was rejected and its grace is over, so that the next
+// job renews it.
+pub fn Login.reject(edit self, token: Token, now: Moment, pace: Duration?) -> Ruling {
+  claim (result is not :not_current) == (old @access is some(access) and access.token == token)
+  claim if result is :dropped { @access is none and @renewal == old @renewal }
+  claim if pace is none { result is not :kept(_) }
 
-  current = @access else return false
-  if current.token != token { return false }
+  // Any other complaint changes nothing, so it can't cause a renewal.
+  claim if result is not :dropped { identical(self, old self) }
+
+  current = @access else return :not_current
+  if current.token != token { return :not_current }
+  grace = pace.map(gap => pacing.grace(gap, @dropped_in_a_row))
+  time_left = min(@left_of(grace, now), current.expires_at - now)
+  if time_left > 0s { return :kept(time_left) }
+
   @dropped_in_a_row = if now < current.expires_at { @dropped_in_a_row + 1 } else { 0 }
   @access = none
-  true
+  :dropped
 }
 
 // The access token is the reply's, with the reply's lifetime. Without both, no older one stays.

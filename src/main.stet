@@ -185,7 +185,14 @@ fn reject(path: Path) {
   input = io.read_stdin()
   line = input.utf8() else fail Problem.not_a_token
   token = Token.of(line.trim_suffix("\n").trim_suffix("\r")) else fail Problem.not_a_token
-  io.write_stdout(if keeper.reject(path, token) { "dropped\n" } else { "not current\n" })
+  match keeper.reject(path, token) {
+    :dropped => io.write_stdout("dropped\n")
+    :not_current => io.write_stdout("not current\n")
+    :kept(time_left) => {
+      io.write_stdout("kept\n")
+      fail TooSoon.to_drop(time_left)
+    }
+  }
 }
 
 fn print_status(path: Path) -> u8 {

@@ -1410,6 +1410,84 @@ test "the pace holds up no covered job if tokens overlap, even once it's over" {
   })
 }
 
+fn kept(seconds: Int) -> CommandResult {
+  CommandResult {
+    exit_code: 75,
+    stdout: "kept\n",
+    stderr: "tokenshare: --pace keeps this token: a complaint would drop it in {seconds}s\n",
+  }
+}
+
+test "a broken script has its way after 5, 10, 20, 40, 80 and 80 minutes" {
+  signed_in(() => {
+    renew_under("--pace 5m")
+    for dropped, minutes in [5, 10, 20, 40, 80, 80] {
+      (current, next) = ("access-{dropped + 1}", "{dropped + 2}")
+      expect complain(current) == kept(60 * minutes)
+      wait(1m * minutes - 1s)
+      expect complain(current) == kept(1)
+      wait(1s)
+      expect complain(current) == gives("dropped")
+      Market.behavior = :prints(reply(next).replace("3600", "7200"))
+      expect run_command("shop get --for 1m --wait 0s") == gives("access-{next}")
+      expect_pace(300, dropped + 1)
+    }
+  })
+}
+
+test "complaints during the grace change nothing, and aren't acted on later" {
+  signed_in(() => {
+    renew_under("--pace 5m")
+    expect run_command("shop get --for 30m") == gives("access-1")
+    saved = read_file("shop/login.json")
+    results = simulate(only: [], () => tasks.map_index(3, _ => complain("access-1")))
+    expect results.all(result => result.exit_code == 75 and result.stdout == "kept\n")
+    expect complain("access-0") == gives("not current")
+    expect read_file("shop/login.json") == saved
+    wait(20m)
+    expect run_command("shop get --for 1m") == gives("access-1")
+    expect run_command("shop get --for 45m --wait 0s") == refuses(:busy)
+  })
+}
+
+test "a token is only kept until it expires, however long the pace" {
+  signed_in(() => {
+    renew_under("--pace {each("2h", "300000000h")}")
+    expect complain("access-1") == kept(3600)
+    wait(1h)
+    expect complain("access-1") == gives("dropped")
+  })
+}
+
+test "a complaint has no grace until a renewal may have been sent" {
+  signed_in(() => {
+    set_up_with("--pace 5m")
+    (conduct, answer): (market.Conduct, CommandResult) =
+      each((:offline, gives("dropped")), (:broken, gives("dropped")), (:loses_reply, kept(300)))
+    Market.behavior = conduct
+    expect run_command("shop get --for 1h").stdout == ""
+    expect complain("access-0") == answer
+  })
+}
+
+test "a sign-in's token has the grace and the pace of the renewal before it" {
+  signed_in(() => {
+    set_up_with("--pace 1h")
+    expect run_command("shop sign-in", input: `{"refresh_token":"r0"}`) == CommandResult {}
+    Market.behavior = :prints(`{"access_token":"a1","refresh_token":"r1","expires_in":7200}`)
+    expect run_command("shop get --for 1m --wait 0s") == gives("a1")
+    expect complain("a1\n") == kept(3600)
+    input = `{"access_token":"b0","refresh_token":"s0","expires_in":300}`
+    expect run_command("shop sign-in", input: input) == CommandResult {}
+    expect complain("b0\n") == kept(300)
+    expect run_command("shop get --for 10m --wait 1s") == too_soon(3599)
+    set_up_with("--pace 4s")
+    Market.behavior = :prints(`{"access_token":"b1","refresh_token":"s1","expires_in":7200}`)
+    expect run_command("shop get --for 10m") == gives("b1")
+    expect Market.spent == ["r0", "s0"]
+  })
+}
+
 type Event =
   | short_job
   | long_job
