@@ -1488,6 +1488,56 @@ test "a sign-in's token has the grace and the pace of the renewal before it" {
   })
 }
 
+// A sign-in with no access token makes the next job need a renewal, whatever was left of the login.
+fn ask_after_sign_in() -> CommandResult {
+  wait(2m)
+  expect run_command("shop sign-in", input: `{"refresh_token":"fresh"}`) == CommandResult {}
+  run_command("shop get --for 1m --wait 0s")
+}
+
+test "whatever fails while two scripts renew and complain, the marketplace sees one renewal" {
+  set_time_limit(120s)
+  signed_in(() => {
+    set_up_with("--pace 24h")
+    wait(1h)
+    _ = simulate(() => tasks.map_index(2, _ => {
+      _ = run_command("shop get --for 1m --wait 1s")
+      expect complain("access-1").stdout != "dropped\n"
+    }))
+
+    result = ask_after_sign_in()
+    expect result == gives("access-1") or result.stderr.contains("--pace")
+    expect Market.spent.size <= 1
+  })
+}
+
+test "a renewal counts if it was sent, wherever its helper is killed or loses power" {
+  set_time_limit(120s)
+  signed_in(() => {
+    set_up_with("--pace 1h")
+    wait(1h)
+    (operation, has_power) = (each(1..=last_operation), each(true, false))
+    helper = start_command("shop get --for 1m")
+    (_, stopped) = sim.pause_at_file_operation(
+      operation,
+      1s,
+      () => helper.wait_for_exit(1m),
+      _ => if has_power { helper.signal(:kill) } else { power_loss() },
+    )
+    if operation == last_operation { expect stopped is none }  // So no operation was left out.
+    wait(1s)
+    was_sent = not Market.spent.is_empty()
+    result = ask_after_sign_in()
+    if was_sent {
+      expect result.exit_code == 75 and result.stderr.contains("--pace")
+    }
+
+    // A power cut can also lose the evidence that nothing was sent.
+    if has_power and not was_sent { expect result == gives("access-1") }
+    expect Market.spent.size <= 1
+  })
+}
+
 type Event =
   | short_job
   | long_job
@@ -1497,6 +1547,14 @@ type Event =
   | complaint(age: Age)
   | broken_command
   | mended_command
+  | new_setup(Pace)
+  | new_sign_in
+
+table Pace | seconds: Int? {
+  lifted   | none
+  short    | 310
+  long     | 4010
+}
 
 type Age = Int where 0 <= it <= 2
 type Events = List<Event> where it.size <= 30
@@ -1508,15 +1566,29 @@ type Model {
   expiry: Int = 3600,
   held_until: Int = 0,
   is_broken: Bool = false,
+  is_renewed: Bool = false,  // The token came from a renewal, and not from a sign-in.
+  is_dropped: Bool = false,
+  pace: Int? = none,
+  renewed_at: Int? = none,
+  dropped_in_a_row: Int = 0,
+}
+
+fn Model.time_to(self, paces: Int) -> Int {
+  (some(pace), some(start)) = (@pace, @renewed_at) else return 0
+  max(start + paces * pace - @now, 0)
 }
 
 fn Model.ask(edit self, length: Int) -> CommandResult {
   if @now + length > @expiry {
-    if length > 3600 and @number > 0 and @now < @expiry { return refuses(:job_too_long) }
+    if length > 3600 and @is_renewed and @now < @expiry { return refuses(:job_too_long) }
+    if @time_to(1) > 0 { return too_soon(@time_to(1)) }
     if @now < @held_until { return refuses(:busy) }
     if @is_broken { return refuses(:not_sent) }
     @number += 1
     @expiry = @now + 3600
+    @renewed_at = @now
+    if not @is_dropped { @dropped_in_a_row = 0 }
+    (@is_renewed, @is_dropped) = (true, false)
     if length > 3600 { return refuses(:job_too_long) }
   }
 
@@ -1524,13 +1596,33 @@ fn Model.ask(edit self, length: Int) -> CommandResult {
   gives("access-{@number}")
 }
 
-// Jobs last for an odd half minute, so the moments that the commands themselves take decide
-// nothing.
-test "any run of jobs, pauses and complaints matches a plain model" (events: Events) {
+fn Model.complain(edit self, age: Age) -> CommandResult {
+  if age > 0 or @is_dropped { return gives("not current") }
+  if @now < @expiry {
+    grace_left = @time_to([1, 2, 4, 8].get(@dropped_in_a_row) else 16)
+    if grace_left > 0 { return kept(min(grace_left, @expiry - @now)) }
+    @dropped_in_a_row += 1
+  } else {
+    @dropped_in_a_row = 0
+  }
+
+  (@expiry, @held_until, @is_dropped) = (0, 0, true)
+  gives("dropped")
+}
+
+// The sign-in's access token has the same number as the one before it.
+fn Model.sign_in(edit self) {
+  (@expiry, @held_until, @dropped_in_a_row) = (@now + 3600, 0, 0)
+  (@is_renewed, @is_dropped) = (false, false)
+}
+
+// No job, pace or grace ends just as a pause does, so the moments that the commands themselves take
+// decide nothing.
+test "any run of jobs, pauses and complaints matches a plain model" (first: Pace, events: Events) {
   set_time_limit(120s)
   signed_in(() => {
     var model = Model {}
-    for event in events {
+    for index, event in [Event.new_setup(first)] + events {
       match event {
         :short_job | :long_job | :endless_job => {
           length = match event {
@@ -1547,8 +1639,16 @@ test "any run of jobs, pauses and complaints matches a plain model" (events: Eve
           model.now += seconds
         }
         :complaint(age) => {
-          expect run_command("shop rejected", input: "access-{model.number - age}").exit_code == 0
-          if age == 0 { (model.expiry, model.held_until) = (0, 0) }
+          expect complain("access-{model.number - age}") == model.complain(age)
+        }
+        :new_setup(pace) => {
+          model.pace = pace.seconds
+          set_up_with(if pace.seconds is some(seconds) { "--pace {seconds}s" } else { "" })
+        }
+        :new_sign_in => {
+          input = reply("{model.number}").replace("renewal-", "sign-in-{index}-")
+          expect run_command("shop sign-in", input: input) == CommandResult {}
+          model.sign_in()
         }
         :broken_command | :mended_command => {
           model.is_broken = event is :broken_command
@@ -1557,6 +1657,7 @@ test "any run of jobs, pauses and complaints matches a plain model" (events: Eve
       }
 
       expect Market.spent.size == model.number
+      if model.pace is not none { expect_pace(model.time_to(1), model.dropped_in_a_row) }
     }
   })
 }
