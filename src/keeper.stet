@@ -5,7 +5,7 @@ import sockets
 import tasks
 import ./evidence { Evidence, Verdict }
 import ./folders { Folder }
-import ./login { Attempt, AttemptId, Hold, Job, Login, Ruling, has_adopted, lasts }
+import ./login { Attempt, AttemptId, Hold, Job, Login, Ruling, has_adopted, is_pace_over, lasts }
 import ./pacing { TooSoon }
 import ./problems { Problem }
 import ./processes { ProcessId }
@@ -24,6 +24,22 @@ pub spec fn remembers(login: Login, found: Login) -> Bool {
         and mark == fingerprint(attempt.token)
         and Evidence.verdict returned :retry)
   }
+}
+
+// Whether the pace counts from `latest`, going by the login that was found in the folder.
+spec fn is_pace_from(latest: Moment?, found: Login) -> Bool {
+  if found.renewal is :sent(attempt) {
+    latest == attempt.started_at
+      or (latest == found.renewed_at and Evidence.verdict returned :retry)
+  } else {
+    latest == found.renewed_at
+  }
+}
+
+// The pace counts from the renewal that it did, or from one that has just begun.
+pub spec fn keeps_pace(login: Login, found: Login) -> Bool {
+  is_pace_from(login.latest_renewal(), found)
+    or (last Login.spend(_, _, now, _) returned _ and login.latest_renewal() == now)
 }
 
 // `modified` is the date of the file that the reply came from, if it came from one.
@@ -72,6 +88,13 @@ pub fn reject(path: Path, token: Token) -> Ruling {
   claim after Login.reject(_, _, _, _) returned :not_current | :kept(_) { Folder.save never called }
   claim if succeeds and result is :dropped {
     last Folder.save(_, saved) returned _ and saved.access is none
+  }
+
+  // It's judged by the pace that's in force, and the folder's time.
+  claim before Login.reject(_, _, now, pace) {
+    last folders.read_saved<Setup>(_, _) returned some(setup)
+      and pace == setup.pace
+      and last Folder.now returned now
   }
 
   var folder = Folder.open(path)
@@ -152,6 +175,9 @@ type Turn = served(Token) | waiting(pace_left: Duration)
 fn take_turn(take folder: Folder, job: Job) -> Turn {
   claim before renew(_, _) { last Login.next_step returned :renew }
   claim renew.calls.size <= 1
+  claim before Login.next_step(_, _, _, pace, tokens_overlap) {
+    pace == old folder.setup.pace and tokens_overlap == old folder.setup.tokens_overlap
+  }
 
   // Unless a renewal is overdue, a job is only refused if the token doesn't cover it.
   claim if fails Problem and not fails Problem.renewal_overdue {
@@ -194,6 +220,21 @@ fn take_turn(take folder: Folder, job: Job) -> Turn {
   claim before Folder.save(_, saved) {
     every Running.send(_, sent, _) returned _ {
       saved.spent.has(fingerprint(sent)) or is_found_unsent()
+    }
+  }
+
+  // A token is only sent by a renewal that began a whole pace after the one that the folder had.
+  claim before Running.send(_, _, _) {
+    last Folder.save(_, saved) returned _
+      and saved.renewal is :sent(attempt)
+      and is_pace_from(saved.renewed_at, (old folder).login())
+      and is_pace_over(old folder.setup.pace, saved.renewed_at, attempt.started_at)
+  }
+
+  // From then on the pace counts from that renewal, unless its evidence says that it wasn't sent.
+  claim before Folder.save(_, saved) {
+    if Running.send called and not is_found_unsent() {
+      last Login.spend(_, _, now, _) returned _ and saved.latest_renewal() == now
     }
   }
 

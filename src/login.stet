@@ -1,7 +1,7 @@
 // The shared login, and the rules for handing out and renewing its token. Nothing here does any
 // I/O.
 import json { Json }
-import ./pacing
+import ./pacing { Pace }
 import ./problems { Problem }
 import ./processes { ProcessId }
 import ./tokens { Token, Tokens, fingerprint }
@@ -55,6 +55,16 @@ pub type Login {
     @access?.token == (old @access)?.token and @access?.expires_at == (old @access)?.expires_at
   }
 
+  // Only a renewal moves the start of the pace, so a sign-in neither restarts nor clears it.
+  claim every method except [spend, restore_unsent, adopt] {
+    @latest_renewal() == (old self).latest_renewal()
+  }
+
+  // An attempt that's found to be unsent leaves the renewal before it as the latest.
+  claim every method except [sign_in, adopt] { @renewed_at == old @renewed_at }
+
+  claim every method except [sign_in, adopt, reject] { @dropped_in_a_row == old @dropped_in_a_row }
+
 pub Login is Json
 
 pub fn Login.new() -> Login { Login {} }
@@ -66,10 +76,15 @@ pub fn Login.latest_renewal(self) -> Moment? {
 }
 
 // The pace allows no renewal before this much more time has passed.
-pub spec fn Login.is_paced_for(self, length: Duration, pace: Duration?, now: Moment) -> Bool {
+pub spec fn Login.is_paced_for(self, length: Duration, pace: Pace?, now: Moment) -> Bool {
   pace is some(gap)
     and @latest_renewal() is some(began)
     and now.micros() + length.micros() <= began.micros() + gap.micros()
+}
+
+// The pace allows a renewal now, if the latest one began then.
+pub spec fn is_pace_over(pace: Pace?, latest: Moment?, now: Moment) -> Bool {
+  if pace is some(gap) and latest is some(began) { now.micros() - began.micros() >= gap.micros() }
 }
 
 // How much is left of a period that starts with the latest renewal. It's 0s if either is missing.
@@ -81,7 +96,7 @@ pub fn Login.left_of(self, period: Duration?, now: Moment) -> Duration {
 pub fn Login.sign_in(edit self, tokens: Tokens, issued_at: Moment) {
   claim succeeds == (tokens.renewal is some(next) and not (old @spent).has(fingerprint(next)))
   claim if succeeds and tokens.renewal is some(next) and old @renewal != :ready(next) {
-    @renewal == :ready(next) and is_recorded(@access, tokens, issued_at)
+    @renewal == :ready(next) and is_recorded(@access, tokens, issued_at) and @dropped_in_a_row == 0
   } else {
     identical(self, old self)
   }
@@ -128,6 +143,8 @@ pub fn Login.restore_unsent(edit self) {
 pub fn Login.adopt(edit self, attempt: Attempt, tokens: Tokens) {
   claim has_adopted(self, attempt, tokens)
   claim identical(@spent, old @spent)
+  claim @latest_renewal() == attempt.started_at
+  claim @dropped_in_a_row == if old @access is none { old @dropped_in_a_row } else { 0 }
 
   @renewed_at = attempt.started_at
   if @access is not none { @dropped_in_a_row = 0 }
@@ -157,10 +174,25 @@ pub type Ruling =
 
 // Drops the access token if it's the one that was rejected and its grace is over, so that the next
 // job renews it.
-pub fn Login.reject(edit self, token: Token, now: Moment, pace: Duration?) -> Ruling {
+pub fn Login.reject(edit self, token: Token, now: Moment, pace: Pace?) -> Ruling {
   claim (result is not :not_current) == (old @access is some(access) and access.token == token)
   claim if result is :dropped { @access is none and @renewal == old @renewal }
   claim if pace is none { result is not :kept(_) }
+
+  // Nobody loses a token that has time left while the pace forbids a new one.
+  claim if old @access is some(access) and now < access.expires_at {
+    is_pace_over(pace, @latest_renewal(), now) or @access == access
+  }
+
+  // A token is kept just while it has both time and grace left.
+  claim if old @access is some(access) and access.token == token {
+    left = min(grace_micros_left(old self, pace, now), access.expires_at.micros() - now.micros())
+    (result is :kept(_)) == (left > 0)
+  }
+
+  claim if result is :dropped and old @access is some(access) {
+    @dropped_in_a_row == if now < access.expires_at { old @dropped_in_a_row + 1 } else { 0 }
+  }
 
   // Any other complaint changes nothing, so it can't cause a renewal.
   claim if result is not :dropped { identical(self, old self) }
@@ -174,6 +206,20 @@ pub fn Login.reject(edit self, token: Token, now: Moment, pace: Duration?) -> Ru
   @dropped_in_a_row = if now < current.expires_at { @dropped_in_a_row + 1 } else { 0 }
   @access = none
   :dropped
+}
+
+spec fn grace_micros_left(login: Login, pace: Pace?, now: Moment) -> Int {
+  gap = pace else return 0
+  began = login.latest_renewal() else return 0
+  grace = match login.dropped_in_a_row {
+    0 => gap.micros()
+    1 => 2 * gap.micros()
+    2 => 4 * gap.micros()
+    3 => 8 * gap.micros()
+    else => 16 * gap.micros()
+  }
+
+  began.micros() + grace - now.micros()
 }
 
 // The access token is the reply's, with the reply's lifetime. Without both, no older one stays.
@@ -235,7 +281,7 @@ pub fn Login.next_step(
   self,
   length: Duration,
   now: Moment,
-  pace: Duration?,
+  pace: Pace?,
   tokens_overlap: Bool,
 ) -> Step {
   // A token isn't renewed from under a job.
@@ -243,12 +289,27 @@ pub fn Login.next_step(
     every hold in access.holds { hold.until <= now }
   }
 
-  claim if result is :renew { @renewal is :ready(_) }
+  claim if result is :renew {
+    @renewal is :ready(_) and is_pace_over(pace, @latest_renewal(), now)
+  }
+
   claim if result is :refuse(:job_too_long) { @is_outlasted_by(length) }
 
   // A job that the token covers gets it at once, unless a renewal is waiting.
   claim if @access is some(access) and lasts(access, length, now) and access.waiters.is_empty() {
     result is :hand_out
+  }
+
+  // Even then it does if it will end within the pace, or if tokens overlap under a pace.
+  claim if @access is some(access) and lasts(access, length, now) and pace is not none {
+    if tokens_overlap or (length > 0s and @is_paced_for(length, pace, now)) { result is :hand_out }
+  }
+
+  // A job only waits while a hold or the pace is all that's in the way of a renewal.
+  claim if result is :wait_to_renew | :give_way {
+    @renewal is :ready(_)
+      and (not is_pace_over(pace, @latest_renewal(), now)
+        or (@access is some(access) and any hold in access.holds { hold.until > now }))
   }
 
   // No new job puts off a renewal that's waiting. If tokens overlap it can't, since it has no hold.

@@ -20,6 +20,9 @@ import ./tokens { Token }
 // Whatever any command saves has every spent token that it found in the folder.
 claim before folders.Folder.save(folder, saved) { keeper.remembers(saved, folder.login()) }
 
+// Nor does it lose the renewal that the pace counts from.
+claim before folders.Folder.save(folder, saved) { keeper.keeps_pace(saved, folder.login()) }
+
 // No command treats a token as unread unless it has just come back out of the pipe.
 claim before keeper.settle(_, _, was_taken_back) {
   not was_taken_back or last renewer.Running.take_back returned true
@@ -30,6 +33,8 @@ claim never uses renewer.Running.send except [keeper.hand_over]
 claim never uses login.Login.restore_unsent except [keeper.hand_over, keeper.settle]
 claim never uses keeper.renew except [keeper.take_turn]
 claim never uses login.Login.release except [keeper.release_finished]
+claim never uses login.Login.spend except [keeper.hand_over]
+claim never uses login.Login.reject except [keeper.reject]
 claim never uses login.Login.adopt except [keeper.settle]
 claim never uses evidence.Evidence.verdict except [keeper.settle]
 claim never uses keeper.obtain except [print_token, run_job]

@@ -1547,13 +1547,13 @@ type Event =
   | complaint(age: Age)
   | broken_command
   | mended_command
-  | new_setup(Pace)
+  | new_setup(PaceOption)
   | new_sign_in
 
-table Pace | seconds: Int? {
-  lifted   | none
-  short    | 310
-  long     | 4010
+table PaceOption | seconds: Int? {
+  lifted         | none
+  short          | 310
+  long           | 4010
 }
 
 type Age = Int where 0 <= it <= 2
@@ -1618,7 +1618,10 @@ fn Model.sign_in(edit self) {
 
 // No job, pace or grace ends just as a pause does, so the moments that the commands themselves take
 // decide nothing.
-test "any run of jobs, pauses and complaints matches a plain model" (first: Pace, events: Events) {
+test "any run of jobs, pauses and complaints matches a plain model" (
+  first: PaceOption,
+  events: Events,
+) {
   set_time_limit(120s)
   signed_in(() => {
     var model = Model {}

@@ -1,9 +1,13 @@
 // The waits that `--pace` imposes, and what scripts are told about them.
+import time
 
 const max_doublings = 4
 
+// The least time from the start of one renewal to the start of the next.
+pub type Pace = time.Seconds where it > 0s
+
 // How long after the start of a renewal a complaint has no effect.
-pub fn grace(pace: Duration, dropped_in_a_row: Size) -> Duration {
+pub fn grace(pace: Pace, dropped_in_a_row: Size) -> Duration {
   pace * (1 << min(dropped_in_a_row, max_doublings))
 }
 

@@ -5,6 +5,7 @@ import net
 import system
 import tasks
 import time
+import ./pacing { Pace }
 import ./problems { Problem }
 import ./processes { Pid, ProcessId }
 import ./tokens { Token }
@@ -19,7 +20,7 @@ pub data Setup {
   timeout: time.Seconds,
   tokens_overlap: Bool,  // A renewal leaves the old access token working, so jobs needn't hold it.
   lifetime: time.Seconds? = none,  // How long a token lasts if its reply doesn't say.
-  pace: time.Seconds? = none,  // The least time between the starts of two renewals.
+  pace: Pace? = none,
 }
 
 pub Setup is Json { is_saved = true }

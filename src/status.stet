@@ -1,10 +1,10 @@
 // The report that `status` prints. It never shows a token.
 import ./evidence { Verdict }
 import ./login { Access, Attempt, Login }
-import ./pacing
+import ./pacing { Pace }
 
 // `verdict` is about the renewal that was under way, if there was one.
-pub data Status { login: Login, verdict: Verdict?, pace: Duration?, now: Moment }
+pub data Status { login: Login, verdict: Verdict?, pace: Pace?, now: Moment }
 
 pub fn Status.needs_sign_in(self) -> Bool {
   match @login.renewal {
