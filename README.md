@@ -52,7 +52,7 @@ tokenshare ~/.shop run --for 10m ./stock.sh          # The job finds the token i
 token=$(tokenshare ~/.shop get --for 10m --pid $$)   # Or a script asks for it.
 
 # If the marketplace rejects the token, say so and ask again.
-echo "$token" | tokenshare ~/.shop rejected
+echo "$token" | tokenshare ~/.shop rejected || exit  # Stop at `kept`: you'd get the same token.
 token=$(tokenshare ~/.shop get --for 5m --pid $$)
 
 tokenshare ~/.shop status
@@ -60,7 +60,8 @@ tokenshare ~/.shop status
 
 A job *holds* its token for the time that it declared, and a renewal waits for every hold. With `run`
 or `--pid`, the hold also ends when that process does, or asks again. Without either, even the
-script's own next request may have to wait for it. `--wait 30s` limits the wait for other scripts.
+script's own next request may have to wait for it. `--wait 30s` limits the wait for other scripts
+and for the pace.
 
 A job that asks again gives up its hold, even if it's then told to try again, so that two such jobs
 can't wait for each other. Don't go on with the old token after that, since it may be renewed away.
@@ -75,10 +76,44 @@ then acts on the evidence, as below.
 | 2, 65 | The command line, or standard input, is wrong |
 | 69 | The marketplace's tokens are too short for this job |
 | 74, 78 | The folder can't be used, or the setup lacks a working command or `--lifetime` |
-| 75 | Try again later |
+| 75 | Try again later. `rejected` gives this with `kept` |
 | 77 | Sign in again |
 
 `run` exits as its job does, or with 126 or 127 if that can't be started.
+
+## Pacing the renewals
+A script that lacks a permission may complain about every token, and each renewal then cancels the one
+that other jobs hold. `setup --pace 5m` sets the least time from the start of one renewal to the start
+of the next. Every renewal counts unless it's shown to be unsent, even one from before that setup. A
+sign-in neither restarts nor clears the pace, and a setup without the option lifts it.
+
+**A job** that needs a renewal too soon waits, and notices a sign-in or a new setup. If `--wait` runs out
+first, it exits with 75 and says how many seconds are left. Meanwhile a new job that the token covers
+gets it if it will end by the time the pace and the holds are over, and otherwise waits for the new
+token. Under `--overlap` it always gets it.
+
+**A complaint** only drops an unexpired token once a *grace* has passed since the latest renewal began.
+That's the pace, doubled for each token that has been dropped in a row, up to 16 times the pace: 5, 10,
+20, 40, 80 and 80 minutes. The count returns to 0 when an expired token is dropped, a renewal replaces
+one that wasn't dropped, or a sign-in changes the login. During the grace, `rejected` prints `kept`,
+says when a complaint would work, and exits with 75. It changes nothing, then or later, so stop there:
+
+```sh
+while token=$(tokenshare ~/.shop get --for 5m --pid $$); do
+  ACCESS_TOKEN=$token ./stock.sh && exit 0  # Say that this only fails if its token is rejected.
+  case $(echo "$token" | tokenshare ~/.shop rejected) in
+    dropped | 'not current') ;;
+    kept) echo "the token was kept: check this script's permissions" >&2; exit 75 ;;
+    *) break ;;
+  esac
+done
+exit 1
+```
+
+`status` adds a line such as `pace: next renewal in 42s, 2 dropped in a row`.
+
+The pace has two limits. **A token that really is dead is still handed out during its grace,** unless you
+sign in afresh. And **a pace that's longer than the tokens last leaves gaps,** in which no job gets one.
 
 ## If a renewer dies
 The token is marked as spent on the disk before the command gets it. The command runs in its own
@@ -128,6 +163,14 @@ with or any since.
    setup's if the reply was read as giving none. It counts from before the renewal token was sent. For
    `sign-in`, it counts from before the input was read, or from the date that was found for its file
    if that's earlier.
+8. **Renewals keep to the pace.** A renewal token is only sent once its renewal's start has been saved,
+   and that's at least the setup's pace after the latest start on record. No command saves a login
+   that has lost the latest start, unless a later renewal takes its place, the save failed before its
+   token was sent, or its evidence says that it wasn't.
+9. **A complaint doesn't get ahead of the pace.** `rejected` never drops an unexpired token while the
+   setup's pace forbids a renewal. It keeps the current token just while that's unexpired and within
+   its grace, and then changes nothing in the login. The count changes only as described above.
+10. **Without a pace,** no token is kept, and a job is only made to wait to renew by a hold.
 
 Exit code 69 is only given to a job that's as long as the token's whole recorded lifetime. `not_sent`
 only counts if the command's whole output parsed as JSON.
@@ -139,7 +182,9 @@ The proofs stop at the system, the libraries and the parsing:
 - That a command keeps to its folder if that's moved or swapped, and looks at the right attempt's files.
 - Reading the command line and replies, and the fingerprints by which spent tokens are known. That
   includes finding a reply among other text, and telling a missing `expires_in` from an unusable one.
-- That `--lifetime` is saved and read back, and finding the date of a sign-in's file.
+- That `--lifetime` and `--pace` are saved and read back, and finding the date of a sign-in's file.
+- The pace's messages, seconds, exit codes and line in `status`, and that a waiting job notices a
+  sign-in or a setup. That an older folder works on, and that other answers are the same without a pace.
 - Emptying the pipe, reading the clocks and a process's start time, seeing who has a reply open, and
   putting off signals.
 - The files' modes, passing the variable to a job, and keeping tokens out of messages and arguments.
@@ -158,4 +203,4 @@ its next renewal token is on record as spent.
 - no other user writes in the folders above the login's, to swap it out and back as a renewal starts
 - the date isn't set back across a reboot, when nothing else shows how long the machine was off
 - containers that share the folder differ in the start time of process 1, and don't both hide it
-- they agree on the time since boot, or else tokens and holds end early
+- they agree on the time since boot, or else tokens, holds and the pace end early
