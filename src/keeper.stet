@@ -150,20 +150,23 @@ pub fn obtain(path: Path, job: Job, patience: Duration) -> Token {
   claim if succeeds { may_hand_out(result, job) }
 
   start = Clock.monotonic()
-  var paced_until = start  // As of the latest turn, since the wait may run out at the lock.
+
+  // How long after the start the pace ends. It's remembered, since the wait may run out at the
+  // lock.
+  var paced_for = 0s
   loop {
     time_left = max(patience - clock.since(start), 0s)
     folder = Folder.open(path, time_left) catch Problem.busy { break }
     match take_turn(take folder, job) {
       :served(token) => return token
-      :waiting(pace_left) => paced_until = Clock.monotonic() + pace_left
+      :waiting(pace_left) => paced_for = clock.since(start) + pace_left
     }
 
     if clock.since(start) >= patience { break }
     _ = tasks.sleep(poll_interval)
   }
 
-  pace_left = paced_until - Clock.monotonic()
+  pace_left = paced_for - clock.since(start)
   if pace_left > 0s { fail TooSoon.to_renew(pace_left) }
   fail Problem.busy
 }

@@ -1314,6 +1314,14 @@ test "a job whose wait runs out is told how long the pace has left, even with no
   })
 }
 
+test "a job is told the seconds left of even the longest pace" {
+  signed_in(() => {
+    renew_under("--pace 300000000h")
+    wait(1h)
+    expect run_command("shop get --for 1m --wait 0s") == too_soon(299_999_999 * 3600)
+  })
+}
+
 test "the pace is named while it forbids the renewal, and not once only a hold does" {
   signed_in(() => {
     renew_under("--pace 20m")
