@@ -115,6 +115,9 @@ exit 1
 The pace has two limits. **A token that really is dead is still handed out during its grace,** unless you
 sign in afresh. And **a pace that's longer than the tokens last leaves gaps,** in which no job gets one.
 
+An existing folder works on. But once this version has saved its login, with or without a pace, a build
+from before `--pace` refuses it with 74, so upgrade every copy that shares the folder.
+
 ## If a renewer dies
 The token is marked as spent on the disk before the command gets it. The command runs in its own
 session and prints straight into the folder, so it can finish even if tokenshare is killed. The next
