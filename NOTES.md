@@ -8,9 +8,10 @@ None.
 2. A complaint about a token that has been replaced never causes another renewal.
 3. A script only gets a token whose recorded lifetime covers the job that it declared.
 4. A token isn't renewed from under a job that's still within the time that it declared, unless that
-   job has asked again, the token has been dropped or replaced by a sign-in, or tokens overlap.
-5. Nobody is asked to sign in again while the saved evidence has a reply to adopt, or shows that the
-   renewal token was never sent.
+   job has asked again, the token has been dropped or replaced by a sign-in, the seller has signed
+   out, or tokens overlap.
+5. Short of a sign-out, nobody is asked to sign in again while the saved evidence has a reply to
+   adopt, or shows that the renewal token was never sent.
 6. Other users of the machine can't read the tokens.
 7. A token is never recorded as lasting longer than its reply says, or than `--lifetime` where the
    reply doesn't say.
@@ -19,6 +20,10 @@ None.
 9. A complaint never takes away an unexpired token while the pace forbids its renewal.
 10. Without `--pace`, earlier renewals and dropped tokens hold up no job and no complaint. A folder
     from before the option works on.
+11. After `signed out` is printed, no script that asks gets a token until the next sign-in, even after
+    a power cut.
+12. By then, no file that tokenshare made in the folder has the text of a token.
+13. If `sign-out` is killed partway, running it again finishes the job.
 
 ## Other rules
 - The renewal command's exit code is ignored, since that isn't saved if the helper has died.
@@ -34,8 +39,8 @@ None.
   isn't sent, the job still gets the old token if that covers it.
 - With both `--overlap` and `--pace`, a job that the token covers neither waits nor renews for another.
 - A renewal starts when its token is marked as spent, which is after its command is started and before
-  that gets the token. It counts for the pace until it's shown to be unsent. One that a sign-in gave
-  up on counts for good, whatever its command says later.
+  that gets the token. It counts for the pace until it's shown to be unsent. One that a sign-in or a
+  sign-out gave up on counts for good, whatever its command says later.
 - When `--wait` runs out, the message names `--pace` if that forbids the renewal that the job was
   waiting for, even if holds do too, or the renewal is another's. It doesn't if the job was waiting
   for a renewal that's under way, or never got the folder's lock.
@@ -65,6 +70,15 @@ None.
   process group, if the helper that started it is still there.
 - A sign-in gives up on any renewal that's under way, and ends all holds. One with a spent renewal
   token is refused, and one with the current renewal token changes nothing.
+- A sign-out keeps the fingerprints of spent tokens and the start of the latest renewal, since rules 1
+  and 8 outrank starting afresh. A renewal token that was never sent can be signed in with again, and
+  its reply then counts as a new one.
+- A job that had its turn at the folder before a sign-out may still be given its token just after. One
+  that's waiting looks five times a second, so it carries on if a sign-in comes before it next looks.
+- Files named `renewal-N.reply` or `renewal-N.log`, where N is a number with no leading zero, are taken
+  to be tokenshare's, whoever put them there. A renewal or a sign-out removes them.
+- A sign-out leaves the setup as it is, even if the seller wrote a token into the renewal command's
+  arguments. If the login is damaged, it exits with 74 and removes nothing.
 - Under `--overlap` no holds are recorded, so a setup without it only protects the jobs that follow.
 - The renewal command gets the working folder and PATH of `setup`, and the other variables of
   whichever script renews.
