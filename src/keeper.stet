@@ -78,6 +78,23 @@ pub fn sign_in(path: Path, tokens: Tokens, started: Reading, modified: Moment?) 
   folder.save(login)
 }
 
+pub fn sign_out(path: Path) {
+  claim never uses renewer.start
+  claim if succeeds {
+    last Folder.save(_, saved) returned _ and saved.is_signed_out() and saved.dropped_in_a_row == 0
+  }
+
+  var folder = Folder.open(path)
+  var login = folder.login()
+
+  // An attempt that's shown to be unsent mustn't go on counting as spent, or for the pace.
+  _ = settle(edit folder, edit login)
+  login.sign_out()
+
+  // This is saved even if nothing has changed, since a run that was killed may not have synced it.
+  folder.save(login)
+}
+
 pub fn reject(path: Path, token: Token) -> Ruling {
   claim never uses renewer.start
   claim if succeeds {

@@ -38,7 +38,7 @@ pub type Login {
   pub readonly renewal: Renewal = :missing,
   pub readonly spent: Set<Text> = Set(),  // The fingerprint of each token that may have been spent.
 
-  // When the last renewal began that has been adopted, or given up on by a sign-in.
+  // When the last renewal began that has been adopted, or given up on by a sign-in or sign-out.
   pub readonly renewed_at: Moment? = none,
   pub readonly dropped_in_a_row: Size = 0,
 }
@@ -51,19 +51,22 @@ pub type Login {
   }
 
   // Only a reply brings an access token or changes its recorded lifetime.
-  claim every method except [sign_in, adopt, reject] {
+  claim every method except [sign_in, sign_out, adopt, reject] {
     @access?.token == (old @access)?.token and @access?.expires_at == (old @access)?.expires_at
   }
 
-  // Only a renewal moves the start of the pace, so a sign-in neither restarts nor clears it.
+  // Only a renewal moves the start of the pace, so signing in or out neither restarts nor clears
+  // it.
   claim every method except [spend, restore_unsent, adopt] {
     @latest_renewal() == (old self).latest_renewal()
   }
 
   // An attempt that's found to be unsent leaves the renewal before it as the latest.
-  claim every method except [sign_in, adopt] { @renewed_at == old @renewed_at }
+  claim every method except [sign_in, sign_out, adopt] { @renewed_at == old @renewed_at }
 
-  claim every method except [sign_in, adopt, reject] { @dropped_in_a_row == old @dropped_in_a_row }
+  claim every method except [sign_in, sign_out, adopt, reject] {
+    @dropped_in_a_row == old @dropped_in_a_row
+  }
 
 pub Login is Json
 
@@ -111,6 +114,21 @@ pub fn Login.sign_in(edit self, tokens: Tokens, issued_at: Moment) {
   @access = access_from(tokens, issued_at, is_from_renewal: false)
   @renewal = :ready(renewal)
 }
+
+// Forgets the tokens, and gives up on any renewal that's under way. The marketplace still knows
+// what it was sent and when, so the spent tokens and the start of the pace are kept.
+pub fn Login.sign_out(edit self) {
+  claim @is_signed_out() and @dropped_in_a_row == 0
+  claim identical(@spent, old @spent)
+
+  @renewed_at = @latest_renewal()
+  @dropped_in_a_row = 0
+  @access = none
+  @renewal = :missing
+}
+
+// The login has no token, and no attempt whose reply could bring one.
+pub spec fn Login.is_signed_out(self) -> Bool { @access is none and @renewal is :missing }
 
 // Marks the renewal token as spent, and returns it. Save the login before sending it.
 pub fn Login.spend(edit self, id: AttemptId, now: Moment, command: ProcessId?) -> Token {

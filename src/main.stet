@@ -62,6 +62,7 @@ data Options {
 type Action =
   | setup(program: cli.Setting, arguments: cli.Rest, SetupOptions)  // name the renewal command
   | sign_in  // read the marketplace's token reply from standard input
+  | sign_out  // forget the login and its tokens, and keep the setup
   | get(GetOptions)  // print a token that lasts for a job
   | run(program: cli.Setting, arguments: cli.Rest, RunOptions)  // run a job with $ACCESS_TOKEN
   | rejected  // report that the token on standard input was rejected
@@ -142,6 +143,13 @@ fn input_modified() -> Moment? {
   if stat.kind is :file { stat.modified.moment() } else { none }
 }
 
+fn sign_out(path: Path) {
+  claim before io.write_stdout(_) { keeper.sign_out returned _ }
+
+  keeper.sign_out(path)
+  io.write_stdout("signed out\n")
+}
+
 // The token was obtained for the job that the script declared.
 spec fn is_token_for(token: Token, length: Duration, pid: Pid?) -> Bool {
   last keeper.obtain(_, job, _) returned token
@@ -211,6 +219,7 @@ fn perform(path: Path, action: Action) -> u8 {
   match action {
     :setup(program, arguments, options) => set_up(path, program.text(), arguments.texts(), options)
     :sign_in => sign_in(path)
+    :sign_out => sign_out(path)
     :get(options) => print_token(path, options)
     :run(program, arguments, options) => run_job(path, program.text(), arguments.texts(), options)
     :rejected => reject(path)

@@ -69,6 +69,7 @@ test "a damaged login is reported, and left alone" {
     write_file("shop/login.json", "\{")
     expect run_command("shop get --for 1m") == refuses(:damaged)
     expect run_command("shop sign-in", input: reply("0")) == refuses(:damaged)
+    expect run_command("shop sign-out") == refuses(:damaged)
     expect read_file("shop/login.json") == "\{"
   })
 }
@@ -104,6 +105,7 @@ fn expect_not_private() {
     ("status", ""),
     ("rejected", "access-0"),
     ("sign-in", reply("fresh")),
+    ("sign-out", ""),
   )
   expect run_command("shop {command}", input: input) == refuses(:not_private)
   expect read_file("shop/login.json") == saved
@@ -163,6 +165,7 @@ test "whenever a stranger's folder is swapped in, no command uses it or writes t
       ("get --for 1h", "", refuses(:not_sent)),
       ("rejected", "access-0", gives("dropped")),
       ("sign-in", reply("fresh"), CommandResult {}),
+      ("sign-out", "", gives("signed out")),
     )
     operation = each(1..=last_operation)
     (result, swapped) = sim.pause_at_file_operation(
@@ -185,6 +188,7 @@ test "whenever a stranger's folder is swapped in, no command uses it or writes t
 test "a folder has to be set up first" {
   scenarios.run(main, autostart: false, () => {
     expect run_command("shop sign-in", input: reply("0")) == refuses(:not_set_up)
+    expect run_command("shop sign-out") == refuses(:not_set_up)
   })
 }
 
@@ -1546,6 +1550,120 @@ test "a renewal counts if it was sent, wherever its helper is killed or loses po
   })
 }
 
+fn end_login() { expect run_command("shop sign-out") == gives("signed out") }
+
+fn expect_signed_out() {
+  expect run_command("shop get --for 1m") == refuses(:signed_out)
+  expect_status("none", "none, sign in again", exit_code: 77)
+}
+
+test "a sign-out ends the login, and keeps the setup for the next sign-in" {
+  signed_in(() => {
+    set_up_with("--lifetime 30m")
+    expect run_command("shop sign-in", input: `{"refresh_token":"r0"}`) == CommandResult {}
+    Market.behavior = :prints(`{"access_token":"a1","refresh_token":"r1","expires_in":7200}`)
+    expect run_command("shop get --for 1h") == gives("a1")
+    end_login()
+    expect_signed_out()
+    expect run_command("shop run --for 1m job") == refuses(:signed_out)
+    expect complain("a1") == gives("not current")
+
+    // The hour's hold has gone too.
+    expect run_command("shop sign-in", input: `{"refresh_token":"s0"}`) == CommandResult {}
+    Market.behavior = :prints(`{"access_token":"b1","refresh_token":"s1"}`)
+    expect run_command("shop get --for 20m --wait 0s") == gives("b1")
+    expect Market.spent == ["r0", "s0"]
+  })
+}
+
+test "a sign-out succeeds if there was no login, or a sign-in was already needed" {
+  signed_in(() => {
+    expect run_command("other setup renew") == CommandResult {}
+    expect run_command("other sign-out") == gives("signed out")
+    Market.behavior = :loses_reply
+    expect run_command("shop get --for 1h") == refuses(:renewal_lost)
+    for _ in 0..2 {
+      end_login()
+      expect_signed_out()
+    }
+  })
+}
+
+test "a sign-out takes no options, and doesn't wait for input" {
+  signed_in(() => {
+    expect run_command("shop sign-out {each("now", "--wait 1s")}").exit_code == 2
+    expect run_command("shop get --for 1m") == gives("access-0")
+    expect start_command("shop sign-out").wait_for_exit(1s) == 0
+  })
+}
+
+test "a sign-out doesn't wait for a hold, and a job that was waiting is asked to sign in" {
+  signed_in(() => {
+    waiter = if each(false, true) { start_paced_waiter() } else { start_waiter() }
+    expect start_command("shop sign-out").wait_for_exit(1s) == 0
+    expect waiter.wait_for_exit(1s) == 77 and waiter.stdout() == ""
+  })
+}
+
+test "a sign-out waits its turn behind a script that's renewing" {
+  signed_in(() => {
+    Market.behavior = :slow
+    wait(1h)
+    job = start_command("shop get --for 1m")
+    wait(1s)
+    leaving = start_command("shop sign-out")
+    wait(8s)
+    expect leaving.stdout() == ""
+    expect job.wait_for_exit(2s) == 0 and job.stdout() == "access-1\n"
+    expect leaving.wait_for_exit(2s) == 0
+    expect_signed_out()
+  })
+}
+
+test "a sign-out gives up on a renewal that's running, and its reply is never adopted" {
+  signed_in(() => {
+    set_up_with("--timeout {each("1m", "500ms")}")
+    kill_during_renewal(:slow)
+    expect start_command("shop sign-out").wait_for_exit(1s) == 0
+    wait(1m)
+    expect_signed_out()
+    expect run_command("shop sign-in", input: reply("fresh")) == CommandResult {}
+    expect run_command("shop get --for 1m") == gives("access-fresh")
+  })
+}
+
+test "a renewal that may have been sent is still spent, and still paces, after a sign-out" {
+  signed_in(() => {
+    set_up_with("--pace 5m")
+    kill_during_renewal(each(:normal, :slow, :loses_reply, :offline))
+    wait(500ms)
+    end_login()
+    wait(1m)
+    expect run_command("shop sign-in", input: reply("0")) == refuses(:already_spent)
+    expect run_command("shop sign-in", input: `{"refresh_token":"fresh"}`) == CommandResult {}
+    expect run_command("shop get --for 1m --wait 0s") == too_soon(239)
+  })
+}
+
+test "a renewal that's shown to be unsent by the time of a sign-out leaves no trace" {
+  signed_in(() => {
+    set_up_with("--pace 5m")
+    kill_during_renewal(:offline)
+    wait(1m)
+    end_login()
+    expect run_command("shop sign-in", input: `{"refresh_token":"renewal-0"}`) == CommandResult {}
+    expect run_command("shop get --for 1m --wait 0s") == gives("access-1")
+  })
+}
+
+test "a run of dropped tokens ends with a sign-out" {
+  signed_in(() => {
+    drop_two_tokens()
+    end_login()
+    expect_pace(300)
+  })
+}
+
 type Event =
   | short_job
   | long_job
@@ -1557,6 +1675,7 @@ type Event =
   | mended_command
   | new_setup(PaceOption)
   | new_sign_in
+  | sign_out
 
 table PaceOption | seconds: Int? {
   lifted         | none
@@ -1576,6 +1695,7 @@ type Model {
   is_broken: Bool = false,
   is_renewed: Bool = false,  // The token came from a renewal, and not from a sign-in.
   is_dropped: Bool = false,
+  is_signed_out: Bool = false,
   pace: Int? = none,
   renewed_at: Int? = none,
   dropped_in_a_row: Int = 0,
@@ -1587,6 +1707,7 @@ fn Model.time_to(self, paces: Int) -> Int {
 }
 
 fn Model.ask(edit self, length: Int) -> CommandResult {
+  if @is_signed_out { return refuses(:signed_out) }
   if @now + length > @expiry {
     if length > 3600 and @is_renewed and @now < @expiry { return refuses(:job_too_long) }
     if @time_to(1) > 0 { return too_soon(@time_to(1)) }
@@ -1605,7 +1726,7 @@ fn Model.ask(edit self, length: Int) -> CommandResult {
 }
 
 fn Model.complain(edit self, age: Age) -> CommandResult {
-  if age > 0 or @is_dropped { return gives("not current") }
+  if age > 0 or @is_dropped or @is_signed_out { return gives("not current") }
   if @now < @expiry {
     grace_left = @time_to([1, 2, 4, 8].get(@dropped_in_a_row) else 16)
     if grace_left > 0 { return kept(min(grace_left, @expiry - @now)) }
@@ -1621,7 +1742,11 @@ fn Model.complain(edit self, age: Age) -> CommandResult {
 // The sign-in's access token has the same number as the one before it.
 fn Model.sign_in(edit self) {
   (@expiry, @held_until, @dropped_in_a_row) = (@now + 3600, 0, 0)
-  (@is_renewed, @is_dropped) = (false, false)
+  (@is_renewed, @is_dropped, @is_signed_out) = (false, false, false)
+}
+
+fn Model.sign_out(edit self) {
+  (@is_signed_out, @held_until, @dropped_in_a_row) = (true, 0, 0)
 }
 
 // No job, pace or grace ends just as a pause does, so the moments that the commands themselves take
@@ -1660,6 +1785,10 @@ test "any run of jobs, pauses and complaints matches a plain model" (
           input = reply("{model.number}").replace("renewal-", "sign-in-{index}-")
           expect run_command("shop sign-in", input: input) == CommandResult {}
           model.sign_in()
+        }
+        :sign_out => {
+          end_login()
+          model.sign_out()
         }
         :broken_command | :mended_command => {
           model.is_broken = event is :broken_command
