@@ -2,6 +2,7 @@
 // releases however they end. It's opened once, so a command keeps to the folder that it checked and
 // locked, even if the path comes to lead elsewhere.
 import file_details
+import file_trees
 import io
 import json { Json }
 import unix
@@ -111,6 +112,21 @@ pub fn Folder.prepare_attempt(self) -> AttemptId {
   id
 }
 
+// Removes every file that we've made that may have a token in it, apart from the login itself.
+// They're gone from the disk when this returns.
+pub fn Folder.remove_leftovers(self) {
+  claim before io.Folder.remove(_, name, is_durable) { is_leftover(name) and is_durable }
+  claim if succeeds {
+    last io.Folder.list_names returned names and every name in names {
+      not is_leftover(name) or io.Folder.remove(_, name, _) returned _
+    }
+  }
+
+  for name in @files.list_names() {
+    if is_leftover(name) { @files.remove(name) }
+  }
+}
+
 // Whether a process is known to have the reply open for writing. Unlike a pid, this shows the
 // command's children too, and a command in another container.
 pub fn Folder.is_reply_open(self, id: AttemptId) -> Bool {
@@ -189,7 +205,27 @@ fn read_if_present(files: io.Folder, name: Str) -> List<u8>? {
   files.read(name) catch io.Error { reason: :missing, .. } { none }
 }
 
+// A save that's killed leaves its draft of the login behind, and the next doesn't always remove it.
+fn is_leftover(name: Str) -> Bool {
+  is_evidence(name) or (name.starts_with(".login.json.") and file_trees.is_unfinished(name))
+}
+
 fn is_evidence(name: Str) -> Bool {
-  (number, extension) = (name.strip_prefix("renewal-") else return false).cut('.')
-  number.to_u64() is not none and (extension == "reply" or extension == "log")
+  (number, _) = (name.strip_prefix("renewal-") else return false).cut('.')
+  id = AttemptId(number.parse_digits(10) else return false)
+  name == reply_name(id) or name == log_name(id)
+}
+
+test is_leftover {
+  "renewal-612687016751310.reply"          => true
+  "renewal-0.log"                          => true
+  ".login.json.49b54b82f1ecb566.saving~"   => true
+  ".login.json.49b54b82f1ecb566-2.saving~" => true
+  "login.json"                             => false
+  "setup.json"                             => false
+  "renewal-notes.log"                      => false
+  "renewal-01.log"                         => false
+  "renewal-7.reply.bak"                    => false
+  ".login.json.swp"                        => false
+  ".notes.txt.49b54b82f1ecb566.saving~"    => false
 }

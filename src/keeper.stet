@@ -84,6 +84,13 @@ pub fn sign_out(path: Path) {
     last Folder.save(_, saved) returned _ and saved.is_signed_out() and saved.dropped_in_a_row == 0
   }
 
+  // No reply is removed while the saved login may still need it.
+  claim before Folder.remove_leftovers(_) {
+    last Folder.save(_, saved) returned _ and saved.is_signed_out()
+  }
+
+  claim if succeeds { Folder.remove_leftovers returned _ }
+
   var folder = Folder.open(path)
   var login = folder.login()
 
@@ -93,6 +100,7 @@ pub fn sign_out(path: Path) {
 
   // This is saved even if nothing has changed, since a run that was killed may not have synced it.
   folder.save(login)
+  folder.remove_leftovers()
 }
 
 pub fn reject(path: Path, token: Token) -> Ruling {

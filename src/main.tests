@@ -1656,6 +1656,35 @@ test "a renewal that's shown to be unsent by the time of a sign-out leaves no tr
   })
 }
 
+// This looks at the files' names too, and at what a power cut would bring back.
+fn expect_no_token_in_files() {
+  for token in ["access-0", "renewal-0", "access-1", "renewal-1", "access-2", "renewal-2"] {
+    expect count_files_containing(token) == 0
+  }
+}
+
+test "a sign-out removes the output of renewals, and leaves the seller's files and the setup" {
+  signed_in(() => {
+    renew_under("")
+    kill_during_renewal(each(:normal, :loses_reply))
+    setup = read_file("shop/setup.json")
+    for name in ["notes", "renewal-old.log"] { write_file("shop/{name}", "mine") }
+    end_login()
+    expect_no_token_in_files()
+    expect (io.list_names("shop") catch _ { [] })
+      == ["login.json", "notes", "renewal-old.log", "setup.json"]
+    expect read_file("shop/notes") == "mine" and read_file("shop/setup.json") == setup
+  })
+}
+
+test "a sign-out removes a draft of the login that later saves pass over" {
+  signed_in(() => {
+    write_file("shop/.login.json.49b54b82f1ecb566-2.saving~", read_file("shop/login.json") else "")
+    end_login()
+    expect_no_token_in_files()
+  })
+}
+
 test "a run of dropped tokens ends with a sign-out" {
   signed_in(() => {
     drop_two_tokens()
