@@ -1656,10 +1656,11 @@ test "a renewal that's shown to be unsent by the time of a sign-out leaves no tr
   })
 }
 
-// This looks at the files' names too, and at what a power cut would bring back.
+// This includes what a power cut would bring back. Names are searched too, so the quotes keep an
+// attempt's random id from passing for a token, as in the empty draft of renewal-123.log.
 fn expect_no_token_in_files() {
   for token in ["access-0", "renewal-0", "access-1", "renewal-1", "access-2", "renewal-2"] {
-    expect count_files_containing(token) == 0
+    expect count_files_containing("\"{token}\"") == 0
   }
 }
 
@@ -1682,6 +1683,78 @@ test "a sign-out removes a draft of the login that later saves pass over" {
     write_file("shop/.login.json.49b54b82f1ecb566-2.saving~", read_file("shop/login.json") else "")
     end_login()
     expect_no_token_in_files()
+  })
+}
+
+// What a sign-out has done has to outlast a power cut.
+fn expect_nothing_left() {
+  expect_no_token_in_files()
+  power_loss()
+  expect_signed_out()
+  expect run_command("shop sign-in", input: reply("0")) == refuses(:already_spent)
+}
+
+test "wherever a sign-out is killed or loses power, running it again finishes the job" {
+  set_time_limit(120s)
+  signed_in(() => {
+    kill_during_renewal(:slow)
+    wait(1m)
+    (operation, has_power) = (each(1..=last_operation), each(true, false))
+    leaving = start_command("shop sign-out")
+    (_, stopped) = sim.pause_at_file_operation(
+      operation,
+      1s,
+      () => leaving.wait_for_exit(1m),
+      _ => if has_power { leaving.signal(:kill) } else { power_loss() },
+    )
+    if operation == last_operation { expect stopped is none }  // So no operation was left out.
+    if leaving.stdout() != "signed out\n" { end_login() }
+    expect_nothing_left()
+  })
+}
+
+test "whatever fails during a sign-out, it only says that it's done if it is" {
+  set_time_limit(120s)
+  signed_in(() => {
+    renew_under("")
+    if simulate(() => run_command("shop sign-out")).stdout != "signed out\n" { end_login() }
+    expect_nothing_left()
+  })
+}
+
+test "a sign-out leaves no token behind, wherever a renewal's helper was killed before it" {
+  set_time_limit(120s)
+  signed_in(() => {
+    renew_under("")
+    wait(1h)
+    helper = start_command("shop get --for 1m")
+    _ = sim.pause_at_file_operation(
+      each(1..=last_operation),
+      1s,
+      () => helper.wait_for_exit(1m),
+      _ => helper.signal(:kill),
+    )
+    wait(1s)
+    end_login()
+    expect_nothing_left()
+  })
+}
+
+test "scripts that race a sign-out can't bring the login back" {
+  signed_in(() => {
+    renew_under("")
+    _ = simulate(only: [], () => tasks.map_index(3, index => {
+      if index == 1 {
+        end_login()
+        expect_signed_out()
+      } else {
+        expect complain("access-1").exit_code == 0
+        result = run_command("shop get --for 1m")
+        expect result == gives("access-2") or result == refuses(:signed_out)
+      }
+    }))
+
+    expect_nothing_left()
   })
 }
 
