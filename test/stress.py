@@ -53,3 +53,8 @@ assert shop("get", "--for", "1m") == "access-1\n"
 print(f"a complaint and a renewal with ten years of history: {time.monotonic() - started:.2f}s")
 assert len(json.load(open("shop/login.json"))["login"]["spent"]) == 10 * 365 * 24 + 1
 expect_unbroken_chain(at_least=1)
+
+started = time.monotonic()
+assert shop("sign-out") == "signed out\n"
+print(f"a sign-out with ten years of history: {time.monotonic() - started:.2f}s")
+assert len(json.load(open("shop/login.json"))["login"]["spent"]) == 10 * 365 * 24 + 1
