@@ -122,7 +122,12 @@ pub fn Folder.remove_leftovers(self) {
     }
   }
 
-  for name in @files.list_names() {
+  listed = @files.list_names()
+  for index, name in listed {
+    invariant every done in listed[..index] {
+      not is_leftover(done) or io.Folder.remove(_, done, _) returned _
+    }
+
     if is_leftover(name) { @files.remove(name) }
   }
 }
@@ -207,6 +212,8 @@ fn read_if_present(files: io.Folder, name: Str) -> List<u8>? {
 
 // A save that's killed leaves its draft of the login behind, and the next doesn't always remove it.
 fn is_leftover(name: Str) -> Bool {
+  claim if name == "login.json" or name == "setup.json" { not result }
+
   is_evidence(name) or (name.starts_with(".login.json.") and file_trees.is_unfinished(name))
 }
 

@@ -207,6 +207,9 @@ fn take_turn(take folder: Folder, job: Job) -> Turn {
     pace == old folder.setup.pace and tokens_overlap == old folder.setup.tokens_overlap
   }
 
+  // Once the seller has signed out, a job is asked to sign in, and nothing is tried on its behalf.
+  claim if (old folder).login().is_signed_out() { fails Problem.signed_out and renew never called }
+
   // Unless a renewal is overdue, a job is only refused if the token doesn't cover it.
   claim if fails Problem and not fails Problem.renewal_overdue {
     last Folder.now returned now

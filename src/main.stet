@@ -23,6 +23,11 @@ claim before folders.Folder.save(folder, saved) { keeper.remembers(saved, folder
 // Nor does it lose the renewal that the pace counts from.
 claim before folders.Folder.save(folder, saved) { keeper.keeps_pace(saved, folder.login()) }
 
+// Only a sign-in can undo a sign-out.
+claim before folders.Folder.save(folder, saved) {
+  not folder.login().is_signed_out() or saved.is_signed_out() or login.Login.sign_in returned _
+}
+
 // No command treats a token as unread unless it has just come back out of the pipe.
 claim before keeper.settle(_, _, was_taken_back) {
   not was_taken_back or last renewer.Running.take_back returned true
@@ -35,6 +40,8 @@ claim never uses keeper.renew except [keeper.take_turn]
 claim never uses login.Login.release except [keeper.release_finished]
 claim never uses login.Login.spend except [keeper.hand_over]
 claim never uses login.Login.reject except [keeper.reject]
+claim never uses login.Login.sign_in except [sign_in]
+claim never uses login.Login.sign_out except [sign_out]
 claim never uses login.Login.adopt except [keeper.settle]
 claim never uses evidence.Evidence.verdict except [keeper.settle]
 claim never uses keeper.obtain except [print_token, run_job]
