@@ -81,11 +81,30 @@ then acts on the evidence, as below.
 
 `run` exits as its job does, or with 126 or 127 if that can't be started.
 
+## Signing out
+```sh
+tokenshare ~/.shop sign-out
+```
+
+This forgets the login, with its holds and its count of dropped tokens, and keeps the setup. It prints
+`signed out`, even if there was no login. From then until the next sign-in, `get`, `run` and `status`
+exit with 77, as does a job that was waiting, and `rejected` prints `not current`. If it's killed or
+fails before it prints that, run it again.
+
+**The marketplace isn't told, so the tokens may still work there until they expire or you revoke them.**
+It waits its turn at the folder, but not for jobs, which carry on with the token that they have. A
+renewal command that's still running is given up on, and its reply is never adopted.
+
+The output of renewals is removed, as is any draft of the login that a killed command left. Your own
+files are left alone, but don't name one like `renewal-123.reply` or `renewal-123.log`, which a renewal
+removes too. The folder still knows which renewal tokens were spent, by their fingerprints, and when the
+latest renewal began. So the next sign-in can't bring back a spent token, or get ahead of the pace.
+
 ## Pacing the renewals
 A script that lacks a permission may complain about every token, and each renewal then cancels the one
 that other jobs hold. `setup --pace 5m` sets the least time from the start of one renewal to the start
 of the next. Every renewal counts unless it's shown to be unsent, even one from before that setup. A
-sign-in neither restarts nor clears the pace, and a setup without the option lifts it.
+sign-in or sign-out neither restarts nor clears the pace, and a setup without the option lifts it.
 
 **A job** that needs a renewal too soon waits, and notices a sign-in or a new setup. If `--wait` runs out
 first, it exits with 75 and says how many seconds are left. Meanwhile a new job that the token covers
@@ -95,8 +114,9 @@ token. Under `--overlap` it always gets it.
 **A complaint** only drops an unexpired token once a *grace* has passed since the latest renewal began.
 That's the pace, doubled for each token that has been dropped in a row, up to 16 times the pace: 5, 10,
 20, 40, 80 and 80 minutes. The count returns to 0 when an expired token is dropped, a renewal replaces
-one that wasn't dropped, or a sign-in changes the login. During the grace, `rejected` prints `kept`,
-says when a complaint would work, and exits with 75. It changes nothing, then or later, so stop there:
+one that wasn't dropped, a sign-in changes the login, or you sign out. During the grace, `rejected`
+prints `kept`, says when a complaint would work, and exits with 75. It changes nothing, then or later,
+so stop there:
 
 ```sh
 while token=$(tokenshare ~/.shop get --for 5m --pid $$); do
@@ -174,6 +194,12 @@ with or any since.
    setup's pace forbids a renewal. It keeps the current token just while that's unexpired and within
    its grace, and then changes nothing in the login. The count changes only as described above.
 10. **Without a pace,** no token is kept, and a job is only made to wait to renew by a hold.
+11. **A sign-out lasts until the next sign-in.** `sign-out` only prints its line once it has saved a
+    login with no token and no renewal under way. A job that reads such a login is asked to sign in,
+    and only `sign-in` saves any other kind over it. `sign-out` never starts the renewal command.
+12. **A sign-out clears up.** After that save, and before it prints, it lists the folder and durably
+    removes each file that it takes for a renewal's output or a draft of the login. Telling those by
+    their names is only tested, except that they never include the login or the setup.
 
 Exit code 69 is only given to a job that's as long as the token's whole recorded lifetime. `not_sent`
 only counts if the command's whole output parsed as JSON.
@@ -188,6 +214,8 @@ The proofs stop at the system, the libraries and the parsing:
 - That `--lifetime` and `--pace` are saved and read back, and finding the date of a sign-in's file.
 - The pace's messages, seconds, exit codes and line in `status`, and that a waiting job notices a
   sign-in or a setup. That an older folder works on, and that other answers are the same without a pace.
+- That a sign-out leaves no token in any file of tokenshare's, leaves your files and running jobs alone,
+  is noticed by a waiting job, and is finished by a second run if it's killed.
 - Emptying the pipe, reading the clocks and a process's start time, seeing who has a reply open, and
   putting off signals.
 - The files' modes, passing the variable to a job, and keeping tokens out of messages and arguments.
@@ -203,6 +231,8 @@ its next renewal token is on record as spent.
 **Neither proved nor tested:** tokenshare has to trust that
 - your command sends a token once and tells the truth
 - nobody restores the folder from a backup, or uses a copy of the login elsewhere
+- a removed file is gone, though its bytes may stay in the disk's free space, and NFS keeps it under
+  another name while a renewal command has it open
 - no other user writes in the folders above the login's, to swap it out and back as a renewal starts
 - the date isn't set back across a reboot, when nothing else shows how long the machine was off
 - containers that share the folder differ in the start time of process 1, and don't both hide it
