@@ -154,72 +154,79 @@ The latest attempt's output is in the folder, as `renewal-*.reply` and `renewal-
 
 ## What's proved
 The numbers are those of the rules in NOTES.md. "Saved" means that the system reported the write as
-done, and the time is the folder's own, which never runs backward from the reading that it was opened
-with or any since.
+done. Times are by the folder's own clock, which never runs backward while a command has the folder.
 
-1. **A renewal token is sent once.** It's only given to the command if it isn't on record as spent,
-   and after a login that records it as spent has been saved. A login that can't be read is never
-   taken for a new one. No command saves a login that has lost a spent token, unless the save failed
-   before that was sent, or its attempt's evidence says that it wasn't. That takes either the whole
-   line back from the pipe, or `not_sent` from a command that's over: no process is found to have its
-   output open, and it has ended, or can't be looked up and is past its timeout.
+1. **A renewal token is sent once.** The renewal command only gets a token that wasn't on record as
+   spent, and only after it has been saved as spent. A login that can't be read is never taken for a new
+   one. A token only comes off that record if it's shown to be unsent, in one of three ways:
+   - Saving the record failed, so the command never got the token.
+   - tokenshare got the whole token back unread from the pipe.
+   - The command printed `not_sent`, its whole output is JSON, and it's over. That means that no process
+     is found to have its output open, and that it has ended, or can't be looked up and is past its
+     timeout.
 2. **An old complaint does nothing.** A complaint about any token but the current one changes nothing
    in the login, and `rejected` never starts the renewal command.
-3. **A token covers its job.** The token that `get` prints, or that `run` makes its variable from, has
-   a recorded lifetime that covers `--for`, as of the last look at the clock. Once the login
-   has been read, a job is only refused if the token has been found not to cover it, a renewal is
-   overdue, a file operation fails or `--wait` runs out.
-4. **A job keeps its token.** Unless tokens overlap, its hold is saved before it gets the token.
-   `get` and `run` neither renew over a saved hold nor drop it, unless its time is up, its process is
-   found to have ended or is asking again, or they've just adopted a newer reply. A process is only
-   found to have ended if process 1 has the same start time as before, and its own pid is gone or has
-   another start time. A new job is never chosen to put off a renewal that's recorded as waiting.
-5. **A sign-in is the last resort.** The reply is read after the command and the clock have been
-   looked at. If a renewal token, or an access token with a lifetime, is read from it, that's adopted
-   and saved, and a token that's shown to be unsent is made ready again. `get`, `run` and `status` only
-   ask for a sign-in if there's no renewal token, or the attempt has neither of those to show and its
-   command has ended or is overdue.
-6. **The folder is private.** It's only locked, and its login and setup only read, once the folder
-   that was opened has been seen to be this user's and closed to others. A new folder is private, and
-   a new file is saved with mode 600, apart from what the renewal command prints or does, or a job does.
-7. **A lifetime isn't stretched.** It's recorded as the one that was read from the reply, or as the
-   setup's if the reply was read as giving none. It counts from before the renewal token was sent. For
-   `sign-in`, it counts from before the input was read, or from the date that was found for its file
-   if that's earlier.
+3. **A token covers its job.** `get` and `run` only give out a token whose recorded lifetime covers
+   `--for`, as of their last look at the clock. Once it has read the login, a job that the token covers
+   may have to wait, which `--wait` can cut short. Otherwise it's only refused if a renewal is overdue
+   or a file operation fails.
+4. **A job keeps its token.** Unless tokens overlap, its hold is saved before it gets the token. `get`
+   and `run` neither renew over a hold nor drop it until its time is up, its process has ended or asks
+   again, or they've adopted a newer reply. A process only counts as ended if its pid is gone or reused,
+   and process 1's start time suggests the same boot and container. This doesn't protect a job from a
+   complaint that drops the token, a new sign-in or a sign-out, each of which ends every hold.
+5. **A renewal's evidence is used before you're asked to sign in.** The reply is read after checking on
+   the command, so one that comes just then isn't missed. If it has a renewal token, or an access token
+   with a lifetime, it's adopted and saved. A token that's shown to be unsent can be sent again. `get`,
+   `run` and `status` only ask for a sign-in if the login has no renewal token, or a renewal has ended or
+   is overdue with nothing to adopt and no sign that it was unsent.
+6. **The folder is private.** It's only locked, and its login and setup only read, once it has been seen
+   to be yours and closed to others. A new folder is private, and tokenshare saves a new file with mode
+   600. That says nothing of what the renewal command or a job writes.
+7. **A lifetime isn't stretched.** The recorded lifetime is the one that was read from the reply, or the
+   setup's if none was. It counts from before the renewal token was sent. For `sign-in`, it counts from
+   before the input was read, or from the file's date if that's earlier.
 8. **Renewals keep to the pace.** A renewal token is only sent once its renewal's start has been saved,
-   and that's at least the setup's pace after the latest start on record. No command saves a login
-   that has lost the latest start, unless a later renewal takes its place, the save failed before its
-   token was sent, or its evidence says that it wasn't.
+   and that start is at least the pace after the one before. The latest start stays on record until a
+   later renewal takes its place, or its token is shown to be unsent.
 9. **A complaint doesn't get ahead of the pace.** `rejected` never drops an unexpired token while the
-   setup's pace forbids a renewal. It keeps the current token just while that's unexpired and within
-   its grace, and then changes nothing in the login. The count changes only as described above.
-10. **Without a pace,** no token is kept, and a job is only made to wait to renew by a hold.
+   pace forbids a renewal. It keeps the current token if that's unexpired and within its grace, and
+   then changes nothing in the login. Otherwise it drops it. The count of dropped tokens changes only as
+   described above.
+10. **Without a pace,** a complaint about the current token always drops it.
 11. **A sign-out lasts until the next sign-in.** `sign-out` only prints its line once it has saved a
     login with no token and no renewal under way. A job that reads such a login is asked to sign in,
-    and only `sign-in` saves any other kind over it. `sign-out` never starts the renewal command.
-12. **A sign-out clears up.** After that save, and before it prints, it lists the folder and durably
-    removes each file that it takes for a renewal's output or a draft of the login. Telling those by
-    their names is only tested, except that they never include the login or the setup.
+    and only `sign-in` can bring a token back. `sign-out` never starts the renewal command.
+12. **A sign-out clears up.** After that save, and before it prints, it durably removes each file that
+    it takes for a renewal's output or a draft of the login. Telling those by their names is only
+    tested, except that they never include the login or the setup.
 
-Exit code 69 is only given to a job that's as long as the token's whole recorded lifetime. `not_sent`
-only counts if the command's whole output parsed as JSON.
+A job is only called too long for the marketplace's tokens if it's at least as long as the token's whole
+recorded lifetime.
+
+**Who waits is only partly proved.** The function that decides is proved to make a job wait only for a
+hold or the pace, and to let no new job put off a renewal that's waiting. That `get` and `run` do as it
+decides is only tested. And if a new job tries the waiting renewal, and that can't start or isn't sent,
+the job may take the old token, so that the renewal waits for it too.
 
 ## What's only tested
-The proofs stop at the system, the libraries and the parsing:
+- That a job waits for as long as `--wait` says, or for good without it, and notices a sign-in, a
+  sign-out or a setup meanwhile. That it does get a token in the end, and that a hold does end with its
+  process.
+- That a good renewal token isn't lost between renewals, which would cost you a sign-in.
+- The exit codes and messages, the seconds that they give, and what `status` and `rejected` print.
 - That the lock keeps other scripts out, that a save survives a crash, and that the next command reads
-  back what was saved.
+  back what was saved, including `--lifetime` and `--pace`.
 - That a command keeps to its folder if that's moved or swapped, and looks at the right attempt's files.
-- Reading the command line and replies, and the fingerprints by which spent tokens are known. That
-  includes finding a reply among other text, and telling a missing `expires_in` from an unusable one.
-- That `--lifetime` and `--pace` are saved and read back, and finding the date of a sign-in's file.
-- The pace's messages, seconds, exit codes and line in `status`, and that a waiting job notices a
-  sign-in or a setup. That an older folder works on, and that other answers are the same without a pace.
-- That a sign-out leaves no token in any file of tokenshare's, leaves your files and running jobs alone,
-  is noticed by a waiting job, and is finished by a second run if it's killed.
+- Reading the command line, standard input and replies, and the fingerprints by which spent tokens are
+  known. That includes finding a reply among other text, telling a missing `expires_in` from an unusable
+  one, and finding the date of a sign-in's file.
+- That an older folder works on, and that earlier renewals hold up no job without a pace.
+- That a sign-out leaves no token in any file of tokenshare's, leaves running jobs and files with other
+  names alone, and is finished by a second run if it's killed.
 - Emptying the pipe, reading the clocks and a process's start time, seeing who has a reply open, and
   putting off signals.
 - The files' modes, passing the variable to a job, and keeping tokens out of messages and arguments.
-- That a script does get a token in the end, and that a hold does end with its process.
 
 The tests run the program against a simulated marketplace with kills, power cuts and a failing disk,
 and with real processes that are killed at random. Other containers, reused pids, other users and a
