@@ -84,3 +84,111 @@ The sentence "A new job is never chosen to put off a renewal that's recorded as 
 about the program as it stands. When a new job tried a suspended waiter's renewal and got `not_sent`, it
 took the old token for nine minutes, and the waiter then had to wait for that. NOTES.md allows this.
 README.md now gives that exception, and lists the rest as only tested.
+
+## 2027-01-09, second review, at 06bb1fb
+Three bugs: one loses the login, one is a rare race, and one is small. No spent renewal token was sent
+again, and no old complaint caused a renewal.
+
+### What I tried
+All of it with the built program, where the first review didn't look.
+- A failure at each of 287 system calls of a renewing `get`, and limits of 3 to 16 open files. The next
+  `get` always worked, and the token was sent just once.
+- Ten scripts at once for 150 s under a pace, with random signals, complaints, setups, sign-outs and
+  sign-ins. Among 2,454 jobs and 87 renewals, no token was sent twice, no renewal came early or under a
+  job, and no job that began while signed out got a token.
+- Changes of date, as the program alone saw them. Lifetimes and jobs of thousands of years.
+- README.md's `renew.sh` with real curl and a local server. Other ways for a command to read its token
+  and print its reply, errors that look like replies, a 500 MB reply and a 75 s renewal.
+- One login's folder inside another's, one `run` piped into another, a renewal command that calls
+  tokenshare, setups that aren't UTF-8, a working folder that's replaced, and jobs that `exec`.
+
+I didn't try real power cuts, other users or containers. I imitated a reboot by editing login.json.
+
+### Bug 1: a line printed to `/dev/stdout` after the reply wipes it, and the login is lost
+```sh
+cat > renew.sh <<'END'
+read -r token
+echo '{"access_token":"a1","refresh_token":"r1","expires_in":3600}'
+echo renewed > /dev/stdout
+END
+tokenshare s setup sh renew.sh
+echo '{"refresh_token":"r0"}' | tokenshare s sign-in
+tokenshare s get --for 1m
+```
+**Right answer:** `a1`. README.md allows other lines after the reply if they have no `}`, says that a
+reply with tokens is adopted, and doesn't warn against `/dev/stdout`. The same command prints both lines
+into a pipe, and `sign-in` accepts them, so trying it by hand shows nothing wrong.
+
+**What it did:** it exited with 77, "a renewal left no usable reply". The reply file had only `renewed`,
+so `r0` was spent and `r1` was nowhere in the folder. A last step that prints nothing, such as
+`rm -f x 2>/dev/stdout`, loses the login too. Without the redirection, `get` prints `a1`.
+
+### Bug 2: a running job can lose its token if it calls `exec` from a second thread
+It's a narrow race, so this job, `job.c`, restarts itself over and over:
+```c
+#include <pthread.h>
+#include <unistd.h>
+void *again(void *v) { execv(*(char **)v, v); return 0; }
+int main(int c, char **v) { pthread_t t; pthread_create(&t, 0, again, v); pause(); }
+```
+Here and in bug 3, `s` is set up with a working command, and signed in with a 30-minute token, `a0`.
+```sh
+cc -pthread -o job job.c
+tokenshare s run --for 20m ./job &
+sleep 1
+until tokenshare s get --for 40m --wait 0s; do :; done
+kill $!
+```
+**Right answer:** 75 for twenty minutes, by rule 4 of NOTES.md. The job keeps its pid and never ends.
+
+**What it did:** in three runs of three, it renewed within seconds, after 343 to 1,000 requests, while
+the job still ran. Few real jobs would meet this: 36,000 requests beside a Python job that does the same
+never did, nor did 26,000 beside jobs that `exec` from their main thread. I also saw a renewal under a
+plain `sleep` job when I made the reads of its files in /proc fail with ENOMEM.
+
+### Bug 3: a job that asks again and is refused can keep its hold
+```sh
+tokenshare s get --for 20m --pid $$              # a0
+flock s sleep 1 & sleep 0.2                      # Stands for any other command's turn at the folder.
+tokenshare s get --for 40m --pid $$ --wait 0s    # 75, "try again"
+wait
+tokenshare s get --for 40m --wait 5s
+```
+**Right answer:** the last line renews. README.md says that "a job that asks again gives up its hold, even
+if it's then told to try again", and tells that job to stop using the token.
+
+**What it did:** it exited with 75 after 5 s, and `status` printed `held for 1193s`. The hold also stays,
+with no second command involved, if the job asks again and gets 69 (`--for 2h`, after a renewal brought a
+one-hour token) or 78 (the renewal command is missing). Nothing is lost, but others wait for a token that
+nobody is using. Unlike the first review's bug, this needs no `--overlap`.
+
+### For the owner to decide
+I saw each of these. They're in order of harm, and NOTES.md or README.md names the gap in 1 to 6.
+1. **On a change of account, a waiting job runs with the new account's token.** After
+   `sign-out && sign-in < other.json`, a job that had been waiting under the old login did so in 20 tries
+   of 20. The ticket gives changing accounts as a reason to sign out, and says that such a job exits with
+   77. A stock script could write to the wrong shop.
+2. **One script's variables can cost everyone the login.** README.md's `renew.sh` finds the client's
+   password through `$HOME`. A script with another `HOME` renewed without it, got a 401, and a sign-in
+   was needed.
+3. **A date that's wrong and then put right ends every hold and the pace.** It was two hours slow for one
+   `get`. Afterwards a fresh token counted as expired, and was renewed under a 50-minute job and inside a
+   30-minute pace. Such jumps add up for good: after 320 from 1970, as on a machine with no clock battery,
+   every `get` exited with 69, even after a sign-out and a new sign-in.
+4. **A job that's nearly as long as a token spends a renewal on every try.** With one-hour tokens and a
+   2 s renewal, each `get --for 3599s` renewed and said "try again", which can't help.
+5. **One short token gets jobs refused as if for good.** After a single reply with four minutes, a
+   five-minute job got 69 rather than 75, though the next reply would have had an hour.
+6. **Holds don't follow a reboot or a new setup.** A dead job's hold from an earlier boot still held up a
+   renewal. And after a setup that dropped `--overlap`, the token was renewed under a job from before.
+7. **An error that has a `refresh_token` field is taken for a reply.** With
+   `{"error":"invalid_grant","refresh_token":"r0"}`, an access token with 30 minutes left was thrown away,
+   though a plain error leaves it for the jobs that it covers. With `"refresh_token":"This token is
+   invalid."`, `status` also said `renewal: ready`, and that sentence was then sent as the token.
+8. **In a pipeline of two `run`s, the second can wait for the first,** if only the second needs a renewal.
+   Once the pipe was full, both stood still until the first's time was up, and it then went on with the
+   replaced token.
+9. **README.md's `echo "$token" | … rejected` garbles a token with a backslash** under dash, so the
+   complaint exited with 65. `printf '%s\n'` worked.
+10. **A script with no `#!` line isn't run,** though a shell would run it. `run` exits with 126, and
+    `setup` accepts one as the renewal command, after which each renewal exits with 78.
