@@ -24,9 +24,13 @@ None.
     a power cut.
 12. By then, no file that tokenshare made in the folder has the text of a token.
 13. If `sign-out` is killed partway, running it again finishes the job.
+14. A reply with tokens that the renewal command has printed isn't wiped by what it prints later.
 
 ## Other rules
 - The renewal command's exit code is ignored, since that isn't saved if the helper has died.
+- A `}` that's printed after a reply leaves its tokens in the reply's file, but they aren't adopted.
+- The renewal command isn't told if its output can't be written, as on a full disk. If a copier can't
+  be started, no token is spent, and the job is told that the command can't be run.
 - Any error from the marketplace, even a 429 or a 503, may have spent the token, so it calls for a
   sign-in. A command that knows better can print `{"not_sent": true}` instead.
 - A renewed token's lifetime counts from the start of its renewal. A job's time counts from when its

@@ -23,7 +23,8 @@ case $? in 6 | 7) not_sent ;; esac  # curl couldn't find the host, or couldn't c
 
 Tokens are read from the text between the first `{` and the last `}` of a reply, which has to be one
 JSON object. So other lines can't have a `{` before the reply or a `}` after it, and two objects, or
-one that's cut short, give nothing. `not_sent` only counts with no text around it.
+one that's cut short, give nothing. `not_sent` only counts with no text around it. The command's output
+is a pipe, so all that it prints counts, in order, even if it opens `/dev/stdout` again.
 
 Then name the command, and pass in the reply that the marketplace gave when you signed in:
 
@@ -140,8 +141,8 @@ from before `--pace` refuses it with 74, so upgrade every copy that shares the f
 
 ## If a renewer dies
 The token is marked as spent on the disk before the command gets it. The command runs in its own
-session and prints straight into the folder, so it can finish even if tokenshare is killed. The next
-script acts on what it finds:
+session, as do the two *copiers* that carry its output and its errors into the folder. So it can finish
+even if tokenshare is killed. The next script acts on what it finds:
 
 | Evidence | What happens |
 |-|-|
@@ -150,7 +151,9 @@ script acts on what it finds:
 | A command that's still running, or has left a process that can print its reply | The script waits, and exits with 77 after the timeout |
 | Anything else, such as an error, two objects, text around `not_sent`, or a reply lost to a power cut or a full disk | You're asked to sign in |
 
-The latest attempt's output is in the folder, as `renewal-*.reply` and `renewal-*.log`.
+The latest attempt's output is in the folder, as `renewal-*.reply` and `renewal-*.log`. A copier shows in
+`ps` as `/proc/self/exe --be-copier`, and ends once nothing has the command's output open. Killing it
+can lose the reply, just as killing the command can.
 
 ## What's proved
 The numbers are those of the rules in NOTES.md. "Saved" means that the system reported the write as
@@ -224,6 +227,7 @@ the job may take the old token, so that the renewal waits for it too.
 - That an older folder works on, and that earlier renewals hold up no job without a pace.
 - That a sign-out leaves no token in any file of tokenshare's, leaves running jobs and files with other
   names alone, and is finished by a second run if it's killed.
+- That all of a renewal command's output reaches the folder, in order, however it's printed.
 - Emptying the pipe, reading the clocks and a process's start time, seeing who has a reply open, and
   putting off signals.
 - The files' modes, passing the variable to a job, and keeping tokens out of messages and arguments.

@@ -6,4 +6,4 @@ limits src/main.stet
   may read anything  // The renewal command's working folder can be anywhere.
   may run anything
   only src/folders may use files except files.read
-  only src/main, src/renewer may use programs
+  only src/copier, src/main, src/renewer may use programs

@@ -85,7 +85,7 @@ pub fn Folder.save(edit self, login: Login) {
   @files.save("login.json", json.encode(Saved { clock: @clock, login }), private_mode)
 }
 
-// A renewal command writes straight to its attempt's files, so what it prints outlives us.
+// A renewal command's output goes to its attempt's files, so what it prints outlives us.
 fn reply_name(id: AttemptId) -> Text { "renewal-{Int(id)}.reply" }
 fn log_name(id: AttemptId) -> Text { "renewal-{Int(id)}.log" }
 

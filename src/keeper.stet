@@ -423,10 +423,13 @@ fn wait_for_reply(folder: Folder, id: AttemptId, running: Running) {
   start = Clock.monotonic()
   running.wait(folder.setup.timeout)
   while clock.since(start) < folder.setup.timeout
-      and folder.is_reply_open(id)
+      and (not running.reply.wait(poll_interval) or folder.is_reply_open(id))
       and folder.read_reply(id) is not :tokens(_) {
     _ = tasks.sleep(poll_interval)
   }
+
+  // A message may send the script to the log, so that should be complete too.
+  _ = running.log.wait(poll_interval)
 }
 
 fn hand_over(edit folder: Folder, edit login: Login, id: AttemptId, running: Running) -> Token {

@@ -6,6 +6,7 @@ import exec
 import io
 import system
 import unix
+import ./copier
 import ./evidence
 import ./folders
 import ./keeper
@@ -57,6 +58,7 @@ claim never uses files except [
   io.Folder.save,
   io.Folder.remove,
   renewer.start,
+  copier.launch,
   exec.replace,
 ]
 
@@ -237,6 +239,7 @@ fn perform(path: Path, action: Action) -> u8 {
 }
 
 fn main() -> u8 {
+  if copier.run_if_asked() is some(code) { return code }
   options = cli.read<Options>("tokenshare") catch e { return cli.report(e) }
   perform(options.folder.path(), options.action) catch e {
     match e {

@@ -17,8 +17,13 @@ with scenarios, Market = FakeMarket {}
 // More than the file operations of a `get` that renews.
 const last_operation = 70
 
+// A simulated process can't pass on its input, so here a launcher does its copier's work.
+fn run_other(program: Str) -> u8 {
+  if program == "/proc/self/exe" { copier.copy_input() } else { market.renewal_command() }
+}
+
 fn signed_in(scene: fn()) {
-  scenarios.run(main, autostart: false, other_programs: _ => market.renewal_command(), () => {
+  scenarios.run(main, autostart: false, other_programs: name => run_other(name), () => {
     expect run_command("shop setup renew") == CommandResult {}
     expect run_command("shop sign-in", input: reply("0")) == CommandResult {}
     scene()

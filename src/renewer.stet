@@ -5,6 +5,7 @@ import net
 import system
 import tasks
 import time
+import ./copier { Copier }
 import ./pacing { Pace }
 import ./problems { Problem }
 import ./processes { Pid, ProcessId }
@@ -29,23 +30,34 @@ pub fn check_exists(setup: Setup) {
   exec.check_exists(command(setup), surroundings(setup)) catch _ { fail Problem.cannot_start }
 }
 
-// A renewal command that has started, and the two ends of the pipe that it reads.
-pub type Running { child: exec.ChildId, reading_end: net.Conn, writing_end: net.Conn }
+// A renewal command that has started, the two ends of the pipe that it reads, and the copiers of
+// its output.
+pub type Running {
+  child: exec.ChildId,
+  reading_end: net.Conn,
+  writing_end: net.Conn,
+  pub readonly reply: Copier,
+  pub readonly log: Copier,
+}
 
-// The command gets a session of its own and writes only to files. So it can finish its renewal
+// The command gets a session of its own and prints only to copiers. So it can finish its renewal
 // even if we're killed, or our terminal is closed.
 pub fn start(setup: Setup, reply_file: Path, log_file: Path) -> Running {
+  reply = copier.start(reply_file)
+  log = copier.start(log_file)
   :ok(reading_end, writing_end) = Exec.pipe() else fail Problem.cannot_start
   options = exec.Start {
     ..surroundings(setup),
     input: :conn(reading_end.id()),
-    output: :file(reply_file, :append),
-    error: :file(log_file, :append),
+    output: :conn(reply.input.id()),
+    error: :conn(log.input.id()),
     group: :new_session,
   }
 
   :started(child) = exec.start_detached(command(setup), options) else fail Problem.cannot_start
-  Running { child, reading_end, writing_end }
+  Net.close(reply.input)
+  Net.close(log.input)
+  Running { child, reading_end, writing_end, reply, log }
 }
 
 pub fn Running.process(self) -> ProcessId? { processes.identify(try Pid.of(Exec.pid(@child))) }

@@ -21,3 +21,26 @@ shop setup sh -c "./renew > /dev/null; echo sent; echo '{\"not_sent\": true}' > 
 expect_exit 77 shop get --for 1m
 expect_exit 77 shop get --for 1m
 expect_equal "$(cat spent)" renewal-0
+
+echo "the reply outlasts such a step after its helper is killed, and no copier has the helper's name"
+sign_in 1
+shop setup sh -c './renew > /dev/stdout; echo renewed > /dev/stdout; touch answered'
+touch stall
+ln -s "$PROGRAM" "helper-$$"
+setsid "./helper-$$" shop get --for 1m &
+helper=$!
+wait_until test -s spent
+expect_equal "$(grep -lx "helper-$$" /proc/[0-9]*/comm 2> /dev/null)" "/proc/$helper/comm"
+kill -s KILL -- "-$helper"
+rm stall
+wait_until test -e answered
+expect_equal "$(shop get --for 1m) $(cat spent)" "access-1 renewal-0"
+
+echo "a job has no child that it didn't start, even if the renewal command leaves a process behind"
+for leftover in 'true' 'sleep 60 & echo $! > leftover'; do
+  sign_in 1
+  shop setup sh -c "$leftover; ./renew"
+  list_children='echo children:; exec grep -ls "^PPid:.$$\$" /proc/[0-9]*/status'
+  expect_equal "$(shop run --for 1m sh -c "$list_children")" children:
+done
+kill "$(cat leftover)"
