@@ -1610,6 +1610,18 @@ test "a sign-out doesn't wait for a hold, and a job that was waiting is asked to
   })
 }
 
+test "a job that was waiting at a sign-out doesn't run against the next account" {
+  signed_in(() => {
+    wait(30m)
+    expect run_command("shop get --for 20m") == gives("access-0")
+    job = start_command("shop run --for 40m job")
+    wait(1s)
+    end_login()
+    expect run_command("shop sign-in", input: reply("other")) == CommandResult {}
+    expect job.wait_for_exit(1s) == 77
+  })
+}
+
 test "a sign-out waits its turn behind a script that's renewing" {
   signed_in(() => {
     Market.behavior = :slow
