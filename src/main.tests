@@ -1622,6 +1622,115 @@ test "a job that was waiting at a sign-out doesn't run against the next account"
   })
 }
 
+type Obstacle = hold | pace | renewal | lock
+
+// Starts a job that has to wait, and suspends it between turns, so that it misses what comes next.
+fn suspend_job_behind(obstacle: Obstacle) -> HostProcess {
+  match obstacle {
+    :hold => expect run_command("shop get --for 59m") == gives("access-0")
+    :pace => renew_under("--pace 2h")
+    :renewal => kill_during_renewal(:slow)
+    :lock => {}
+  }
+
+  if obstacle is :hold | :pace { wait(30m) }
+  var lock = if obstacle is :lock { some(lock_shop()) } else { none }
+  job = start_command("shop get --for 45m")
+  wait(1s)
+  if lock is none { lock = lock_shop() }
+  job.signal(:stop)
+  _ = take lock
+  job
+}
+
+fn lock_shop() -> io.Lock {
+  io.lock("shop/") catch _ { panic("commands let go between turns") }
+}
+
+test "whatever a job waits for, it gets a sign-in's token just if no sign-out came meanwhile" {
+  set_time_limit(120s)
+  signed_in(() => {
+    // The folder may have been signed out of before.
+    if each(false, true) {
+      end_login()
+      expect run_command("shop sign-in", input: reply("0")) == CommandResult {}
+    }
+
+    obstacle = each(Obstacle.all)
+    job = suspend_job_behind(obstacle)
+    sign_outs = each(0..=2)
+    for _ in 0..sign_outs { end_login() }
+
+    // The same reply will do again if its renewal token wasn't spent.
+    name = if sign_outs > 0 and Market.spent.is_empty() { each("0", "other") } else { "other" }
+    expect run_command("shop sign-in", input: reply(name)) == CommandResult {}
+    job.signal(:cont)
+    expect (job.wait_for_exit(1s), job.stdout())
+      == if sign_outs > 0 { (77, "") } else { (0, "access-other\n") }
+    expect run_command("shop get --for 45m") == gives("access-{name}")
+  })
+}
+
+test "wherever a sign-out has got to as a job starts, that job misses the next sign-in" {
+  set_time_limit(120s)
+  signed_in(() => {
+    renew_under("")
+    elapsed = each(0..=last_operation)
+    leaving = start_command("shop sign-out")
+    wait(1ms * elapsed)
+    if leaving.stdout() != "" { return }
+    expect elapsed < last_operation  // So no moment was left out.
+    leaving.signal(:stop)
+
+    job = start_command("shop get --for 1m")
+    wait(1s)
+    if job.exit_code() == 0 { return }  // It had its turn before the sign-out.
+    job.signal(:stop)
+    leaving.signal(:cont)
+
+    // A sign-out that's killed as soon as it has printed its line counts too.
+    if each(false, true) {
+      while leaving.stdout() == "" { wait(100us) }
+      leaving.signal(:kill)
+    }
+
+    wait(1s)
+    expect leaving.stdout() == "signed out\n"
+    expect run_command("shop sign-in", input: reply("other")) == CommandResult {}
+    job.signal(:cont)
+    expect job.wait_for_exit(1s) == 77 and job.stdout() == ""
+    expect run_command("shop get --for 1m") == gives("access-other")
+  })
+}
+
+test "a job that starts after a sign-out is served if a sign-in comes before its turn" {
+  signed_in(() => {
+    end_login()
+    job = suspend_job_behind(:lock)
+    expect run_command("shop sign-in", input: reply("other")) == CommandResult {}
+    job.signal(:cont)
+    expect job.wait_for_exit(1s) == 0 and job.stdout() == "access-other\n"
+  })
+}
+
+test "a job that was waiting at a sign-out isn't told to try again if it never gets a turn" {
+  signed_in(() => {
+    lock = lock_shop()
+    job = start_command("shop get --for 1m --wait 5s")
+    wait(1s)
+    job.signal(:stop)
+    _ = take lock
+    end_login()
+    if each(false, true) {
+      expect run_command("shop sign-in", input: reply("other")) == CommandResult {}
+    }
+
+    _lock = lock_shop()
+    job.signal(:cont)
+    expect job.wait_for_exit(10s) == 77
+  })
+}
+
 test "a sign-out waits its turn behind a script that's renewing" {
   signed_in(() => {
     Market.behavior = :slow
