@@ -25,6 +25,7 @@ None.
 12. By then, no file that tokenshare made in the folder has the text of a token.
 13. If `sign-out` is killed partway, running it again finishes the job.
 14. A reply with tokens that the renewal command has printed isn't wiped by what it prints later.
+15. A job that was waiting at a sign-out never gets a token from a later sign-in.
 
 ## Other rules
 - The renewal command's exit code is ignored, since that isn't saved if the helper has died.
@@ -78,7 +79,10 @@ None.
   and 8 outrank starting afresh. A renewal token that was never sent can be signed in with again, and
   its reply then counts as a new one.
 - A job that had its turn at the folder before a sign-out may still be given its token just after. One
-  that's waiting looks five times a second, so it carries on if a sign-in comes before it next looks.
+  that's waiting exits with 77 at its next turn, or when its `--wait` runs out, and changes nothing.
+- A sign-out has the folder locked while it prints. One that's killed after it has forgotten the login
+  counts for waiting jobs. Until it's run again or a sign-in comes, new jobs may then get 77 without
+  waiting for their turn.
 - Files named `renewal-N.reply` or `renewal-N.log`, where N is a number with no leading zero, are taken
   to be tokenshare's, whoever put them there. A renewal or a sign-out removes them.
 - A sign-out leaves the setup as it is, even if the seller wrote a token into the renewal command's

@@ -6,6 +6,9 @@ yours when a job needs more time than the token has left.
 
 Build it with `stet release -o out/tokenshare`, and put that folder on your PATH.
 
+An existing folder works on. But once this version has saved its login, an older build refuses it with
+74, so upgrade every copy that shares the folder.
+
 ## Setting up
 Write a renewal command. It reads the renewal token as one line of input, sends it **once**, and
 prints the marketplace's JSON reply, with `access_token`, `refresh_token` and `expires_in`. If it's
@@ -78,7 +81,7 @@ then acts on the evidence, as below.
 | 69 | The marketplace's tokens are too short for this job |
 | 74, 78 | The folder can't be used, or the setup lacks a working command or `--lifetime` |
 | 75 | Try again later. `rejected` gives this with `kept` |
-| 77 | Sign in again |
+| 77 | Sign in again, or you signed out while the job waited |
 
 `run` exits as its job does, or with 126 or 127 if that can't be started.
 
@@ -89,8 +92,12 @@ tokenshare ~/.shop sign-out
 
 This forgets the login, with its holds and its count of dropped tokens, and keeps the setup. It prints
 `signed out`, even if there was no login. From then until the next sign-in, `get`, `run` and `status`
-exit with 77, as does a job that was waiting, and `rejected` prints `not current`. If it's killed or
-fails before it prints that, run it again.
+exit with 77, and `rejected` prints `not current`. If it's killed or fails before it prints that, run it
+again.
+
+A job that's waiting when `signed out` is printed exits with 77, whatever it's waiting for, and however
+soon you sign in again, even with the same reply. So it never runs against another account. A job that
+starts after the sign-in is served, as is one that waits through a sign-in with no sign-out.
 
 **The marketplace isn't told, so the tokens may still work there until they expire or you revoke them.**
 It waits its turn at the folder, but not for jobs, which carry on with the token that they have. A
@@ -135,9 +142,6 @@ exit 1
 
 The pace has two limits. **A token that really is dead is still handed out during its grace,** unless you
 sign in afresh. And **a pace that's longer than the tokens last leaves gaps,** in which no job gets one.
-
-An existing folder works on. But once this version has saved its login, with or without a pace, a build
-from before `--pace` refuses it with 74, so upgrade every copy that shares the folder.
 
 ## If a renewer dies
 The token is marked as spent on the disk before the command gets it. The command runs in its own
@@ -203,6 +207,10 @@ done. Times are by the folder's own clock, which never runs backward while a com
 12. **A sign-out clears up.** After that save, and before it prints, it durably removes each file that
     it takes for a renewal's output or a draft of the login. Telling those by their names is only
     tested, except that they never include the login or the setup.
+15. **A waiting job never gets a later sign-in's token.** A job reads the count of sign-outs before it
+    first waits, and only has a turn if the count is still that, and no sign-out was under way. By the
+    time that `sign-out` prints its line, it has saved a higher count, marked as under way. No command
+    lowers the count.
 
 A job is only called too long for the marketplace's tokens if it's at least as long as the token's whole
 recorded lifetime.

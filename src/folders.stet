@@ -59,6 +59,15 @@ pub fn Folder.open(path: Path, patience: Duration = forever) -> Folder {
   Folder { path, files, lock, setup, found: saved.login, clock: saved.clock }
 }
 
+// Returns the login without waiting for a turn. It's whole, since a save replaces its file at once.
+pub fn glance(path: Path) -> Login {
+  claim before io.Folder.read(source, _, _) { is_private(source) }
+
+  files = look_up(path)
+  check_private(files)
+  read_saved<Saved>(files, "login.json")?.login else Login.new()
+}
+
 // Returns the login as it was when the folder was opened.
 pub fn Folder.login(self) -> Login { @found }
 
@@ -167,14 +176,12 @@ fn look_up(path: Path) -> io.Folder {
   }
 }
 
-// Whoever could write to the folder could also choose the command that we run.
 fn lock_private(files: io.Folder, patience: Duration) -> io.Lock {
   claim before io.Folder.lock(locked, _, _) { is_private(locked) }
   claim before io.Folder.lock(_, _, is_shared) { not is_shared }
   claim if succeeds { last io.Folder.lock(files) returned _ }
 
-  details = file_details.metadata_of(files)
-  if details.user != Process.user() or (details.mode & 0o077) != 0 { fail Problem.not_private }
+  check_private(files)
 
   // One endless wait would log advice to kill the lock's holder, which may be in mid-renewal.
   var time_left = patience
@@ -186,6 +193,12 @@ fn lock_private(files: io.Folder, patience: Duration) -> io.Lock {
       continue
     }
   }
+}
+
+// Whoever could write to the folder could also choose the command that we run.
+fn check_private(files: io.Folder) {
+  details = file_details.metadata_of(files)
+  if details.user != Process.user() or (details.mode & 0o077) != 0 { fail Problem.not_private }
 }
 
 // The folder is this user's, and nobody else has any access to it.

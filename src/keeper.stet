@@ -78,10 +78,22 @@ pub fn sign_in(path: Path, tokens: Tokens, started: Reading, modified: Moment?) 
   folder.save(login)
 }
 
+// Prints `signed out` while it still has the folder, so that no sign-in can come before that.
 pub fn sign_out(path: Path) {
   claim never uses renewer.start
-  claim if succeeds {
-    last Folder.save(_, saved) returned _ and saved.is_signed_out() and saved.dropped_in_a_row == 0
+  claim before io.write_stdout(_) {
+    last Folder.save(_, saved) returned _
+      and saved.is_signed_out()
+      and saved.dropped_in_a_row == 0
+      and Folder.remove_leftovers returned _
+  }
+
+  // As that's printed, the folder shows the sign-out to the jobs that began before it or during it.
+  claim before io.write_stdout(_) {
+    last Folder.login returned found
+      and last Folder.save(_, saved) returned _
+      and saved.sign_outs > found.sign_outs
+      and saved.is_signing_out
   }
 
   // No reply is removed while the saved login may still need it.
@@ -89,7 +101,7 @@ pub fn sign_out(path: Path) {
     last Folder.save(_, saved) returned _ and saved.is_signed_out()
   }
 
-  claim if succeeds { Folder.remove_leftovers returned _ }
+  claim if succeeds { io.write_stdout returned _ }
 
   var folder = Folder.open(path)
   var login = folder.login()
@@ -101,6 +113,11 @@ pub fn sign_out(path: Path) {
   // This is saved even if nothing has changed, since a run that was killed may not have synced it.
   folder.save(login)
   folder.remove_leftovers()
+  io.write_stdout("signed out\n")
+
+  // If this is lost, jobs are only asked to sign in without waiting for their turn.
+  login.finish_sign_out()
+  folder.save(login) catch _ {}
 }
 
 pub fn reject(path: Path, token: Token) -> Ruling {
@@ -174,14 +191,29 @@ pub spec fn may_hand_out(token: Token, job: Job) -> Bool {
 pub fn obtain(path: Path, job: Job, patience: Duration) -> Token {
   claim if succeeds { may_hand_out(result, job) }
 
+  // A job only has a turn if no sign-out was under way as it began, and none has come since.
+  claim before Folder.open(_, _) { folders.glance returned _ }
+  claim before take_turn(folder, _) {
+    folders.glance.calls.size == 1
+      and last folders.glance returned first
+      and not first.is_signing_out
+      and folder.login().sign_outs == first.sign_outs
+  }
+
   start = Clock.monotonic()
+  sign_outs = count_sign_outs(path)
 
   // How long after the start the pace ends. It's remembered, since the wait may run out at the
   // lock.
   var paced_for = 0s
   loop {
     time_left = max(patience - clock.since(start), 0s)
-    folder = Folder.open(path, time_left) catch Problem.busy { break }
+    folder = Folder.open(path, time_left) catch Problem.busy {
+      folders.glance(path).check_sign_outs(sign_outs)
+      break
+    }
+
+    folder.login().check_sign_outs(sign_outs)
     match take_turn(take folder, job) {
       :served(token) => return token
       :waiting(pace_left) => paced_for = clock.since(start) + pace_left
@@ -194,6 +226,13 @@ pub fn obtain(path: Path, job: Job, patience: Duration) -> Token {
   pace_left = paced_for - clock.since(start)
   if pace_left > 0s { fail TooSoon.to_renew(pace_left) }
   fail Problem.busy
+}
+
+// A job has to count them before its first turn, since it may wait for that through a sign-out.
+fn count_sign_outs(path: Path) -> Size {
+  login = folders.glance(path)
+  if login.is_signing_out { fail Problem.signed_out }
+  login.sign_outs
 }
 
 // `pace_left` is 0s if the job is only waiting for other scripts.

@@ -41,6 +41,10 @@ pub type Login {
   // When the last renewal began that has been adopted, or given up on by a sign-in or sign-out.
   pub readonly renewed_at: Moment? = none,
   pub readonly dropped_in_a_row: Size = 0,
+
+  // A job that's waiting goes by these, since a sign-in may leave no other trace of a sign-out.
+  pub readonly sign_outs: Size = 0,
+  pub readonly is_signing_out: Bool = false,  // The latest may not have said that it's done yet.
 }
   // The token that's next to be sent has never been spent.
   claim if @renewal is :ready(token) { not @spent.has(fingerprint(token)) }
@@ -67,6 +71,9 @@ pub type Login {
   claim every method except [sign_in, sign_out, adopt, reject] {
     @dropped_in_a_row == old @dropped_in_a_row
   }
+
+  // No sign-out is ever forgotten.
+  claim every method except [sign_out] { @sign_outs == old @sign_outs }
 
 pub Login is Json
 
@@ -113,6 +120,7 @@ pub fn Login.sign_in(edit self, tokens: Tokens, issued_at: Moment) {
   @dropped_in_a_row = 0
   @access = access_from(tokens, issued_at, is_from_renewal: false)
   @renewal = :ready(renewal)
+  @is_signing_out = false
 }
 
 // Forgets the tokens, and gives up on any renewal that's under way. The marketplace still knows
@@ -120,11 +128,22 @@ pub fn Login.sign_in(edit self, tokens: Tokens, issued_at: Moment) {
 pub fn Login.sign_out(edit self) {
   claim @is_signed_out() and @dropped_in_a_row == 0
   claim identical(@spent, old @spent)
+  claim @sign_outs > old @sign_outs and @is_signing_out
 
   @renewed_at = @latest_renewal()
   @dropped_in_a_row = 0
   @access = none
   @renewal = :missing
+  @sign_outs += 1
+  @is_signing_out = true
+}
+
+pub fn Login.finish_sign_out(edit self) { @is_signing_out = false }
+
+// Fails if there have been more sign-outs than the number that a job began with.
+pub fn Login.check_sign_outs(self, at_start: Size) {
+  if @sign_outs == at_start { return }
+  fail if @renewal is :missing { Problem.signed_out } else { Problem.login_ended }
 }
 
 // The login has no token, and no attempt whose reply could bring one.

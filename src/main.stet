@@ -29,6 +29,9 @@ claim before folders.Folder.save(folder, saved) {
   not folder.login().is_signed_out() or saved.is_signed_out() or login.Login.sign_in returned _
 }
 
+// Even that doesn't hide it from a job that was waiting.
+claim before folders.Folder.save(folder, saved) { saved.sign_outs >= folder.login().sign_outs }
+
 // No command treats a token as unread unless it has just come back out of the pipe.
 claim before keeper.settle(_, _, was_taken_back) {
   not was_taken_back or last renewer.Running.take_back returned true
@@ -42,7 +45,7 @@ claim never uses login.Login.release except [keeper.release_finished]
 claim never uses login.Login.spend except [keeper.hand_over]
 claim never uses login.Login.reject except [keeper.reject]
 claim never uses login.Login.sign_in except [sign_in]
-claim never uses login.Login.sign_out except [sign_out]
+claim never uses login.Login.sign_out except [keeper.sign_out]
 claim never uses login.Login.adopt except [keeper.settle]
 claim never uses evidence.Evidence.verdict except [keeper.settle]
 claim never uses keeper.obtain except [print_token, run_job]
@@ -152,13 +155,6 @@ fn input_modified() -> Moment? {
   if stat.kind is :file { stat.modified.moment() } else { none }
 }
 
-fn sign_out(path: Path) {
-  claim before io.write_stdout(_) { keeper.sign_out returned _ }
-
-  keeper.sign_out(path)
-  io.write_stdout("signed out\n")
-}
-
 // The token was obtained for the job that the script declared.
 spec fn is_token_for(token: Token, length: Duration, pid: Pid?) -> Bool {
   last keeper.obtain(_, job, _) returned token
@@ -228,7 +224,7 @@ fn perform(path: Path, action: Action) -> u8 {
   match action {
     :setup(program, arguments, options) => set_up(path, program.text(), arguments.texts(), options)
     :sign_in => sign_in(path)
-    :sign_out => sign_out(path)
+    :sign_out => keeper.sign_out(path)
     :get(options) => print_token(path, options)
     :run(program, arguments, options) => run_job(path, program.text(), arguments.texts(), options)
     :rejected => reject(path)

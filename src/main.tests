@@ -1690,7 +1690,10 @@ test "wherever a sign-out has got to as a job starts, that job misses the next s
 
     // A sign-out that's killed as soon as it has printed its line counts too.
     if each(false, true) {
-      while leaving.stdout() == "" { wait(100us) }
+      for _ in 0..last_operation {
+        if leaving.stdout() == "" { wait(1ms) }
+      }
+
       leaving.signal(:kill)
     }
 

@@ -15,6 +15,7 @@ pub table Problem | exit_code: u8 | message: Str {
   not_sent        | 75            | "try again: the renewal command didn't reach the marketplace (see renewal-*.log)"
   renewal_overdue | 77            | "sign in again, unless the renewal command answers: it's past its timeout"
   renewal_lost    | 77            | "sign in again: a renewal left no usable reply (see renewal-*)"
+  login_ended     | 77            | "there was a sign-out while this job waited, so the login may be another account's"
   not_set_up      | 78            | "the folder has no renewal command yet: run `setup`"
   cannot_start    | 78            | "the renewal command is missing or can't be run: mend it, or run `setup`"
   no_lifetime     | 78            | "the renewal's reply had no expires_in: run `setup` with --lifetime"
