@@ -45,6 +45,16 @@ expect_exit 1 grep -rE '(access|renewal)-[01]' shop
 expect_files ".login.json.swp login.json old renewal-01.log setup.json"
 [ -e shop/old/renewal-1.reply ] || fail "a file in the seller's own folder was removed"
 
+echo "the seller's dated log, and a subfolder that's named like a log, outlast renewals and sign-outs"
+sign_in 1
+echo mine > shop/renewal-20270109.log
+mkdir shop/renewal-0.log
+echo mine > shop/renewal-0.log/note
+expect_equal "$(shop get --for 1m)" access-1
+expect_equal "$(shop sign-out)" "signed out"
+expect_files "login.json renewal-0.log renewal-20270109.log setup.json"
+expect_equal "$(cat shop/renewal-20270109.log shop/renewal-0.log/note | paste -sd ' ')" "mine mine"
+
 echo "a running job carries on, and a waiting one is asked to sign in"
 sign_in 1800
 touch stall
