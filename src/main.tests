@@ -1807,6 +1807,72 @@ test "a sign-out removes the output of renewals, and leaves the seller's files a
   })
 }
 
+type Planted = nothing | file | empty_folder | full_folder
+
+fn plant(name: Str, planted: Planted) {
+  match planted {
+    :nothing => {}
+    :file => write_file("shop/{name}", "mine")
+    :empty_folder => io.make_folders("shop/{name}") catch _ { panic("the folder is ours") }
+    :full_folder => write_file("shop/{name}/note", "mine")
+  }
+}
+
+fn is_intact(name: Str, planted: Planted) -> Bool {
+  kind = (io.stat("shop/{name}") catch _ { none })?.kind
+  match planted {
+    :nothing => kind is none
+    :file => read_file("shop/{name}") == "mine"
+    :empty_folder => kind == :folder
+    :full_folder => read_file("shop/{name}/note") == "mine"
+  }
+}
+
+test "whatever has a renewal's or a draft's name, it's only removed if the rule makes it ours" {
+  set_time_limit(120s)
+  signed_in(() => {
+    renew_under("")
+    (as_reply, as_log) = (each(Planted.all), each(Planted.all))
+    as_draft: Planted = each(:nothing, :empty_folder, :full_folder)
+    draft = ".login.json.49b54b82f1ecb566{each("", "-2")}.saving~"
+    plant("renewal-7.reply", as_reply)
+    plant("renewal-7.log", as_log)
+    plant("renewal-70.log", :file)
+    plant(draft, as_draft)
+    if each(false, true) {
+      wait(1h)
+      expect run_command("shop get --for 1m") == gives("access-2")
+      expect count_files_containing("access-1") == 0
+    } else {
+      end_login()
+      expect_no_token_in_files()
+    }
+
+    is_log_ours = as_log is :file and as_reply is :file
+    expect is_intact("renewal-7.reply", if as_reply is :file { :nothing } else { as_reply })
+    expect is_intact("renewal-7.log", if is_log_ours { :nothing } else { as_log })
+    expect is_intact("renewal-70.log", :file) and is_intact(draft, as_draft)
+  })
+}
+
+// A log that outlasted its reply would be taken for the seller's, and kept for good.
+test "whatever fails while a log with a token is being removed, the next sign-out leaves none" {
+  set_time_limit(120s)
+  signed_in(() => {
+    renew_under("")
+    for name in io.list_names("shop") catch _ { [] } {
+      if name.ends_with(".log") { write_file("shop/{name}", reply("1")) }
+    }
+
+    wait(1h)
+    command = each("sign-out", "get --for 1m")
+    _ = simulate(() => run_command("shop {command}"))
+    wait(1m)
+    end_login()
+    expect_nothing_left()
+  })
+}
+
 test "a sign-out removes a draft of the login that later saves pass over" {
   signed_in(() => {
     write_file("shop/.login.json.49b54b82f1ecb566-2.saving~", read_file("shop/login.json") else "")
