@@ -83,8 +83,8 @@ None.
 - A sign-out has the folder locked while it prints. One that's killed after it has forgotten the login
   counts for waiting jobs. Until it's run again or a sign-in comes, new jobs may then get 77 without
   waiting for their turn.
-- Files named `renewal-N.reply` or `renewal-N.log`, where N is a number with no leading zero, are taken
-  to be tokenshare's, whoever put them there. A renewal or a sign-out removes them.
+- In `renewal-N.reply`, N is a number with no leading zero. A link counts as a file, whatever it leads
+  to. A subfolder with that name isn't a reply, so a `renewal-N.log` beside it is the seller's.
 - A sign-out leaves the setup as it is, even if the seller wrote a token into the renewal command's
   arguments. If the login is damaged, it exits with 74 and removes nothing.
 - Under `--overlap` no holds are recorded, so a setup without it only protects the jobs that follow.

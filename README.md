@@ -103,10 +103,14 @@ starts after the sign-in is served, as is one that waits through a sign-in with 
 It waits its turn at the folder, but not for jobs, which carry on with the token that they have. A
 renewal command that's still running is given up on, and its reply is never adopted.
 
-The output of renewals is removed, as is any draft of the login that a killed command left. Your own
-files are left alone, but don't name one like `renewal-123.reply` or `renewal-123.log`, which a renewal
-removes too. The folder still knows which renewal tokens were spent, by their fingerprints, and when the
-latest renewal began. So the next sign-in can't bring back a spent token, or get ahead of the pace.
+The output of renewals is removed, as is any draft of the login that a killed command left. The folder
+still knows which renewal tokens were spent, by their fingerprints, and when the latest renewal began.
+So the next sign-in can't bring back a spent token, or get ahead of the pace.
+
+Your own files in the folder are left alone, with one limit. **A file that's named like
+`renewal-123.reply` is taken for tokenshare's, and so is a `renewal-123.log` beside it,** whoever made
+them. A renewal or a sign-out removes both. A `renewal-123.log` with no such reply is yours, and so is
+any subfolder.
 
 ## Pacing the renewals
 A script that lacks a permission may complain about every token, and each renewal then cancels the one
@@ -205,8 +209,9 @@ done. Times are by the folder's own clock, which never runs backward while a com
     login with no token and no renewal under way. A job that reads such a login is asked to sign in,
     and only `sign-in` can bring a token back. `sign-out` never starts the renewal command.
 12. **A sign-out clears up.** After that save, and before it prints, it durably removes each file that
-    it takes for a renewal's output or a draft of the login. Telling those by their names is only
-    tested, except that they never include the login or the setup.
+    it takes for a renewal's output or a draft of the login. No command removes a subfolder, or a log
+    that has no reply beside it, and a log is gone for good before its reply is removed. Telling those
+    files by their names is only tested, except that they never include the login or the setup.
 15. **A waiting job never gets a later sign-in's token.** A job reads the count of sign-outs before it
     first waits, and only has a turn if the count is still that, and no sign-out was under way. By the
     time that `sign-out` prints its line, it has saved a higher count, marked as under way. No command

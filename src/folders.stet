@@ -113,31 +113,72 @@ pub fn Folder.check_unmoved(self) {
 // Makes the files for a new attempt, and removes those of earlier ones. The id is random, so that
 // a command that's left over from another attempt can't supply this one's evidence.
 pub fn Folder.prepare_attempt(self) -> AttemptId {
-  earlier = @files.list_names().filter(name => is_evidence(name))
+  earlier = @files.list_names().filter(name => log_beside(name) is not none)
   id = AttemptId(Random.below(1 << 50))
+
+  // The reply comes first, since a log without one is the seller's.
   @files.save(reply_name(id), "", private_mode)
   @files.save(log_name(id), "", private_mode)
-  for name in earlier { @files.remove(name, durable: false) }
+  for name in earlier { @remove_leftover(name) }
   id
 }
 
 // Removes every file that we've made that may have a token in it, apart from the login itself.
 // They're gone from the disk when this returns.
 pub fn Folder.remove_leftovers(self) {
-  claim before io.Folder.remove(_, name, is_durable) { is_leftover(name) and is_durable }
+  claim before Folder.remove_leftover(_, name) { is_leftover(name) }
   claim if succeeds {
     last io.Folder.list_names returned names and every name in names {
-      not is_leftover(name) or io.Folder.remove(_, name, _) returned _
+      not is_leftover(name) or Folder.remove_leftover(_, name) returned _
     }
   }
 
   listed = @files.list_names()
   for index, name in listed {
     invariant every done in listed[..index] {
-      not is_leftover(done) or io.Folder.remove(_, done, _) returned _
+      not is_leftover(done) or Folder.remove_leftover(_, done) returned _
     }
 
-    if is_leftover(name) { @files.remove(name) }
+    if is_leftover(name) { @remove_leftover(name) }
+  }
+}
+
+// Removes a draft, or a reply along with its log, unless it's a subfolder.
+fn Folder.remove_leftover(self, name: Str) {
+  // A log is only removed from beside its reply, and a subfolder never is.
+  claim before io.Folder.remove(_, removed, is_durable) {
+    is_durable
+      and was_file(name)
+      and was_file(removed)
+      and (removed == name or log_beside(name) == removed)
+  }
+
+  // No crash can leave the log without its reply, where it would pass for the seller's.
+  claim before io.Folder.remove(_, removed, _) {
+    if removed == name and log_beside(name) is some(log) { is_cleared(log) }
+  }
+
+  claim if succeeds { is_cleared(name) }
+
+  if not @has_file(name) { return }
+  if log_beside(name) is some(log) and @has_file(log) { @files.remove(log) }
+  @files.remove(name)
+}
+
+fn Folder.has_file(self, name: Str) -> Bool {
+  @files.stat(name) is some(found) and found.kind is not :folder
+}
+
+spec fn was_file(name: Str) -> Bool {
+  any io.Folder.stat(_, looked_up) returned some(found) {
+    looked_up == name and found.kind is not :folder
+  }
+}
+
+// The file has been removed, or there was no file of that name.
+spec fn is_cleared(name: Str) -> Bool {
+  io.Folder.remove(_, name, _) returned _ or any io.Folder.stat(_, looked_up) returned found {
+    looked_up == name and (found is none or found?.kind == :folder)
   }
 }
 
@@ -227,24 +268,30 @@ fn read_if_present(files: io.Folder, name: Str) -> List<u8>? {
 fn is_leftover(name: Str) -> Bool {
   claim if name == "login.json" or name == "setup.json" { not result }
 
-  is_evidence(name) or (name.starts_with(".login.json.") and file_trees.is_unfinished(name))
+  log_beside(name) is not none
+    or (name.starts_with(".login.json.") and file_trees.is_unfinished(name))
 }
 
-fn is_evidence(name: Str) -> Bool {
-  (number, _) = (name.strip_prefix("renewal-") else return false).cut('.')
-  id = AttemptId(number.parse_digits(10) else return false)
-  name == reply_name(id) or name == log_name(id)
+// Returns the name of a reply's log, or none if this isn't the name of a reply.
+fn log_beside(name: Str) -> Text? {
+  claim result != "login.json" and result != "setup.json"
+
+  (number, _) = (try name.strip_prefix("renewal-")).cut('.')
+  id = AttemptId(try number.parse_digits(10))
+  if name == reply_name(id) { log_name(id) } else { none }
 }
 
 test is_leftover {
   "renewal-612687016751310.reply"          => true
-  "renewal-0.log"                          => true
+  "renewal-0.reply"                        => true
+  "renewal-0.log"                          => false
   ".login.json.49b54b82f1ecb566.saving~"   => true
   ".login.json.49b54b82f1ecb566-2.saving~" => true
   "login.json"                             => false
   "setup.json"                             => false
   "renewal-notes.log"                      => false
   "renewal-01.log"                         => false
+  "renewal-01.reply"                       => false
   "renewal-7.reply.bak"                    => false
   ".login.json.swp"                        => false
   ".notes.txt.49b54b82f1ecb566.saving~"    => false

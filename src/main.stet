@@ -48,6 +48,7 @@ claim never uses login.Login.sign_in except [sign_in]
 claim never uses login.Login.sign_out except [keeper.sign_out]
 claim never uses login.Login.adopt except [keeper.settle]
 claim never uses evidence.Evidence.verdict except [keeper.settle]
+claim never uses io.Folder.remove except [folders.Folder.remove_leftover]
 claim never uses keeper.obtain except [print_token, run_job]
 
 // Every file and folder that's made is private, and files are only changed through the open folder.
