@@ -1,6 +1,9 @@
+import system { FakeDisk, FsError }
 import unix { FakeMachine, FakeProcess, ProcessInfo }
 
-with Process = FakeProcess.new(), Machine = FakeMachine.new()
+with Fs, Disk, FileInfo, FileControl = FakeDisk.new(),
+  Process = FakeProcess.new(),
+  Machine = FakeMachine.new()
 
 fn started_at(start_time: Int?) -> ProcessInfo {
   ProcessInfo { name: "job", parent: 0, memory: none, start_time }
@@ -46,4 +49,39 @@ test "a lookup that's denied doesn't show that a process has ended" {
   Machine.process.answer_next(:ok(started_at(3)))
   Machine.process.answer_next(:failed(:denied))
   expect job.liveness() == :unknown
+}
+
+// The states that a process can be in, and what /proc gives as its state and its count of threads.
+table Phase         | state: Str | threads: Int | has_exited: Bool {
+  sleeping          | "S"        | 1            | false
+  main_thread_ended | "Z"        | 2            | false
+  restarting        | "Z"        | 0            | false
+  nearly_restarted  | "X"        | 0            | false
+  awaiting_parent   | "Z"        | 1            | true
+}
+
+// A program chooses its own name, so that may look like the fields that follow it.
+fn stat_line(name: Str, phase: Phase) -> Text {
+  "70 ({name}) {phase.state} 1 70 70 0 -1 4227148 9 0 0 0 0 0 0 0 20 0 {phase.threads} 0 500 0 0\n"
+}
+
+test "however its lookup fails, a process only counts as ended if it has exited" (why: FsError) {
+  job = identify_job()
+  Process.live_pids = [70]
+  phase = each(Phase.all)
+  line = stat_line(each("job", "a) Z 1 1 1 0 0 0 0 0 0 0 0 0 0 0 0 0 1 0 (", "a\nb"), phase)
+  readable = each(line.size, line.size - 11, 0)
+  if readable > 0 { Fs.files["/proc/70/stat"] = copy line.bytes[..readable] }
+  Machine.process.answer_next(:ok(started_at(3)))
+  Machine.process.answer_next(:failed(each(:missing, why)))
+  if job.liveness() is :ended { expect phase.has_exited }
+}
+
+test "a process that has exited has ended, even before its parent collects it" {
+  job = identify_job()
+  Process.live_pids = [70]
+  Fs.files["/proc/70/stat"] = copy stat_line(each("job", "a) S (b"), :awaiting_parent).bytes
+  Machine.process.answer_next(:ok(started_at(3)))
+  Machine.process.answer_next(:failed(:missing))
+  expect job.liveness() == :ended
 }

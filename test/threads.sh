@@ -27,3 +27,17 @@ job=$!
 trap 'kill -s KILL "$job" 2> /dev/null || true' EXIT
 wait_until sh -c '"$PROGRAM" shop status | grep -q held'
 for _ in $(seq 2000); do expect_exit 75 shop get --for 40m --wait 0s; done
+
+echo "such a job can always be named by --pid"
+for _ in $(seq 1000); do expect_exit 0 shop get --for 20m --pid "$job"; done
+kill "$job"
+wait_until sh -c '! "$PROGRAM" shop status | grep -q held'
+expect_equal "$(shop get --for 40m --wait 0s)" access-1
+
+echo "a job that has exited frees the token before its parent collects it"
+sign_in 1800
+sh -c '"$PROGRAM" shop run --for 20m sh -c "echo \$\$ > pid" & exec sleep 60' &
+job=$!
+wait_until test -s pid
+wait_until grep -q '^State:.Z' "/proc/$(cat pid)/status"
+expect_equal "$(shop get --for 40m --wait 0s)" access-1
