@@ -96,5 +96,7 @@ None.
 - Processes are looked up in /proc. A job from another container or an earlier boot may not be found
   there, and then holds the token for all of its declared time. Such a renewal command is taken to run
   at least until its timeout, and such a waiting script to wait until the token is replaced.
+- A process that /proc hides, or can't show just then, is taken to be running while its pid is in use.
+  So `--pid` accepts it.
 - A fingerprint of each spent token is kept for good, which is 300 KB a year at one renewal
   an hour.

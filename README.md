@@ -183,8 +183,9 @@ done. Times are by the folder's own clock, which never runs backward while a com
    or a file operation fails.
 4. **A job keeps its token.** Unless tokens overlap, its hold is saved before it gets the token. `get`
    and `run` neither renew over a hold nor drop it until its time is up, its process has ended or asks
-   again, or they've adopted a newer reply. A process only counts as ended if its pid is gone or reused,
-   and process 1's start time suggests the same boot and container. This doesn't protect a job from a
+   again, or they've adopted a newer reply. A process only counts as ended if its pid is reused, the
+   system confirms that the pid is gone, or it's found to have exited, and if process 1's start time
+   suggests the same boot and container. A failed lookup isn't enough. This doesn't protect a job from a
    complaint that drops the token, a new sign-in or a sign-out, each of which ends every hold.
 5. **A renewal's evidence is used before you're asked to sign in.** The reply is read after checking on
    the command, so one that comes just then isn't missed. If it has a renewal token, or an access token
@@ -241,8 +242,8 @@ the job may take the old token, so that the renewal waits for it too.
 - That a sign-out leaves no token in any file of tokenshare's, leaves running jobs and files with other
   names alone, and is finished by a second run if it's killed.
 - That all of a renewal command's output reaches the folder, in order, however it's printed.
-- Emptying the pipe, reading the clocks and a process's start time, seeing who has a reply open, and
-  putting off signals.
+- Emptying the pipe, reading the clocks and a process's start time, telling from /proc that a process
+  has exited, seeing who has a reply open, and putting off signals.
 - The files' modes, passing the variable to a job, and keeping tokens out of messages and arguments.
 
 The tests run the program against a simulated marketplace with kills, power cuts and a failing disk,

@@ -1,5 +1,9 @@
 // Tells whether a process that another run recorded is still there.
+import io
 import unix
+
+// Where /proc/PID/stat has the number of threads, counting from the state.
+const threads_field = 17
 
 pub type Pid = Int where it > 0
 
@@ -11,17 +15,31 @@ pub type Liveness = running | ended | unknown
 
 // Returns none if there's no such process.
 pub fn identify(pid: Pid) -> ProcessId? {
-  // A process that can't be looked up for another reason may still be there.
-  claim if result is none { last Machine.process(pid) returned :failed(:missing) }
+  // A failed lookup isn't enough. It says "missing" if /proc can't be read for a moment, as when a
+  // second thread calls exec.
+  claim if result is none {
+    last Machine.process(pid) returned :failed(:missing)
+      and (last is_zombie(pid) returned true or last Process.is_alive(pid) returned false)
+  }
+
   claim if result is some(process) { process.pid == pid }
 
   start_time = match Machine.process(pid) {
     :ok(process) => process.start_time
-    :failed(:missing) => return none
+    :failed(:missing) if is_zombie(pid) or not Process.is_alive(pid) => return none
     :failed(_) => none
   }
 
   ProcessId { pid, start_time, init_start_time: init_start_time() }
+}
+
+// Whether /proc shows that the process has exited, and is only waiting for its parent. The state is
+// that of its main thread, so it has to be the last. In mid-exec, the count is 0 or more than 1.
+fn is_zombie(pid: Pid) -> Bool {
+  stat = io.read("/proc/{pid}/stat") catch _ { return false }
+  (_, after_name) = stat.cut_last(')')
+  fields = (after_name else return false).words().list()
+  fields.size > threads_field + 1 and fields[0] == "Z".bytes and fields[threads_field] == "1".bytes
 }
 
 pub fn own() -> ProcessId {
