@@ -1019,6 +1019,22 @@ test "a job that asks again gives up its hold, even if it's told to try again" {
   })
 }
 
+test "a job that asks again gives up its hold if it's refused for good, or tokens now overlap" {
+  signed_in(() => {
+    renew_under("")
+    list_process(70, start_time: 500)
+    expect run_command("shop get --for 20m --pid 70") == gives("access-1")
+    if each(false, true) {
+      set_up_with("--overlap")
+      expect run_command("shop get --for 1s --pid 70") == gives("access-1")
+    } else {
+      expect run_command("shop get --for 2h --pid 70") == refuses(:job_too_long)
+    }
+
+    expect_status("valid for 3599s", "ready")
+  })
+}
+
 test "a job in another container holds the token for all of its declared time" {
   signed_in(() => {
     hold_as_process()
