@@ -322,6 +322,11 @@ fn take_turn(take folder: Folder, job: Job) -> Turn {
     }
   }
 
+  // Whatever a job is told, the folder is left without its earlier hold, unless the disk fails.
+  claim if not fails io.Error and (old folder).login().access is some(access) {
+    if any hold in access.holds { is_own(hold, job) } { is_earlier_hold_gone(job) }
+  }
+
   var login = folder.login()
   if is_unanswered(settle(edit folder, edit login)) { return :waiting(0s) }
   saved_access = copy login.access
@@ -346,6 +351,21 @@ fn take_turn(take folder: Folder, job: Job) -> Turn {
       :served(hand_out(edit folder, login, job) else fail why_no_token(verdict, login, job))
     }
   }
+}
+
+spec fn is_own(hold: Hold, job: Job) -> Bool {
+  hold.process is some(holder) and holder == job.process
+}
+
+// In the last thing that was saved, the job has no hold but one that it has just been given.
+spec fn is_earlier_hold_gone(job: Job) -> Bool {
+  last Folder.save(_, saved) returned _
+    and if saved.access is some(access) {
+      every hold in access.holds {
+        not is_own(hold, job)
+          or (last Login.hold(_, job, start) returned _ and hold.until == start + job.length)
+      }
+    }
 }
 
 spec fn is_found_unsent() -> Bool {

@@ -1035,6 +1035,78 @@ test "a job that asks again gives up its hold if it's refused for good, or token
   })
 }
 
+// What a job's second request may meet, and the exit code that it then gets.
+table Outcome     | length: Str | exit_code: Int {
+  served          | "1s"        | 0
+  too_long        | "2h"        | 69
+  held_by_another | "45m"       | 75
+  paced           | "45m"       | 75
+  unsent          | "45m"       | 75
+  lost            | "45m"       | 77
+  missing_command | "45m"       | 78
+}
+
+test "whatever a job is told in its turn, its earlier hold is over, and no other job's is" {
+  set_time_limit(120s)
+  signed_in(() => {
+    renew_under("")
+    wait(30m)
+    for pid in [70, 71] { list_process(pid, start_time: 500) }
+    expect run_command("shop get --for 20m --pid 70") == gives("access-1")
+    outcome = each(Outcome.all)
+    is_shared =
+      outcome is :held_by_another or (outcome is :served | :too_long and each(false, true))
+    if is_shared {
+      expect run_command("shop get --for 10m --pid 71") == gives("access-1")
+    }
+
+    set_up_with("{each("", "--overlap")} {if outcome is :paced { "--pace 1h" } else { "" }}")
+    Exec.only_scripts = outcome is :missing_command
+    Market.behavior = if outcome is :lost { :loses_reply } else { :broken }
+
+    // The job is still itself if its start time can't be read this time.
+    if each(false, true) {
+      Machine.processes[70] = unix.ProcessInfo { name: "job", parent: 0, memory: none }
+    }
+
+    result = run_command("shop get --for {outcome.length} --wait 0s --pid 70")
+    expect result.exit_code == outcome.exit_code
+    list_process(70, start_time: 500)
+    wait(1s)
+    expect run_command("shop status").stdout.lines()[0]
+      == "access token: valid for 1798s{if is_shared { ", held for 598s" } else { "" }}"
+  })
+}
+
+test "a job gives up its hold if it asks again while a renewal is unanswered" {
+  signed_in(() => {
+    wait(30m)
+    Market.behavior = :loses_reply
+    expect run_command("shop get --for 45m") == refuses(:renewal_lost)
+    wait(1m)
+    list_process(70, start_time: 500)
+    expect run_command("shop get --for 20m --pid 70") == gives_and_warns("access-0")
+
+    // The renewal command turns out to have left a process with its output open.
+    (id, _) = saved_attempt()
+    _output = io.open_to_write("shop/renewal-{id}.reply") catch _ { panic("the file is ours") }
+    (timeout, problem): (Text, Problem) = each(("1m", :renewal_overdue), ("1h", :busy))
+    set_up_with("--timeout {timeout}")
+    expect run_command("shop get --for 1m --wait 0s --pid 70") == refuses(problem)
+    expect not run_command("shop status").stdout.contains("held")
+  })
+}
+
+test "a job whose wait runs out before its turn keeps its hold" {
+  signed_in(() => {
+    hold_as_process()
+    saved = read_file("shop/login.json")
+    _lock = lock_shop()
+    expect run_command("shop get --for 45m --wait 1s --pid 70") == refuses(:busy)
+    expect read_file("shop/login.json") == saved
+  })
+}
+
 test "a job in another container holds the token for all of its declared time" {
   signed_in(() => {
     hold_as_process()
