@@ -9,7 +9,8 @@ None.
 3. A script only gets a token whose recorded lifetime covers the job that it declared.
 4. A token isn't renewed from under a job that's still within the time that it declared, unless that
    job has asked again, the token has been dropped or replaced by a sign-in, the seller has signed
-   out, or tokens overlap.
+   out, or tokens overlapped when it asked. A process that's still there keeps its hold, even if
+   looking it up fails.
 5. Short of a sign-out, nobody is asked to sign in again while the saved evidence has a reply to
    adopt, or shows that the renewal token was never sent.
 6. Other users of the machine can't read the tokens.
@@ -26,6 +27,7 @@ None.
 13. If `sign-out` is killed partway, running it again finishes the job.
 14. A reply with tokens that the renewal command has printed isn't wiped by what it prints later.
 15. A job that was waiting at a sign-out never gets a token from a later sign-in.
+16. Once a request has had its turn at the folder, that job's earlier hold is over, unless the disk fails.
 
 ## Other rules
 - The renewal command's exit code is ignored, since that isn't saved if the helper has died.
@@ -87,6 +89,8 @@ None.
   to. A subfolder with that name isn't a reply, so a `renewal-N.log` beside it is the seller's.
 - A sign-out leaves the setup as it is, even if the seller wrote a token into the renewal command's
   arguments. If the login is damaged, it exits with 74 and removes nothing.
+- A request has no turn if the folder is refused as damaged, not private or not set up. One that fails
+  to save the end of its job's hold exits with 74, whatever it would have been told.
 - Under `--overlap` no holds are recorded, so a setup without it only protects the jobs that follow.
 - The renewal command gets the working folder and PATH of `setup`, and the other variables of
   whichever script renews.

@@ -42,7 +42,7 @@ renews. Other input counts from the start of `sign-in`, so **a piped or copied r
 
 Options go before the renewal command. `--timeout 2m` changes how long it's given, from a minute. A
 renewal is taken to cancel the old access token. If that keeps working, `--overlap` lets a renewal go
-ahead while jobs run. You can run `setup` again without losing the login.
+ahead while later jobs run. You can run `setup` again without losing the login.
 
 If the marketplace's replies have no `expires_in`, or a null one, `--lifetime 30m` says how long their
 tokens last, for renewals and sign-ins alike. A reply's own lifetime always wins. The setup in force
@@ -67,8 +67,11 @@ or `--pid`, the hold also ends when that process does, or asks again. Without ei
 script's own next request may have to wait for it. `--wait 30s` limits the wait for other scripts
 and for the pace.
 
-A job that asks again gives up its hold, even if it's then told to try again, so that two such jobs
-can't wait for each other. Don't go on with the old token after that, since it may be renewed away.
+A job that asks again gives up its hold, so that two such jobs can't wait for each other. Once the
+request has had its turn at the folder, the earlier hold is over, whatever the answer and the setup,
+unless the disk fails. Don't go on with the old token after that, since it may be renewed away. A request
+whose `--wait` runs out before its turn changes nothing. Other jobs' holds from before `setup --overlap`
+still count until they end.
 
 A tokenshare that's suspended while it has the folder locked, as by Ctrl-Z in mid-renewal, holds up
 every other command, even `status`. To clear that, find it in state T with `ps -C tokenshare -o
@@ -217,6 +220,8 @@ done. Times are by the folder's own clock, which never runs backward while a com
     first waits, and only has a turn if the count is still that, and no sign-out was under way. By the
     time that `sign-out` prints its line, it has saved a higher count, marked as under way. No command
     lowers the count.
+16. **A job that asks again gives up its hold.** Unless a file operation fails, a turn that finds a hold
+    of the job's saves the login, with no hold of that job's but one that it has just been given.
 
 A job is only called too long for the marketplace's tokens if it's at least as long as the token's whole
 recorded lifetime.

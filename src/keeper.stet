@@ -242,6 +242,10 @@ type Turn = served(Token) | waiting(pace_left: Duration)
 fn take_turn(take folder: Folder, job: Job) -> Turn {
   claim before renew(_, _) { last Login.next_step returned :renew }
   claim renew.calls.size <= 1
+  claim if succeeds and result is :served(token) {
+    is_covered(token, job) and (old folder.setup.tokens_overlap or is_hold_saved(token, job))
+  }
+
   claim before Login.next_step(_, _, _, pace, tokens_overlap) {
     pace == old folder.setup.pace and tokens_overlap == old folder.setup.tokens_overlap
   }
@@ -324,17 +328,31 @@ fn take_turn(take folder: Folder, job: Job) -> Turn {
 
   // Whatever a job is told, the folder is left without its earlier hold, unless the disk fails.
   claim if not fails io.Error and (old folder).login().access is some(access) {
-    if any hold in access.holds { is_own(hold, job) } { is_earlier_hold_gone(job) }
+    if any hold in access.holds { is_own(hold, job.process) } { is_earlier_hold_gone(job) }
   }
 
   var login = folder.login()
-  if is_unanswered(settle(edit folder, edit login)) { return :waiting(0s) }
+  earlier = settle(edit folder, edit login)
   saved_access = copy login.access
+  had_hold = login.is_held_by(job.process)
   release_finished(edit login, asking: job.process)
+  prove if (old folder).login().is_signed_out() { login.is_signed_out() and not had_hold }
   now = folder.now()
   step = login.next_step(job.length, now, folder.setup.pace, folder.setup.tokens_overlap)
+
+  // The end of the job's hold is saved at once, unless the save of its next one is about to do
+  // that.
+  gets_hold = step is :hand_out
+    and not folder.setup.tokens_overlap
+    and earlier is not some(:pending | :overdue)
+  if had_hold and not gets_hold { folder.save(login) }
+  if is_unanswered(earlier) { return :waiting(0s) }
   match step {
-    :hand_out => :served(hand_out(edit folder, login, job) else return :waiting(0s))
+    :hand_out => {
+      if hand_out(edit folder, login, job) is some(token) { return :served(token) }
+      if had_hold { folder.save(login) }
+      :waiting(0s)
+    }
     :wait_to_renew | :give_way => {
       if step is :wait_to_renew { login.add_waiter(processes.own()) }
       if login.access != saved_access { folder.save(login) }
@@ -353,8 +371,8 @@ fn take_turn(take folder: Folder, job: Job) -> Turn {
   }
 }
 
-spec fn is_own(hold: Hold, job: Job) -> Bool {
-  hold.process is some(holder) and holder == job.process
+spec fn is_own(hold: Hold, asking: ProcessId?) -> Bool {
+  hold.process is some(holder) and is_asking(holder, asking)
 }
 
 // In the last thing that was saved, the job has no hold but one that it has just been given.
@@ -362,7 +380,7 @@ spec fn is_earlier_hold_gone(job: Job) -> Bool {
   last Folder.save(_, saved) returned _
     and if saved.access is some(access) {
       every hold in access.holds {
-        not is_own(hold, job)
+        not is_own(hold, job.process)
           or (last Login.hold(_, job, start) returned _ and hold.until == start + job.length)
       }
     }
@@ -384,13 +402,29 @@ fn release_finished(edit login: Login, asking: ProcessId?) {
     }
   }
 
-  finished = login.watched().filter(process => process == asking or process.liveness() is :ended)
+  claim if login.access is some(access) {
+    every hold in access.holds { not is_own(hold, asking) }
+  }
+
+  finished =
+    login.watched().filter(process => process.has_pid_of(asking) or process.liveness() is :ended)
   prove every process in finished { is_finished(process, asking) }
+  prove if login.access is some(access) {
+    every hold in access.holds {
+      if hold.process is some(process) and is_asking(process, asking) { finished.has(process) }
+    }
+  }
+
   login.release(finished)
 }
 
 spec fn is_finished(process: ProcessId, asking: ProcessId?) -> Bool {
-  process == asking or ProcessId.liveness(process) returned :ended
+  is_asking(process, asking) or ProcessId.liveness(process) returned :ended
+}
+
+// Or else its pid has passed to the process that's asking, so it has ended.
+spec fn is_asking(process: ProcessId, asking: ProcessId?) -> Bool {
+  process.pid == asking?.pid and process.init_start_time == asking?.init_start_time
 }
 
 // The job's declared time has run out, or its process has ended or is asking again.

@@ -423,8 +423,19 @@ pub fn Login.add_waiter(edit self, helper: ProcessId) {
 
 // The processes that hold the token or are waiting to renew it.
 pub fn Login.watched(self) -> List<ProcessId> {
+  claim if @access is some(current) {
+    every hold in current.holds {
+      if hold.process is some(process) { result.has(process) }
+    }
+  }
+
   access = @access else return []
   access.holds.filter_map(hold => hold.process) + access.waiters
+}
+
+pub fn Login.is_held_by(self, process: ProcessId?) -> Bool {
+  access = @access else return false
+  access.holds.any(hold => hold.process is some(holder) and holder.has_pid_of(process))
 }
 
 // Ends the holds and the waits of these processes.

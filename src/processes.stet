@@ -46,6 +46,11 @@ pub fn own() -> ProcessId {
   identify(Process.pid()) else panic("/proc lists this process")
 }
 
+// Unlike `==`, this holds even if the start time couldn't be read on one of the two lookups.
+pub fn ProcessId.has_pid_of(self, other: ProcessId?) -> Bool {
+  other is some(process) and process.pid == @pid and process.init_start_time == @init_start_time
+}
+
 pub fn ProcessId.liveness(self) -> Liveness {
   // Nothing is concluded about a process from another container or boot.
   claim result is :unknown or any init_start_time returned here { here == @init_start_time }
