@@ -44,3 +44,30 @@ for leftover in 'true' 'sleep 60 & echo $! > leftover'; do
   expect_equal "$(shop run --for 1m sh -c "$list_children")" children:
 done
 kill "$(cat leftover)"
+
+echo "a command that prints to /dev/stdout and keeps its own logs, through holds and a sign-out"
+rm -rf shop
+cat > renew.sh <<'END'
+read -r token
+echo renewing >> shop/renewal-20270109.log
+mkdir -p shop/renewal-0.log && echo mine > shop/renewal-0.log/note
+case $token in
+  r0) sleep 2
+      echo '{"access_token":"a1","refresh_token":"r1","expires_in":3600}'
+      echo renewed > /dev/stdout ;;
+  r1) echo '{"access_token":"a2","refresh_token":"r2","expires_in":7200}' > /dev/stdout
+      rm -f x 2>/dev/stdout ;;
+  *) echo '{"error":"invalid_grant"}' ;;
+esac
+END
+shop setup sh renew.sh
+echo '{"refresh_token":"r0"}' | shop sign-in
+expect_equal "$(shop get --for 20m --pid 1)" a1
+expect_exit 69 shop get --for 2h --pid 1
+expect_equal "$(cat out)" ""
+expect_equal "$(shop get --for 3599s --wait 0s)" a2
+expect_equal "$(shop sign-out)" "signed out"
+echo '{"access_token":"b0","refresh_token":"s0","expires_in":1800}' | shop sign-in
+expect_equal "$(shop run --for 1m cat shop/renewal-20270109.log shop/renewal-0.log/note)" "renewing
+renewing
+mine"

@@ -73,6 +73,22 @@ rm stall
 wait "$job"
 expect_equal "$(cat token) $(cat spent)" "access-0 "
 
+echo "jobs that were waiting don't run against an account that's signed in to at once"
+sign_in 1800
+expect_exit 0 shop get --for 20m
+waiters=
+for _ in 1 2 3 4 5; do
+  shop run --for 40m --wait 30s touch ran 2> /dev/null &
+  waiters="$waiters $!"
+done
+wait_until sh -c '"$PROGRAM" shop status | grep -q "5 waiting"'
+echo '{"access_token":"b0","refresh_token":"s0","expires_in":3600}' > other.json
+shop sign-out > /dev/null
+shop sign-in < other.json
+for waiter in $waiters; do expect_exit 77 wait "$waiter"; done
+[ ! -e ran ] || fail "a job ran"
+expect_equal "$(shop get --for 40m)" b0
+
 echo "a renewal command that answers after a sign-out leaves nothing in the folder"
 sign_in 1
 shop setup sh -c './renew; touch answered'
