@@ -42,7 +42,7 @@ renews. Other input counts from the start of `sign-in`, so **a piped or copied r
 
 Options go before the renewal command. `--timeout 2m` changes how long it's given, from a minute. A
 renewal is taken to cancel the old access token. If that keeps working, `--overlap` lets a renewal go
-ahead while later jobs run. You can run `setup` again without losing the login.
+ahead while the jobs that began under it run. You can run `setup` again without losing the login.
 
 If the marketplace's replies have no `expires_in`, or a null one, `--lifetime 30m` says how long their
 tokens last, for renewals and sign-ins alike. A reply's own lifetime always wins. The setup in force
@@ -182,8 +182,8 @@ done. Times are by the folder's own clock, which never runs backward while a com
    in the login, and `rejected` never starts the renewal command.
 3. **A token covers its job.** `get` and `run` only give out a token whose recorded lifetime covers
    `--for`, as of their last look at the clock. Once it has read the login, a job that the token covers
-   may have to wait, which `--wait` can cut short. Otherwise it's only refused if a renewal is overdue
-   or a file operation fails.
+   may have to wait, which `--wait` can cut short. Otherwise it's only refused if you've signed out since
+   it began, a renewal is overdue or a file operation fails.
 4. **A job keeps its token.** Unless tokens overlap, its hold is saved before it gets the token. `get`
    and `run` neither renew over a hold nor drop it until its time is up, its process has ended or asks
    again, or they've adopted a newer reply. A process only counts as ended if its pid is reused, the
@@ -192,9 +192,9 @@ done. Times are by the folder's own clock, which never runs backward while a com
    complaint that drops the token, a new sign-in or a sign-out, each of which ends every hold.
 5. **A renewal's evidence is used before you're asked to sign in.** The reply is read after checking on
    the command, so one that comes just then isn't missed. If it has a renewal token, or an access token
-   with a lifetime, it's adopted and saved. A token that's shown to be unsent can be sent again. `get`,
-   `run` and `status` only ask for a sign-in if the login has no renewal token, or a renewal has ended or
-   is overdue with nothing to adopt and no sign that it was unsent.
+   with a lifetime, it's adopted and saved. A token that's shown to be unsent can be sent again. Short of
+   a sign-out, `get`, `run` and `status` only ask for a sign-in if the login has no renewal token, or a
+   renewal has ended or is overdue with nothing to adopt and no sign that it was unsent.
 6. **The folder is private.** It's only locked, and its login and setup only read, once it has been seen
    to be yours and closed to others. A new folder is private, and tokenshare saves a new file with mode
    600. That says nothing of what the renewal command or a job writes.
@@ -216,6 +216,8 @@ done. Times are by the folder's own clock, which never runs backward while a com
     it takes for a renewal's output or a draft of the login. No command removes a subfolder, or a log
     that has no reply beside it, and a log is gone for good before its reply is removed. Telling those
     files by their names is only tested, except that they never include the login or the setup.
+13. That a second run finishes a sign-out is only tested.
+14. That a reply isn't wiped by later output is only tested.
 15. **A waiting job never gets a later sign-in's token.** A job reads the count of sign-outs before it
     first waits, and only has a turn if the count is still that, and no sign-out was under way. By the
     time that `sign-out` prints its line, it has saved a higher count, marked as under way. No command
@@ -253,7 +255,8 @@ the job may take the old token, so that the renewal waits for it too.
 
 The tests run the program against a simulated marketplace with kills, power cuts and a failing disk,
 and with real processes that are killed at random. Other containers, reused pids, other users and a
-sleeping machine are only simulated.
+sleeping machine are only simulated. Opening `/dev/stdout`, and launching a copier, are only tried with
+real processes.
 
 **Checked at run time:** a token is one line of printable ASCII, and a login is refused as damaged if
 its next renewal token is on record as spent.

@@ -133,12 +133,7 @@ pub fn Folder.remove_leftovers(self) {
     }
   }
 
-  listed = @files.list_names()
-  for index, name in listed {
-    invariant every done in listed[..index] {
-      not is_leftover(done) or Folder.remove_leftover(_, done) returned _
-    }
-
+  for name in @files.list_names() {
     if is_leftover(name) { @remove_leftover(name) }
   }
 }

@@ -109,8 +109,6 @@ pub fn sign_out(path: Path) {
   // An attempt that's shown to be unsent mustn't go on counting as spent, or for the pace.
   _ = settle(edit folder, edit login)
   login.sign_out()
-
-  // This is saved even if nothing has changed, since a run that was killed may not have synced it.
   folder.save(login)
   folder.remove_leftovers()
   io.write_stdout("signed out\n")

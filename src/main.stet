@@ -46,6 +46,7 @@ claim never uses login.Login.spend except [keeper.hand_over]
 claim never uses login.Login.reject except [keeper.reject]
 claim never uses login.Login.sign_in except [sign_in]
 claim never uses login.Login.sign_out except [keeper.sign_out]
+claim never uses login.Login.finish_sign_out except [keeper.sign_out]
 claim never uses login.Login.adopt except [keeper.settle]
 claim never uses evidence.Evidence.verdict except [keeper.settle]
 claim never uses io.Folder.remove except [folders.Folder.remove_leftover]
