@@ -167,7 +167,7 @@ The latest attempt's output is in the folder, as `renewal-*.reply` and `renewal-
 can lose the reply, just as killing the command can.
 
 ## What's proved
-The numbers are those of the rules in NOTES.md. "Saved" means that the system reported the write as
+"Saved" means that the system reported the write as
 done. Times are by the folder's own clock, which never runs backward while a command has the folder.
 
 1. **A renewal token is sent once.** The renewal command only gets a token that wasn't on record as
