@@ -12,6 +12,17 @@ expect_exit() {
   [ "$code" = "$expected" ] || fail "$*: expected exit code $expected, but got $code: $(cat err)"
 }
 
+# Takes the exit code and the output that the command after them should give.
+expect_answer() {
+  answer_code=$1 answer=$2
+  shift 2
+  expect_exit "$answer_code" "$@"
+  expect_equal "$(cat out)" "$answer"
+}
+
+# Looks for a pattern in what the last command under `expect_exit` printed to standard error.
+expect_message() { grep -q -e "$1" err || fail "the message doesn't have '$1': $(cat err)"; }
+
 wait_until() {
   for _ in $(seq 600); do
     if "$@"; then return; fi

@@ -167,3 +167,25 @@ large=$(head -c 300000 /dev/zero | tr '\0' x)
 echo "{\"refresh_token\":\"$large\"}" | shop sign-in
 expect_exit 0 shop get --for 1m
 [ "$(cat spent)" = "$large" ] || fail "the token was damaged"
+
+echo "under --overlap, a job tries again at once what the job before it couldn't send"
+rm -rf shop
+cat > offline.sh <<'END'
+read -r token
+if [ ! -e online ]; then touch online; echo '{"not_sent": true}'; exit 1; fi
+case $token in
+  r0) echo '{"access_token":"a1","refresh_token":"r1","expires_in":3600}' ;;
+  *) echo '{"error":"invalid_grant"}' ;;
+esac
+END
+first_reply='{"access_token":"a0","refresh_token":"r0","expires_in":1800}'
+expect_answer 0 "" shop setup --overlap sh offline.sh
+echo "$first_reply" | expect_answer 0 "" shop sign-in
+expect_answer 0 a0 shop get --for 20m
+expect_answer 75 "" shop get --for 40m --wait 0s
+expect_message reach
+expect_answer 7 a1 shop run --for 40m --wait 0s sh -c 'echo "$ACCESS_TOKEN"; exit 7'
+echo a0 | expect_answer 0 "not current" shop rejected
+echo "$first_reply" | expect_answer 65 "" shop sign-in
+expect_message spent
+expect_answer 0 a1 shop get --for 50m --wait 0s
