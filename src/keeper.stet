@@ -1,46 +1,22 @@
 // What each command does with the folder.
 import clock
 import io
-import sockets
 import tasks
 import ./evidence { Evidence, Verdict }
 import ./folders { Folder }
-import ./login { Attempt, AttemptId, Hold, Job, Login, Ruling, has_adopted, is_pace_over, lasts }
+import ./login { Hold, Job, Login, Ruling, is_pace_over, lasts }
 import ./pacing { TooSoon }
 import ./problems { Problem }
 import ./processes { ProcessId }
+import ./recovery { settle }
+import ./renewal { renew }
 import ./renewer { Running, Setup }
+import ./rules { is_pace_from }
 import ./status { Status }
 import ./timeline { Reading }
 import ./tokens { Token, Tokens, fingerprint }
 
 const poll_interval = 200ms
-
-// No spent token is forgotten, but for that of an attempt whose evidence says to try it again.
-pub spec fn remembers(login: Login, found: Login) -> Bool {
-  every mark in found.spent {
-    login.spent.has(mark)
-      or (found.renewal is :sent(attempt)
-        and mark == fingerprint(attempt.token)
-        and Evidence.verdict returned :retry)
-  }
-}
-
-// Whether the pace counts from `latest`, going by the login that was found in the folder.
-spec fn is_pace_from(latest: Moment?, found: Login) -> Bool {
-  if found.renewal is :sent(attempt) {
-    latest == attempt.started_at
-      or (latest == found.renewed_at and Evidence.verdict returned :retry)
-  } else {
-    latest == found.renewed_at
-  }
-}
-
-// The pace counts from the renewal that it did, or from one that has just begun.
-pub spec fn keeps_pace(login: Login, found: Login) -> Bool {
-  is_pace_from(login.latest_renewal(), found)
-    or (last Login.spend(_, _, now, _) returned _ and login.latest_renewal() == now)
-}
 
 // `modified` is the date of the file that the reply came from, if it came from one.
 pub fn sign_in(path: Path, tokens: Tokens, started: Reading, modified: Moment?) {
@@ -479,170 +455,4 @@ fn hand_out(edit folder: Folder, login: Login, job: Job) -> Token? {
   }
 
   access.token
-}
-
-// The command is started before the token is marked as spent, so one that can't start costs
-// nothing. It's given the token only once that mark is on the disk.
-fn renew(edit folder: Folder, edit login: Login) -> Verdict? {
-  claim if fails Problem { Running.send never called and identical(login, old login) }
-
-  // The token only counts as unread if the one that was sent came back out of the pipe.
-  claim before settle(_, _, was_taken_back) {
-    last Running.send(_, sent, _) returned _
-      and last Running.take_back(_, sent) returned is_back
-      and was_taken_back == is_back
-  }
-
-  // The command only gets the token if the path that it prints to still led here once it had
-  // started.
-  claim before Running.send(_, _, _) {
-    after renewer.start(_, _, _) returned _ { Folder.check_unmoved returned _ }
-  }
-
-  id = folder.prepare_attempt()
-  folder.check_unmoved()
-  running = renewer.start(folder.setup, folder.reply_file(id), folder.log_file(id))
-  folder.check_unmoved()
-  token = without_interruption(() => hand_over(edit folder, edit login, id, running))
-  wait_for_reply(folder, id, running)
-  settle(edit folder, edit login, was_taken_back: running.take_back(token))
-}
-
-// A process that the command started may print the reply after the command has exited, as tee does.
-// It may also stay for good, so tokens end the wait.
-fn wait_for_reply(folder: Folder, id: AttemptId, running: Running) {
-  start = Clock.monotonic()
-  running.wait(folder.setup.timeout)
-  while clock.since(start) < folder.setup.timeout
-      and (not running.reply.wait(poll_interval) or folder.is_reply_open(id))
-      and folder.read_reply(id) is not :tokens(_) {
-    _ = tasks.sleep(poll_interval)
-  }
-
-  // A message may send the script to the log, so that should be complete too.
-  _ = running.log.wait(poll_interval)
-}
-
-fn hand_over(edit folder: Folder, edit login: Login, id: AttemptId, running: Running) -> Token {
-  // The token wasn't on record as spent before, and is on the disk as spent when it's sent.
-  claim before Running.send(_, sent, _) {
-    not (old login).spent.has(fingerprint(sent))
-      and last Folder.save(_, saved) returned _
-      and saved.spent.has(fingerprint(sent))
-  }
-
-  // The attempt is on the disk too, dated from before the marketplace can have issued anything.
-  claim before Running.send(_, sent, _) {
-    last Folder.save(_, saved) returned _
-      and saved.renewal is :sent(attempt)
-      and attempt.id == id
-      and attempt.token == sent
-      and last Running.process returned command
-      and attempt.command == command
-      and last Folder.now returned now
-      and attempt.started_at == now
-  }
-
-  claim Running.send.calls.size <= 1
-  claim before Login.restore_unsent(_) { Running.send never called }
-
-  token = login.spend(id, folder.now(), running.process())
-  folder.save(login) catch e {
-    // The mark may be visible though the save failed, and would cost a needless sign-in.
-    login.restore_unsent()
-    folder.save(login) catch _ {}
-    fail e
-  }
-
-  running.send(token, folder.setup.timeout)
-  token
-}
-
-// Puts off a signal until the work is done, so that Ctrl-C can't leave a token marked as spent
-// that the command never got.
-fn without_interruption<E>(work: fn() -> Token fails E) -> Token {
-  sockets.receive_signals([:int, :term, :hup], signals => {
-    token = work()
-    if signals.next(wait: 0s) is some(signal) { Signals.exit_with_signal(signal) }
-    token
-  })
-}
-
-// Acts on the evidence of a renewal that's under way, whoever began it. Returns none if there's no
-// such renewal.
-fn settle(edit folder: Folder, edit login: Login, was_taken_back: Bool = false) -> Verdict? {
-  claim before Login.restore_unsent(_) { last Evidence.verdict returned :retry }
-
-  // The reply is read last, so that it's complete if the command is seen to have ended.
-  claim before ProcessId.liveness(_) { Folder.read_reply never called }
-  claim before Folder.is_reply_open(_, _) { Folder.read_reply never called }
-  claim before Folder.now(_) { Folder.read_reply never called }
-
-  // A renewal is still running unless the system has been asked who can print its reply, and
-  // hasn't found anyone.
-  claim before Evidence.verdict(evidence) {
-    evidence.command is :running
-      or (last io.Folder.is_open_for_writing returned is_open and is_open != true)
-  }
-
-  // The verdict is on this attempt's own evidence.
-  claim before Evidence.verdict(evidence) {
-    old login.renewal is :sent(attempt)
-      and was_observed(evidence, attempt, old folder.setup.timeout)
-      and evidence.was_taken_back == was_taken_back
-  }
-
-  claim if succeeds { (result is none) == (old login.renewal is not :sent(_)) }
-  claim if succeeds and result is some(verdict) { last Evidence.verdict returned verdict }
-
-  // A verdict that ends the attempt is acted on and saved. No other changes anything.
-  claim if succeeds {
-    if result is some(:adopt(_) | :retry) {
-      last Folder.save(_, saved) returned _ and identical(saved, login)
-    } else {
-      identical(login, old login)
-    }
-  }
-
-  claim if succeeds and old login.renewal is :sent(attempt) {
-    match result {
-      some(:adopt(tokens)) => has_adopted(login, attempt, tokens)
-      some(:retry) => login.renewal == :ready(attempt.token)
-      else => true
-    }
-  }
-
-  claim Login.adopt called or login.access == old login.access
-  claim before Folder.save(_, saved) { remembers(saved, old login) }
-
-  :sent(attempt) = copy login.renewal else return none
-  process = attempt.command?.liveness() else :ended
-  command = if folder.is_reply_open(attempt.id) { :running } else { process }
-  is_overdue = folder.now() - attempt.started_at >= folder.setup.timeout
-  verdict =
-    Evidence { reply: folder.read_reply(attempt.id), command, is_overdue, was_taken_back }.verdict()
-  match verdict {
-    :adopt(tokens) => login.adopt(attempt, tokens)
-    :retry => login.restore_unsent()
-    :pending | :overdue | :lost => return verdict
-  }
-
-  folder.save(login)
-  verdict
-}
-
-spec fn was_observed(evidence: Evidence, attempt: Attempt, timeout: Duration) -> Bool {
-  last Folder.read_reply(_, id) returned reply
-    and id == attempt.id
-    and evidence.reply == reply
-    and last Folder.now returned now
-    and evidence.is_overdue == (now - attempt.started_at >= timeout)
-    and last Folder.is_reply_open(_, attempt.id) returned is_open
-    and if is_open {
-      evidence.command is :running
-    } else if attempt.command is some(command) {
-      last ProcessId.liveness(command) returned seen and evidence.command == seen
-    } else {
-      evidence.command is :ended
-    }
 }

@@ -14,15 +14,18 @@ import ./login { Job }
 import ./pacing { TooSoon }
 import ./problems { Problem }
 import ./processes { Pid }
+import ./recovery
+import ./renewal
 import ./renewer
+import ./rules
 import ./timeline
 import ./tokens { Token }
 
 // Whatever any command saves has every spent token that it found in the folder.
-claim before folders.Folder.save(folder, saved) { keeper.remembers(saved, folder.login()) }
+claim before folders.Folder.save(folder, saved) { rules.remembers(saved, folder.login()) }
 
 // Nor does it lose the renewal that the pace counts from.
-claim before folders.Folder.save(folder, saved) { keeper.keeps_pace(saved, folder.login()) }
+claim before folders.Folder.save(folder, saved) { rules.keeps_pace(saved, folder.login()) }
 
 // Only a sign-in can undo a sign-out.
 claim before folders.Folder.save(folder, saved) {
@@ -33,22 +36,22 @@ claim before folders.Folder.save(folder, saved) {
 claim before folders.Folder.save(folder, saved) { saved.sign_outs >= folder.login().sign_outs }
 
 // No command treats a token as unread unless it has just come back out of the pipe.
-claim before keeper.settle(_, _, was_taken_back) {
+claim before recovery.settle(_, _, was_taken_back) {
   not was_taken_back or last renewer.Running.take_back returned true
 }
 
 // There's no way around the functions whose claims guard these steps.
-claim never uses renewer.Running.send except [keeper.hand_over]
-claim never uses login.Login.restore_unsent except [keeper.hand_over, keeper.settle]
-claim never uses keeper.renew except [keeper.take_turn]
+claim never uses renewer.Running.send except [renewal.hand_over]
+claim never uses login.Login.restore_unsent except [renewal.hand_over, recovery.settle]
+claim never uses renewal.renew except [keeper.take_turn]
 claim never uses login.Login.release except [keeper.release_finished]
-claim never uses login.Login.spend except [keeper.hand_over]
+claim never uses login.Login.spend except [renewal.hand_over]
 claim never uses login.Login.reject except [keeper.reject]
 claim never uses login.Login.sign_in except [sign_in]
 claim never uses login.Login.sign_out except [keeper.sign_out]
 claim never uses login.Login.finish_sign_out except [keeper.sign_out]
-claim never uses login.Login.adopt except [keeper.settle]
-claim never uses evidence.Evidence.verdict except [keeper.settle]
+claim never uses login.Login.adopt except [recovery.settle]
+claim never uses evidence.Evidence.verdict except [recovery.settle]
 claim never uses io.Folder.remove except [folders.Folder.remove_leftover]
 claim never uses keeper.obtain except [print_token, run_job]
 

@@ -1,5 +1,7 @@
 import system { FakeDisk }
 import unix { FakeMachine, FakeProcess }
+import ./renewer { Setup }
+import ./tokens { Tokens }
 
 with Fs, Disk, FileInfo, FileControl = FakeDisk.new(),
   Process = FakeProcess.new(),

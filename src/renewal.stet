@@ -1,0 +1,100 @@
+// Runs one renewal, from starting the renewal command to acting on what it printed.
+import clock
+import sockets
+import tasks
+import ./evidence { Verdict }
+import ./folders { Folder }
+import ./login { AttemptId, Login }
+import ./problems { Problem }
+import ./recovery { settle }
+import ./renewer { Running }
+import ./tokens { Token, fingerprint }
+
+const poll_interval = 200ms
+
+// The command is started before the token is marked as spent, so one that can't start costs
+// nothing. It's given the token only once that mark is on the disk.
+pub fn renew(edit folder: Folder, edit login: Login) -> Verdict? {
+  claim if fails Problem { Running.send never called and identical(login, old login) }
+
+  // The token only counts as unread if the one that was sent came back out of the pipe.
+  claim before settle(_, _, was_taken_back) {
+    last Running.send(_, sent, _) returned _
+      and last Running.take_back(_, sent) returned is_back
+      and was_taken_back == is_back
+  }
+
+  // The command only gets the token if the path that it prints to still led here once it had
+  // started.
+  claim before Running.send(_, _, _) {
+    after renewer.start(_, _, _) returned _ { Folder.check_unmoved returned _ }
+  }
+
+  id = folder.prepare_attempt()
+  folder.check_unmoved()
+  running = renewer.start(folder.setup, folder.reply_file(id), folder.log_file(id))
+  folder.check_unmoved()
+  token = without_interruption(() => hand_over(edit folder, edit login, id, running))
+  wait_for_reply(folder, id, running)
+  settle(edit folder, edit login, was_taken_back: running.take_back(token))
+}
+
+fn hand_over(edit folder: Folder, edit login: Login, id: AttemptId, running: Running) -> Token {
+  // The token wasn't on record as spent before, and is on the disk as spent when it's sent.
+  claim before Running.send(_, sent, _) {
+    not (old login).spent.has(fingerprint(sent))
+      and last Folder.save(_, saved) returned _
+      and saved.spent.has(fingerprint(sent))
+  }
+
+  // The attempt is on the disk too, dated from before the marketplace can have issued anything.
+  claim before Running.send(_, sent, _) {
+    last Folder.save(_, saved) returned _
+      and saved.renewal is :sent(attempt)
+      and attempt.id == id
+      and attempt.token == sent
+      and last Running.process returned command
+      and attempt.command == command
+      and last Folder.now returned now
+      and attempt.started_at == now
+  }
+
+  claim Running.send.calls.size <= 1
+  claim before Login.restore_unsent(_) { Running.send never called }
+
+  token = login.spend(id, folder.now(), running.process())
+  folder.save(login) catch e {
+    // The mark may be visible though the save failed, and would cost a needless sign-in.
+    login.restore_unsent()
+    folder.save(login) catch _ {}
+    fail e
+  }
+
+  running.send(token, folder.setup.timeout)
+  token
+}
+
+// Puts off a signal until the work is done, so that Ctrl-C can't leave a token marked as spent
+// that the command never got.
+fn without_interruption<E>(work: fn() -> Token fails E) -> Token {
+  sockets.receive_signals([:int, :term, :hup], signals => {
+    token = work()
+    if signals.next(wait: 0s) is some(signal) { Signals.exit_with_signal(signal) }
+    token
+  })
+}
+
+// A process that the command started may print the reply after the command has exited, as tee does.
+// It may also stay for good, so tokens end the wait.
+fn wait_for_reply(folder: Folder, id: AttemptId, running: Running) {
+  start = Clock.monotonic()
+  running.wait(folder.setup.timeout)
+  while clock.since(start) < folder.setup.timeout
+      and (not running.reply.wait(poll_interval) or folder.is_reply_open(id))
+      and folder.read_reply(id) is not :tokens(_) {
+    _ = tasks.sleep(poll_interval)
+  }
+
+  // A message may send the script to the log, so that should be complete too.
+  _ = running.log.wait(poll_interval)
+}
