@@ -9,6 +9,8 @@ import unix
 import ./copier
 import ./evidence
 import ./folders
+import ./holds
+import ./jobs
 import ./keeper
 import ./login { Job }
 import ./pacing { TooSoon }
@@ -20,6 +22,7 @@ import ./renewer
 import ./rules
 import ./timeline
 import ./tokens { Token }
+import ./turns
 
 // Whatever any command saves has every spent token that it found in the folder.
 claim before folders.Folder.save(folder, saved) { rules.remembers(saved, folder.login()) }
@@ -43,8 +46,8 @@ claim before recovery.settle(_, _, was_taken_back) {
 // There's no way around the functions whose claims guard these steps.
 claim never uses renewer.Running.send except [renewal.hand_over]
 claim never uses login.Login.restore_unsent except [renewal.hand_over, recovery.settle]
-claim never uses renewal.renew except [keeper.take_turn]
-claim never uses login.Login.release except [keeper.release_finished]
+claim never uses renewal.renew except [turns.take_turn]
+claim never uses login.Login.release except [holds.release_finished]
 claim never uses login.Login.spend except [renewal.hand_over]
 claim never uses login.Login.reject except [keeper.reject]
 claim never uses login.Login.sign_in except [sign_in]
@@ -53,7 +56,7 @@ claim never uses login.Login.finish_sign_out except [keeper.sign_out]
 claim never uses login.Login.adopt except [recovery.settle]
 claim never uses evidence.Evidence.verdict except [recovery.settle]
 claim never uses io.Folder.remove except [folders.Folder.remove_leftover]
-claim never uses keeper.obtain except [print_token, run_job]
+claim never uses jobs.obtain except [print_token, run_job]
 
 // Every file and folder that's made is private, and files are only changed through the open folder.
 claim before io.Folder.save(_, _, _, mode, _) { mode == 0o600 }
@@ -162,10 +165,10 @@ fn input_modified() -> Moment? {
 
 // The token was obtained for the job that the script declared.
 spec fn is_token_for(token: Token, length: Duration, pid: Pid?) -> Bool {
-  last keeper.obtain(_, job, _) returned token
+  last jobs.obtain(_, job, _) returned token
     and job.length == length
     and job.process?.pid == pid
-    and keeper.may_hand_out(token, job)
+    and rules.may_hand_out(token, job)
 }
 
 fn obtain(path: Path, length: Duration, pid: Pid?, wait: Duration?) -> Token {
@@ -176,7 +179,7 @@ fn obtain(path: Path, length: Duration, pid: Pid?, wait: Duration?) -> Token {
     job.process = processes.identify(number) else fail Problem.no_such_process
   }
 
-  keeper.obtain(path, job, wait else forever)
+  jobs.obtain(path, job, wait else forever)
 }
 
 fn print_token(path: Path, options: GetOptions) {
