@@ -6,7 +6,7 @@ import file_trees
 import io
 import json { Json }
 import unix
-import ./login { AttemptId, Login }
+import ./login { Access, AttemptId, Login }
 import ./problems { Problem }
 import ./renewer { Setup }
 import ./timeline { Reading }
@@ -24,6 +24,7 @@ pub type Folder {
   files: io.Folder,
   lock: io.Lock,
   pub readonly setup: Setup,
+  pub readonly stored_access: Access?,  // The token and its holds, as last read or saved.
   found: Login,
   clock: Reading,  // The latest reading.
 }
@@ -56,7 +57,8 @@ pub fn Folder.open(path: Path, patience: Duration = forever) -> Folder {
   setup = read_saved<Setup>(files, "setup.json") else fail Problem.not_set_up
   saved = read_saved<Saved>(files, "login.json")
     else Saved { clock: timeline.start(), login: Login.new() }
-  Folder { path, files, lock, setup, found: saved.login, clock: saved.clock }
+  stored_access = saved.login.access
+  Folder { path, files, lock, setup, stored_access, found: saved.login, clock: saved.clock }
 }
 
 // Returns the login without waiting for a turn. It's whole, since a save replaces its file at once.
@@ -92,6 +94,7 @@ pub fn Folder.save(edit self, login: Login) {
 
   @clock = @clock.current()
   @files.save("login.json", json.encode(Saved { clock: @clock, login }), private_mode)
+  @stored_access = login.access
 }
 
 // A renewal command's output goes to its attempt's files, so what it prints outlives us.

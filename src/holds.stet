@@ -18,6 +18,8 @@ pub fn hand_out(edit folder: Folder, login: Login, job: Job) -> Token? {
     }
   }
 
+  // There'll be no new hold to save. This comes before the look at the clock, as it takes time.
+  if folder.setup.tokens_overlap { end_earlier_hold(edit folder, login, job) }
   var held = copy login
   access = try held.hold(job, folder.now())
   if not folder.setup.tokens_overlap {
@@ -37,7 +39,14 @@ pub fn hand_out(edit folder: Folder, login: Login, job: Job) -> Token? {
   access.token
 }
 
-// A job that asks again is done with its earlier token, so it never waits for itself.
+// Saves the login if the disk still has a hold that the job gave up by asking again. Call
+// `release_finished` first.
+pub fn end_earlier_hold(edit folder: Folder, login: Login, job: Job) {
+  if folder.stored_access is some(access) and access.is_held_by(job.process) { folder.save(login) }
+}
+
+// Ends the holds and the waits of the processes that are gone, in memory only. A job that asks
+// again is done with its earlier token too, so it never waits for itself.
 pub fn release_finished(edit login: Login, asking: ProcessId?) {
   claim before Login.release(_, finished) {
     every process in finished { is_finished(process, asking) }

@@ -306,11 +306,16 @@ pub fn Access.held_until(self, now: Moment) -> Moment? {
   @holds.map(hold => hold.until).filter(until => until > now).max()
 }
 
+pub fn Access.is_held_by(self, process: ProcessId?) -> Bool {
+  @holds.any(hold => hold.process is some(holder) and holder.has_pid_of(process))
+}
+
 pub type Step =
   | hand_out
   | renew
-  | wait_to_renew  // Other jobs hold the token, or the pace forbids a renewal for now.
-  | give_way       // The token covers this job, but the job would put off another's renewal.
+  | wait_to_renew   // Other jobs hold the token, or the pace forbids a renewal for now.
+  | give_way        // The token covers this job, but the job would put off another's renewal.
+  | wait_for_reply  // A renewal is under way. Only its evidence shows that, so `next_step` can't.
   | refuse(Problem)
 
 // Decides what to do for a job of this length that starts now.
@@ -431,11 +436,6 @@ pub fn Login.watched(self) -> List<ProcessId> {
 
   access = @access else return []
   access.holds.filter_map(hold => hold.process) + access.waiters
-}
-
-pub fn Login.is_held_by(self, process: ProcessId?) -> Bool {
-  access = @access else return false
-  access.holds.any(hold => hold.process is some(holder) and holder.has_pid_of(process))
 }
 
 // Ends the holds and the waits of these processes.

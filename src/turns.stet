@@ -2,8 +2,8 @@
 import io
 import ./evidence { Evidence, Verdict }
 import ./folders { Folder }
-import ./holds { hand_out, release_finished }
-import ./login { Job, Login, is_pace_over }
+import ./holds { end_earlier_hold, hand_out, release_finished }
+import ./login { Job, Login, Step, is_pace_over }
 import ./problems { Problem }
 import ./processes
 import ./recovery { settle }
@@ -19,6 +19,7 @@ pub type Turn = served(Token) | waiting(pace_left: Duration)
 
 // Renews at most once.
 pub fn take_turn(take folder: Folder, job: Job) -> Turn {
+  proved require folder.stored_access == folder.login().access
   claim before renew(_, _) { last Login.next_step returned :renew }
   claim renew.calls.size <= 1
   claim if succeeds and result is :served(token) {
@@ -112,48 +113,43 @@ pub fn take_turn(take folder: Folder, job: Job) -> Turn {
 
   var login = folder.login()
   earlier = settle(edit folder, edit login)
-  saved_access = copy login.access
-  had_hold = login.is_held_by(job.process)
   release_finished(edit login, asking: job.process)
-  prove if (old folder).login().is_signed_out() { login.is_signed_out() and not had_hold }
   now = folder.now()
-  step = login.next_step(job.length, now, folder.setup.pace, folder.setup.tokens_overlap)
+  step = choose_step(folder, login, earlier, job, now)
+  if step is :hand_out and hand_out(edit folder, login, job) is some(token) {
+    return :served(token)
+  }
 
-  // The end of the job's hold is saved at once, unless the save of its next one is about to do
-  // that.
-  gets_hold = step is :hand_out
-    and not folder.setup.tokens_overlap
-    and earlier is not some(:pending | :overdue)
-  if had_hold and not gets_hold { folder.save(login) }
-  if is_unanswered(earlier) { return :waiting(0s) }
+  // The job has no new hold to take the place of its earlier one.
+  end_earlier_hold(edit folder, login, job)
   match step {
-    :hand_out => {
-      if hand_out(edit folder, login, job) is some(token) { return :served(token) }
-      if had_hold { folder.save(login) }
-      :waiting(0s)
-    }
+    :hand_out | :wait_for_reply => :waiting(0s)
     :wait_to_renew | :give_way => {
       if step is :wait_to_renew { login.add_waiter(processes.own()) }
-      if login.access != saved_access { folder.save(login) }
+      if login.access != folder.stored_access { folder.save(login) }
       :waiting(login.left_of(folder.setup.pace, now))
     }
     :refuse(problem) => fail problem
-    :renew => {
-      verdict = renew(edit folder, edit login) catch Problem(problem) {
-        // The renewal never began. If it was on a waiter's behalf, the token may still do for us.
-        return :served(hand_out(edit folder, login, job) else fail problem)
-      }
-
-      if is_unanswered(verdict) { return :waiting(0s) }
-      :served(hand_out(edit folder, login, job) else fail why_no_token(verdict, login, job))
-    }
+    :renew => renew_for(edit folder, edit login, job)
   }
 }
 
-// Whether a renewal command may yet answer in time. Fails if one is past its timeout.
-fn is_unanswered(verdict: Verdict?) -> Bool {
+// `earlier` is the verdict on the renewal that was under way as the turn began, if there was one.
+fn choose_step(folder: Folder, login: Login, earlier: Verdict?, job: Job, now: Moment) -> Step {
+  if earlier is some(:pending) { return :wait_for_reply }
+  if earlier is some(:overdue) { return :refuse(:renewal_overdue) }
+  login.next_step(job.length, now, folder.setup.pace, folder.setup.tokens_overlap)
+}
+
+fn renew_for(edit folder: Folder, edit login: Login, job: Job) -> Turn {
+  verdict = renew(edit folder, edit login) catch Problem(problem) {
+    // The renewal never began. If it was on a waiter's behalf, the token may still do for us.
+    return :served(hand_out(edit folder, login, job) else fail problem)
+  }
+
+  if verdict is some(:pending) { return :waiting(0s) }
   if verdict is some(:overdue) { fail Problem.renewal_overdue }
-  verdict is some(:pending)
+  :served(hand_out(edit folder, login, job) else fail why_no_token(verdict, login, job))
 }
 
 fn why_no_token(verdict: Verdict?, login: Login, job: Job) -> Problem {
