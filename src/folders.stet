@@ -31,6 +31,8 @@ pub type Folder {
   // The time never runs backward, even if the date is changed while the folder is open.
   claim every method { @clock.now >= old @clock.now }
 
+  claim every method { @setup == old @setup }
+
 // Creates the folder if it's missing. A login that it already has is kept.
 pub fn set_up(path: Path, setup: Setup) {
   claim before io.Folder.save(written, _, _, _, _) { lock_private(written) returned _ }

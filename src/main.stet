@@ -47,6 +47,7 @@ claim before recovery.settle(_, _, was_taken_back) {
 claim never uses renewer.Running.send except [renewal.hand_over]
 claim never uses login.Login.restore_unsent except [renewal.hand_over, recovery.settle]
 claim never uses renewal.renew except [turns.take_turn]
+claim never uses login.Login.next_step except [turns.choose_step]
 claim never uses login.Login.release except [holds.release_finished]
 claim never uses login.Login.spend except [renewal.hand_over]
 claim never uses login.Login.reject except [keeper.reject]

@@ -1,18 +1,16 @@
 // One turn at the locked folder, on behalf of a job.
 import io
-import ./evidence { Evidence, Verdict }
+import ./evidence { Verdict }
 import ./folders { Folder }
 import ./holds { end_earlier_hold, hand_out, release_finished }
-import ./login { Job, Login, Step, is_pace_over }
+import ./login { Job, Login, Step }
 import ./problems { Problem }
 import ./processes
 import ./recovery { settle }
 import ./renewal { renew }
 import ./renewer { Running }
-import ./rules {
-  is_covered, is_earlier_hold_gone, is_found_unsent, is_hold_saved, is_over, is_own, is_pace_from,
-}
-import ./tokens { Token, fingerprint }
+import ./rules
+import ./tokens { Token }
 
 // `pace_left` is 0s if the job is only waiting for other scripts.
 pub type Turn = served(Token) | waiting(pace_left: Duration)
@@ -20,96 +18,25 @@ pub type Turn = served(Token) | waiting(pace_left: Duration)
 // Renews at most once.
 pub fn take_turn(take folder: Folder, job: Job) -> Turn {
   proved require folder.stored_access == folder.login().access
-  claim before renew(_, _) { last Login.next_step returned :renew }
+  spec found = (old folder).login()
+
+  // What the job is told.
+  claim if succeeds and result is :served(token) { rules.may_serve(token, job, old folder.setup) }
+  claim if fails Problem(problem) { rules.may_refuse(job, problem) }
+  claim if fails Problem(problem) { rules.is_accurate(problem, job) }
+  claim if found.is_signed_out() { fails Problem.signed_out and renew never called }
+
+  // The renewal that it may begin.
   claim renew.calls.size <= 1
-  claim if succeeds and result is :served(token) {
-    is_covered(token, job) and (old folder.setup.tokens_overlap or is_hold_saved(token, job))
-  }
+  claim before renew(_, _) { last Login.next_step returned :renew }
+  claim before Running.send(_, sent, _) { rules.is_unspent(sent, found) }
+  claim before Running.send(_, _, _) { rules.has_waited(old folder.setup.pace, found) }
+  claim before Folder.save(_, saved) { rules.records_renewal(saved) }
 
-  claim before Login.next_step(_, _, _, pace, tokens_overlap) {
-    pace == old folder.setup.pace and tokens_overlap == old folder.setup.tokens_overlap
-  }
-
-  // Once the seller has signed out, a job is asked to sign in, and nothing is tried on its behalf.
-  claim if (old folder).login().is_signed_out() { fails Problem.signed_out and renew never called }
-
-  // Unless a renewal is overdue, a job is only refused if the token doesn't cover it.
-  claim if fails Problem and not fails Problem.renewal_overdue {
-    last Folder.now returned now
-      and ((any Login.next_step(login, _, _, _, _) returned :refuse(_) {
-        not login.serves(job, now)
-      }) or any hand_out(_, login, _) returned none { not login.serves(job, now) })
-  }
-
-  // A renewal only costs a sign-in on the latest verdict about it.
-  claim if fails Problem.renewal_lost { last Evidence.verdict returned :lost }
-  claim if fails Problem.renewal_overdue { last Evidence.verdict returned :overdue }
-  claim if fails Problem.signed_out {
-    (any Login.next_step(login, _, _, _, _) returned _ { login.renewal is :missing })
-      or any hand_out(_, login, _) returned none { login.renewal is :missing }
-  }
-
-  // A job is only called too long if it's as long as a token's whole lifetime.
-  claim if fails Problem.job_too_long {
-    (any Login.next_step(login, _, _, _, _) returned _ { login.is_outlasted_by(job.length) })
-      or any hand_out(_, login, _) returned none { login.is_outlasted_by(job.length) }
-  }
-
-  // After a reply, a script is only told to try again if there's a renewal token to try.
-  claim if fails Problem.no_access_token | Problem.slow_renewal {
-    any hand_out(_, login, _) returned none { login.renewal is :ready(_) }
-  }
-
-  // Nor is it told that if all that the reply lacked was a lifetime, which only a setup can mend.
-  claim if fails Problem.no_access_token {
-    last Evidence.verdict returned :adopt(tokens) and tokens.access is none
-  }
-
-  // A token that the folder had as spent is only sent if its evidence says to try it again.
-  claim before Running.send(_, sent, _) {
-    not (old folder).login().spent.has(fingerprint(sent)) or last Evidence.verdict returned :retry
-  }
-
-  // Once it's been sent, nothing is saved that lacks it, unless the evidence of that says the same.
-  claim before Folder.save(_, saved) {
-    every Running.send(_, sent, _) returned _ {
-      saved.spent.has(fingerprint(sent)) or is_found_unsent()
-    }
-  }
-
-  // A token is only sent by a renewal that began a whole pace after the one that the folder had.
-  claim before Running.send(_, _, _) {
-    last Folder.save(_, saved) returned _
-      and saved.renewal is :sent(attempt)
-      and is_pace_from(saved.renewed_at, (old folder).login())
-      and is_pace_over(old folder.setup.pace, saved.renewed_at, attempt.started_at)
-  }
-
-  // From then on the pace counts from that renewal, unless its evidence says that it wasn't sent.
-  claim before Folder.save(_, saved) {
-    if Running.send called and not is_found_unsent() {
-      last Login.spend(_, _, now, _) returned _ and saved.latest_renewal() == now
-    }
-  }
-
-  // No token is renewed from under a job whose hold was in the folder.
-  claim before renew(_, _) {
-    if (old folder).login().access is some(access) and Login.adopt never called {
-      every hold in access.holds { is_over(hold, job.process) }
-    }
-  }
-
-  // Nor is such a hold left out of anything that's saved, while its token is the current one.
-  claim before Folder.save(_, saved) {
-    if (old folder).login().access is some(access) and Login.adopt never called {
-      every hold in access.holds { is_over(hold, job.process) or saved.keeps(hold) }
-    }
-  }
-
-  // Whatever a job is told, the folder is left without its earlier hold, unless the disk fails.
-  claim if not fails io.Error and (old folder).login().access is some(access) {
-    if any hold in access.holds { is_own(hold, job.process) } { is_earlier_hold_gone(job) }
-  }
+  // The holds that were in the folder.
+  claim before renew(_, _) { rules.are_holds_over(found, job) }
+  claim before Folder.save(_, saved) { rules.keeps_holds(saved, found, job) }
+  claim if not fails io.Error and rules.has_hold(found, job) { rules.is_earlier_hold_gone(job) }
 
   var login = folder.login()
   earlier = settle(edit folder, edit login)
@@ -136,6 +63,10 @@ pub fn take_turn(take folder: Folder, job: Job) -> Turn {
 
 // `earlier` is the verdict on the renewal that was under way as the turn began, if there was one.
 fn choose_step(folder: Folder, login: Login, earlier: Verdict?, job: Job, now: Moment) -> Step {
+  claim before Login.next_step(_, _, _, pace, tokens_overlap) {
+    pace == folder.setup.pace and tokens_overlap == folder.setup.tokens_overlap
+  }
+
   if earlier is some(:pending) { return :wait_for_reply }
   if earlier is some(:overdue) { return :refuse(:renewal_overdue) }
   login.next_step(job.length, now, folder.setup.pace, folder.setup.tokens_overlap)
