@@ -3,7 +3,6 @@ import clock
 import tasks
 import ./folders { Folder }
 import ./login { Job }
-import ./pacing { TooSoon }
 import ./problems { Problem }
 import ./rules { may_hand_out }
 import ./tokens { Token }
@@ -49,13 +48,13 @@ pub fn obtain(path: Path, job: Job, patience: Duration) -> Token {
   }
 
   pace_left = paced_for - clock.since(start)
-  if pace_left > 0s { fail TooSoon.to_renew(pace_left) }
+  if pace_left > 0s { fail Problem.too_soon_to_renew(pace_left) }
   fail Problem.busy
 }
 
 // A job has to count them before its first turn, since it may wait for that through a sign-out.
 fn count_sign_outs(path: Path) -> Size {
   login = folders.glance(path)
-  if login.is_signing_out { fail Problem.signed_out }
+  if login.is_signing_out { fail Problem.no_renewal_token }
   login.sign_outs
 }

@@ -51,7 +51,7 @@ pub fn sign_out(path: Path) {
   claim never uses renewer.start
   claim before io.write_stdout(_) {
     last Folder.save(_, saved) returned _
-      and saved.is_signed_out()
+      and saved.has_no_token()
       and saved.dropped_in_a_row == 0
       and Folder.remove_leftovers returned _
   }
@@ -66,7 +66,7 @@ pub fn sign_out(path: Path) {
 
   // No reply is removed while the saved login may still need it.
   claim before Folder.remove_leftovers(_) {
-    last Folder.save(_, saved) returned _ and saved.is_signed_out()
+    last Folder.save(_, saved) returned _ and saved.has_no_token()
   }
 
   claim if succeeds { io.write_stdout returned _ }

@@ -126,7 +126,7 @@ pub fn Login.sign_in(edit self, tokens: Tokens, issued_at: Moment) {
 // Forgets the tokens, and gives up on any renewal that's under way. The marketplace still knows
 // what it was sent and when, so the spent tokens and the start of the pace are kept.
 pub fn Login.sign_out(edit self) {
-  claim @is_signed_out() and @dropped_in_a_row == 0
+  claim @has_no_token() and @dropped_in_a_row == 0
   claim identical(@spent, old @spent)
   claim @sign_outs > old @sign_outs and @is_signing_out
 
@@ -143,11 +143,11 @@ pub fn Login.finish_sign_out(edit self) { @is_signing_out = false }
 // Fails if there have been more sign-outs than the number that a job began with.
 pub fn Login.check_sign_outs(self, at_start: Size) {
   if @sign_outs == at_start { return }
-  fail if @renewal is :missing { Problem.signed_out } else { Problem.login_ended }
+  fail if @renewal is :missing { Problem.no_renewal_token } else { Problem.signed_out_meanwhile }
 }
 
-// The login has no token, and no attempt whose reply could bring one.
-pub spec fn Login.is_signed_out(self) -> Bool { @access is none and @renewal is :missing }
+// Nor has it an attempt whose reply could bring one. A sign-out leaves it so, as does a new folder.
+pub spec fn Login.has_no_token(self) -> Bool { @access is none and @renewal is :missing }
 
 // Marks the renewal token as spent, and returns it. Save the login before sending it.
 pub fn Login.spend(edit self, id: AttemptId, now: Moment, command: ProcessId?) -> Token {
@@ -383,7 +383,7 @@ pub fn Login.next_step(
   match @renewal {
     :ready(_) => if until_renewal == 0s { :renew } else { :wait_to_renew }
     :sent(_) => :refuse(:renewal_lost)
-    :missing => :refuse(:signed_out)
+    :missing => :refuse(:no_renewal_token)
   }
 }
 

@@ -13,7 +13,6 @@ import ./holds
 import ./jobs
 import ./keeper
 import ./login { Job }
-import ./pacing { TooSoon }
 import ./problems { Problem }
 import ./processes { Pid }
 import ./recovery
@@ -32,7 +31,7 @@ claim before folders.Folder.save(folder, saved) { rules.keeps_pace(saved, folder
 
 // Only a sign-in can undo a sign-out.
 claim before folders.Folder.save(folder, saved) {
-  not folder.login().is_signed_out() or saved.is_signed_out() or login.Login.sign_in returned _
+  not folder.login().has_no_token() or saved.has_no_token() or login.Login.sign_in returned _
 }
 
 // Even that doesn't hide it from a job that was waiting.
@@ -217,7 +216,7 @@ fn reject(path: Path) {
     :not_current => io.write_stdout("not current\n")
     :kept(time_left) => {
       io.write_stdout("kept\n")
-      fail TooSoon.to_drop(time_left)
+      fail Problem.too_soon_to_drop(time_left)
     }
   }
 }
@@ -225,7 +224,7 @@ fn reject(path: Path) {
 fn print_status(path: Path) -> u8 {
   status = keeper.status(path)
   io.write_stdout(status.report())
-  if status.needs_sign_in() { Problem.signed_out.exit_code } else { 0 }
+  if status.needs_sign_in() { Problem.no_renewal_token.exit_code() } else { 0 }
 }
 
 // Returns the exit code.
@@ -249,9 +248,7 @@ fn main() -> u8 {
   perform(options.folder.path(), options.action) catch e {
     match e {
       Problem(problem) =>
-        io.report(problem.exit_code, "tokenshare: {system.unquoted_line(problem.message)}")
-      TooSoon(refusal) =>
-        io.report(Problem.busy.exit_code, "tokenshare: {system.unquoted_line(refusal.message())}")
+        io.report(problem.exit_code(), "tokenshare: {system.unquoted_line(problem.message())}")
       CannotRun(job) => io.report(
         if job.reason is :missing { 127 } else { 126 },
         "tokenshare: can't run {job.program}: {job.reason}",

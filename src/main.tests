@@ -40,7 +40,7 @@ fn gives_and_warns(token: Str) -> CommandResult {
 }
 
 fn refuses(problem: Problem) -> CommandResult {
-  CommandResult { exit_code: problem.exit_code, stderr: "tokenshare: {problem.message}\n" }
+  CommandResult { exit_code: problem.exit_code(), stderr: "tokenshare: {problem.message()}\n" }
 }
 
 test "a token is renewed only once it no longer covers the job" {
@@ -300,7 +300,7 @@ test "a renewal token that comes back in a reply isn't sent again" {
     Market.behavior = :prints(reply("1").replace("renewal-1", "renewal-0"))
     expect run_command("shop get --for 1m") == gives_and_warns("access-1")
     wait(1h)
-    expect run_command("shop get --for 1m") == refuses(:signed_out)
+    expect run_command("shop get --for 1m") == refuses(:no_renewal_token)
   })
 }
 
@@ -318,7 +318,7 @@ test "a reply with only the spent token asks for a sign-in at once" {
   signed_in(() => {
     wait(1h)
     Market.behavior = :prints(`{"error":"invalid_grant","refresh_token":"renewal-0"}`)
-    expect run_command("shop get --for 1m") == refuses(:signed_out)
+    expect run_command("shop get --for 1m") == refuses(:no_renewal_token)
   })
 }
 
@@ -474,7 +474,7 @@ test "a reply with no lifetime and a spent renewal token asks for a sign-in" {
   signed_in(() => {
     wait(1h)
     Market.behavior = :prints(without_lifetime("0"))
-    expect run_command("shop get --for 1m") == refuses(:signed_out)
+    expect run_command("shop get --for 1m") == refuses(:no_renewal_token)
   })
 }
 
@@ -1220,7 +1220,7 @@ test "status follows a renewal, and says when a sign-in is needed" {
 test "a folder that nobody has signed in to asks for that" {
   signed_in(() => {
     expect run_command("other setup renew") == CommandResult {}
-    expect run_command("other get --for 1m") == refuses(:signed_out)
+    expect run_command("other get --for 1m") == refuses(:no_renewal_token)
     expect run_command("other status").exit_code == 77
   })
 }
@@ -1459,8 +1459,10 @@ test "a job that no renewal could help doesn't wait for the pace" {
     expect run_command("shop get --for 2h") == refuses(:job_too_long)
     expect_pace(300)
     wait(1h)
-    (conduct, problem): (market.Conduct, Problem) =
-      each((:loses_reply, :renewal_lost), (:prints(`{"refresh_token":"renewal-0"}`), :signed_out))
+    (conduct, problem): (market.Conduct, Problem) = each(
+      (:loses_reply, :renewal_lost),
+      (:prints(`{"refresh_token":"renewal-0"}`), :no_renewal_token),
+    )
     Market.behavior = conduct
     for _ in 0..2 { expect run_command("shop get --for 1m") == refuses(problem) }
     expect_pace(300)
@@ -1646,7 +1648,7 @@ test "a renewal counts if it was sent, wherever its helper is killed or loses po
 fn end_login() { expect run_command("shop sign-out") == gives("signed out") }
 
 fn expect_signed_out() {
-  expect run_command("shop get --for 1m") == refuses(:signed_out)
+  expect run_command("shop get --for 1m") == refuses(:no_renewal_token)
   expect_status("none", "none, sign in again", exit_code: 77)
 }
 
@@ -1658,7 +1660,7 @@ test "a sign-out ends the login, and keeps the setup for the next sign-in" {
     expect run_command("shop get --for 1h") == gives("a1")
     end_login()
     expect_signed_out()
-    expect run_command("shop run --for 1m job") == refuses(:signed_out)
+    expect run_command("shop run --for 1m job") == refuses(:no_renewal_token)
     expect complain("a1") == gives("not current")
 
     // The hour's hold has gone too.
@@ -2033,7 +2035,7 @@ test "scripts that race a sign-out can't bring the login back" {
       } else {
         expect complain("access-1").exit_code == 0
         result = run_command("shop get --for 1m")
-        expect result == gives("access-2") or result == refuses(:signed_out)
+        expect result == gives("access-2") or result == refuses(:no_renewal_token)
       }
     }))
 
@@ -2092,7 +2094,7 @@ fn Model.time_to(self, paces: Int) -> Int {
 }
 
 fn Model.ask(edit self, length: Int) -> CommandResult {
-  if @is_signed_out { return refuses(:signed_out) }
+  if @is_signed_out { return refuses(:no_renewal_token) }
   if @now + length > @expiry {
     if length > 3600 and @is_renewed and @now < @expiry { return refuses(:job_too_long) }
     if @time_to(1) > 0 { return too_soon(@time_to(1)) }

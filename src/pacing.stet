@@ -1,4 +1,4 @@
-// The waits that `--pace` imposes, and what scripts are told about them.
+// The waits that `--pace` imposes.
 import time
 
 const max_doublings = 4
@@ -9,15 +9,6 @@ pub type Pace = time.Seconds where it > 0s
 // How long after the start of a renewal a complaint has no effect.
 pub fn grace(pace: Pace, dropped_in_a_row: Size) -> Duration {
   pace * (1 << min(dropped_in_a_row, max_doublings))
-}
-
-pub type TooSoon = to_renew(time_left: Duration) | to_drop(time_left: Duration)
-
-pub fn TooSoon.message(self) -> Text {
-  match self {
-    :to_renew(left) => "try again: --pace allows the next renewal in {whole_seconds(left)}s"
-    :to_drop(left) => "--pace keeps this token: a complaint would drop it in {whole_seconds(left)}s"
-  }
 }
 
 // Rounds up, so that a script that sleeps for this long has waited enough.

@@ -113,8 +113,9 @@ pub spec fn is_accurate(problem: Problem, job: Job) -> Bool {
     // A renewal only costs a sign-in on the latest verdict about it.
     :renewal_lost => last Evidence.verdict returned :lost
     :renewal_overdue => last Evidence.verdict returned :overdue
-    :signed_out => (any Login.next_step(login, _, _, _, _) returned _ { login.renewal is :missing })
-      or any holds.hand_out(_, login, _) returned none { login.renewal is :missing }
+    :no_renewal_token => (any Login.next_step(login, _, _, _, _) returned _ {
+      login.renewal is :missing
+    }) or any holds.hand_out(_, login, _) returned none { login.renewal is :missing }
 
     // A job is only called too long if it's as long as a token's whole lifetime.
     :job_too_long => (any Login.next_step(login, _, _, _, _) returned _ {

@@ -24,7 +24,7 @@ pub fn take_turn(take folder: Folder, job: Job) -> Turn {
   claim if succeeds and result is :served(token) { rules.may_serve(token, job, old folder.setup) }
   claim if fails Problem(problem) { rules.may_refuse(job, problem) }
   claim if fails Problem(problem) { rules.is_accurate(problem, job) }
-  claim if found.is_signed_out() { fails Problem.signed_out and renew never called }
+  claim if found.has_no_token() { fails Problem.no_renewal_token and renew never called }
 
   // The renewal that it may begin.
   claim renew.calls.size <= 1
@@ -87,7 +87,7 @@ fn why_no_token(verdict: Verdict?, login: Login, job: Job) -> Problem {
   if verdict is some(:retry) { return :not_sent }
   if verdict is some(:lost) { return :renewal_lost }
   if login.access is some(access) and access.is_too_short_for(job.length) { return :job_too_long }
-  if login.renewal is :missing { return :signed_out }
+  if login.renewal is :missing { return :no_renewal_token }
   if verdict is some(:adopt(tokens)) and tokens.lacks_lifetime() { return :no_lifetime }
   if login.access is none { :no_access_token } else { :slow_renewal }
 }
