@@ -5,6 +5,7 @@ import ./folders { Folder }
 import ./login { Job }
 import ./problems { Problem }
 import ./rules { may_hand_out }
+import ./sign_outs { Watch }
 import ./tokens { Token }
 import ./turns { take_turn }
 
@@ -24,37 +25,34 @@ pub fn obtain(path: Path, job: Job, patience: Duration) -> Token {
       and folder.login().sign_outs == first.sign_outs
   }
 
-  start = Clock.monotonic()
-  sign_outs = count_sign_outs(path)
-
-  // How long after the start the pace ends. It's remembered, since the wait may run out at the
-  // lock.
-  var paced_for = 0s
+  var wait = Wait { start: Clock.monotonic(), patience }
+  watch = Watch.start(path)
   loop {
-    time_left = max(patience - clock.since(start), 0s)
-    folder = Folder.open(path, time_left) catch Problem.busy {
-      folders.glance(path).check_sign_outs(sign_outs)
-      break
-    }
-
-    folder.login().check_sign_outs(sign_outs)
+    folder = watch.open_folder(path, wait.time_left()) else break
     match take_turn(take folder, job) {
       :served(token) => return token
-      :waiting(pace_left) => paced_for = clock.since(start) + pace_left
+      :waiting(pace_left) => wait.note_pace(pace_left)
     }
 
-    if clock.since(start) >= patience { break }
+    if wait.time_left() == 0s { break }
     _ = tasks.sleep(poll_interval)
   }
 
-  pace_left = paced_for - clock.since(start)
-  if pace_left > 0s { fail Problem.too_soon_to_renew(pace_left) }
-  fail Problem.busy
+  fail wait.why_it_ran_out()
 }
 
-// A job has to count them before its first turn, since it may wait for that through a sign-out.
-fn count_sign_outs(path: Path) -> Size {
-  login = folders.glance(path)
-  if login.is_signing_out { fail Problem.no_renewal_token }
-  login.sign_outs
+// Both lengths count from `start`.
+type Wait {
+  start: MonotonicTime,
+  patience: Duration,
+  pace_ends: Duration = 0s,  // This is from the latest turn, since the wait may end without one.
+}
+
+fn Wait.time_left(self) -> Duration { max(@patience - clock.since(@start), 0s) }
+
+fn Wait.note_pace(edit self, pace_left: Duration) { @pace_ends = clock.since(@start) + pace_left }
+
+fn Wait.why_it_ran_out(self) -> Problem {
+  pace_left = @pace_ends - clock.since(@start)
+  if pace_left > 0s { :too_soon_to_renew(pace_left) } else { :busy }
 }

@@ -1,5 +1,4 @@
-// The subcommands that need only one turn at the folder.
-import io
+// `sign-in`, `rejected` and `status`, each of which takes one turn at the folder.
 import ./evidence { Evidence }
 import ./folders { Folder }
 import ./holds { release_finished }
@@ -44,46 +43,6 @@ pub fn sign_in(path: Path, tokens: Tokens, started: Reading, modified: Moment?) 
   issued_at = folder.now() - started.age() - age_at_start
   login.sign_in(tokens.assuming(folder.setup.lifetime), issued_at)
   folder.save(login)
-}
-
-// Prints `signed out` while it still has the folder, so that no sign-in can come before that.
-pub fn sign_out(path: Path) {
-  claim never uses renewer.start
-  claim before io.write_stdout(_) {
-    last Folder.save(_, saved) returned _
-      and saved.has_no_token()
-      and saved.dropped_in_a_row == 0
-      and Folder.remove_leftovers returned _
-  }
-
-  // As that's printed, the folder shows the sign-out to the jobs that began before it or during it.
-  claim before io.write_stdout(_) {
-    last Folder.login returned found
-      and last Folder.save(_, saved) returned _
-      and saved.sign_outs > found.sign_outs
-      and saved.is_signing_out
-  }
-
-  // No reply is removed while the saved login may still need it.
-  claim before Folder.remove_leftovers(_) {
-    last Folder.save(_, saved) returned _ and saved.has_no_token()
-  }
-
-  claim if succeeds { io.write_stdout returned _ }
-
-  var folder = Folder.open(path)
-  var login = folder.login()
-
-  // An attempt that's shown to be unsent mustn't go on counting as spent, or for the pace.
-  _ = settle(edit folder, edit login)
-  login.sign_out()
-  folder.save(login)
-  folder.remove_leftovers()
-  io.write_stdout("signed out\n")
-
-  // If this is lost, jobs are only asked to sign in without waiting for their turn.
-  login.finish_sign_out()
-  folder.save(login) catch _ {}
 }
 
 pub fn reject(path: Path, token: Token) -> Ruling {

@@ -42,7 +42,7 @@ pub type Login {
   pub readonly renewed_at: Moment? = none,
   pub readonly dropped_in_a_row: Size = 0,
 
-  // A job that's waiting goes by these, since a sign-in may leave no other trace of a sign-out.
+  // A job that's waiting learns of a sign-out by these, as sign_outs.stet explains.
   pub readonly sign_outs: Size = 0,
   pub readonly is_signing_out: Bool = false,  // The latest may not have said that it's done yet.
 }
@@ -139,12 +139,6 @@ pub fn Login.sign_out(edit self) {
 }
 
 pub fn Login.finish_sign_out(edit self) { @is_signing_out = false }
-
-// Fails if there have been more sign-outs than the number that a job began with.
-pub fn Login.check_sign_outs(self, at_start: Size) {
-  if @sign_outs == at_start { return }
-  fail if @renewal is :missing { Problem.no_renewal_token } else { Problem.signed_out_meanwhile }
-}
 
 // Nor has it an attempt whose reply could bring one. A sign-out leaves it so, as does a new folder.
 pub spec fn Login.has_no_token(self) -> Bool { @access is none and @renewal is :missing }

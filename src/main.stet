@@ -19,6 +19,7 @@ import ./recovery
 import ./renewal
 import ./renewer
 import ./rules
+import ./sign_outs
 import ./timeline
 import ./tokens { Token }
 import ./turns
@@ -51,8 +52,8 @@ claim never uses login.Login.release except [holds.release_finished]
 claim never uses login.Login.spend except [renewal.hand_over]
 claim never uses login.Login.reject except [keeper.reject]
 claim never uses login.Login.sign_in except [sign_in]
-claim never uses login.Login.sign_out except [keeper.sign_out]
-claim never uses login.Login.finish_sign_out except [keeper.sign_out]
+claim never uses login.Login.sign_out except [sign_outs.sign_out]
+claim never uses login.Login.finish_sign_out except [sign_outs.sign_out]
 claim never uses login.Login.adopt except [recovery.settle]
 claim never uses evidence.Evidence.verdict except [recovery.settle]
 claim never uses io.Folder.remove except [folders.Folder.remove_leftover]
@@ -232,7 +233,7 @@ fn perform(path: Path, action: Action) -> u8 {
   match action {
     :setup(program, arguments, options) => set_up(path, program.text(), arguments.texts(), options)
     :sign_in => sign_in(path)
-    :sign_out => keeper.sign_out(path)
+    :sign_out => sign_outs.sign_out(path)
     :get(options) => print_token(path, options)
     :run(program, arguments, options) => run_job(path, program.text(), arguments.texts(), options)
     :rejected => reject(path)
