@@ -55,7 +55,7 @@ pub type Login {
   }
 
   // Only a reply brings an access token or changes its recorded lifetime.
-  claim every method except [sign_in, sign_out, adopt, reject] {
+  claim every method except [sign_in, sign_out, give_up, adopt, reject] {
     @access?.token == (old @access)?.token and @access?.expires_at == (old @access)?.expires_at
   }
 
@@ -66,9 +66,9 @@ pub type Login {
   }
 
   // An attempt that's found to be unsent leaves the renewal before it as the latest.
-  claim every method except [sign_in, sign_out, adopt] { @renewed_at == old @renewed_at }
+  claim every method except [sign_in, sign_out, give_up, adopt] { @renewed_at == old @renewed_at }
 
-  claim every method except [sign_in, sign_out, adopt, reject] {
+  claim every method except [sign_in, sign_out, give_up, adopt, reject] {
     @dropped_in_a_row == old @dropped_in_a_row
   }
 
@@ -116,31 +116,35 @@ pub fn Login.sign_in(edit self, tokens: Tokens, issued_at: Moment) {
 
   // The same reply given twice mustn't restart its access token's lifetime.
   if @renewal == :ready(renewal) { return }
-  @renewed_at = @latest_renewal()
-  @dropped_in_a_row = 0
+  @give_up()
   @access = access_from(tokens, issued_at, is_from_renewal: false)
   @renewal = :ready(renewal)
   @is_signing_out = false
 }
 
-// Forgets the tokens, and gives up on any renewal that's under way. The marketplace still knows
-// what it was sent and when, so the spent tokens and the start of the pace are kept.
 pub fn Login.sign_out(edit self) {
   claim @has_no_token() and @dropped_in_a_row == 0
   claim identical(@spent, old @spent)
   claim @sign_outs > old @sign_outs and @is_signing_out
 
-  @renewed_at = @latest_renewal()
-  @dropped_in_a_row = 0
-  @access = none
-  @renewal = :missing
+  @give_up()
   @sign_outs += 1
   @is_signing_out = true
 }
 
 pub fn Login.finish_sign_out(edit self) { @is_signing_out = false }
 
-// Nor has it an attempt whose reply could bring one. A sign-out leaves it so, as does a new folder.
+// Forgets the tokens, and gives up on any renewal that's under way. The marketplace still knows
+// what it was sent and when, so the spent tokens and the start of the pace are kept.
+fn Login.give_up(edit self) {
+  @renewed_at = @latest_renewal()
+  @dropped_in_a_row = 0
+  @access = none
+  @renewal = :missing
+}
+
+// There's no attempt whose reply could bring one, either. That's so after a sign-out, and in a new
+// folder.
 pub spec fn Login.has_no_token(self) -> Bool { @access is none and @renewal is :missing }
 
 // Marks the renewal token as spent, and returns it. Save the login before sending it.
