@@ -1,5 +1,5 @@
-// The private folder that holds a login. Commands take turns at it, by a lock that the system
-// releases however they end. It's opened once, so a command keeps to the folder that it checked and
+// The private folder that holds a login. Helpers take turns at it, by a lock that the system
+// releases however they end. It's opened once, so a helper keeps to the folder that it checked and
 // locked, even if the path comes to lead elsewhere.
 part renewal_files, removal
 

@@ -56,7 +56,7 @@ claim never uses login.Login.sign_out except [sign_outs.sign_out]
 claim never uses login.Login.finish_sign_out except [sign_outs.sign_out]
 claim never uses login.Login.adopt except [recovery.settle]
 claim never uses evidence.Evidence.verdict except [recovery.settle]
-claim never uses io.Folder.remove except [folders.Folder.remove_leftover]
+claim never uses io.Folder.remove except [folders.Folder.remove_with_log]
 claim never uses jobs.obtain except [print_token, run_job]
 
 // Every file and folder that's made is private, and files are only changed through the open folder.

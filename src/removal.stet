@@ -3,21 +3,21 @@ part of folders
 
 // Removes every file that we've made that may have a token in it, apart from the login itself.
 // They're gone from the disk when this returns.
-pub fn Folder.remove_leftovers(self) {
-  claim before Folder.remove_leftover(_, name) { is_leftover(name) }
+pub fn Folder.remove_copies_of_tokens(self) {
+  claim before Folder.remove_with_log(_, name) { is_reply_or_draft(name) }
   claim if succeeds {
     last io.Folder.list_names returned names and every name in names {
-      not is_leftover(name) or Folder.remove_leftover(_, name) returned _
+      not is_reply_or_draft(name) or Folder.remove_with_log(_, name) returned _
     }
   }
 
   for name in @files.list_names() {
-    if is_leftover(name) { @remove_leftover(name) }
+    if is_reply_or_draft(name) { @remove_with_log(name) }
   }
 }
 
-// Removes a draft, or a reply along with its log, unless it's a subfolder.
-fn Folder.remove_leftover(self, name: Str) {
+// Removes a file, and the log beside it if it's a reply. A subfolder is left alone.
+fn Folder.remove_with_log(self, name: Str) {
   // A log is only removed from beside its reply, and a subfolder never is.
   claim before io.Folder.remove(_, removed, is_durable) {
     is_durable
@@ -42,15 +42,19 @@ fn Folder.has_file(self, name: Str) -> Bool {
   @files.stat(name) is some(found) and found.kind is not :folder
 }
 
-// A save that's killed leaves its draft of the login behind, and the next doesn't always remove it.
-fn is_leftover(name: Str) -> Bool {
+// A log isn't one of these, since it's only known for ours by the reply beside it.
+fn is_reply_or_draft(name: Str) -> Bool {
   claim if name == "login.json" or name == "setup.json" { not result }
 
-  log_beside(name) is not none
-    or (name.starts_with(".login.json.") and file_trees.is_unfinished(name))
+  is_reply(name) or is_draft(name)
 }
 
-test is_leftover {
+// A save that's killed leaves its draft of the login behind, and the next doesn't always remove it.
+fn is_draft(name: Str) -> Bool {
+  name.starts_with(".login.json.") and file_trees.is_unfinished(name)
+}
+
+test is_reply_or_draft {
   "renewal-612687016751310.reply"          => true
   "renewal-0.reply"                        => true
   "renewal-0.log"                          => false

@@ -24,8 +24,7 @@ pub fn renew(edit folder: Folder, edit login: Login) -> Verdict? {
       and was_taken_back == is_back
   }
 
-  // The command only gets the token if the path that it prints to still led here once it had
-  // started.
+  // The command only gets the token if the path still led here once its copiers had their files.
   claim before Running.send(_, _, _) {
     after renewer.start(_, _, _) returned _ { Folder.check_unmoved returned _ }
   }

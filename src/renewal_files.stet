@@ -1,34 +1,40 @@
-// The two files that keep what a renewal command prints: its reply, and its log of errors.
+// Each attempt has two files, its reply and its log. Copiers fill them with the renewal command's
+// output and errors, so what it prints outlives us.
 part of folders
 
-// A renewal command's output goes to its attempt's files, so what it prints outlives us.
 fn reply_name(id: AttemptId) -> Text { "renewal-{Int(id)}.reply" }
 fn log_name(id: AttemptId) -> Text { "renewal-{Int(id)}.log" }
 
-// The command's output is opened by path, since a simulated child can't be given an open file. So
-// call `check_unmoved` before and after its start.
+// A copier's file is opened by path as it starts, since a simulated child can't be given an open
+// file. So call `check_unmoved` before and after starting the copiers.
 pub fn Folder.reply_file(self, id: AttemptId) -> Path { "{@path}/{reply_name(id)}" }
 pub fn Folder.log_file(self, id: AttemptId) -> Path { "{@path}/{log_name(id)}" }
+
+fn is_reply(name: Str) -> Bool { attempt_of_reply(name) is not none }
 
 // Returns the name of a reply's log, or none if this isn't the name of a reply.
 fn log_beside(name: Str) -> Text? {
   claim result != "login.json" and result != "setup.json"
 
+  log_name(try attempt_of_reply(name))
+}
+
+fn attempt_of_reply(name: Str) -> AttemptId? {
   (number, _) = (try name.strip_prefix("renewal-")).cut('.')
   id = AttemptId(try number.parse_digits(10))
-  if name == reply_name(id) { log_name(id) } else { none }
+  if name == reply_name(id) { id } else { none }
 }
 
 // Makes the files for a new attempt, and removes those of earlier ones. The id is random, so that
 // a command that's left over from another attempt can't supply this one's evidence.
 pub fn Folder.prepare_attempt(self) -> AttemptId {
-  earlier = @files.list_names().filter(name => log_beside(name) is not none)
+  earlier = @files.list_names().filter(name => is_reply(name))
   id = AttemptId(Random.below(1 << 50))
 
   // The reply comes first, since a log without one is the seller's.
   @files.save(reply_name(id), "", private_mode)
   @files.save(log_name(id), "", private_mode)
-  for name in earlier { @remove_leftover(name) }
+  for name in earlier { @remove_with_log(name) }
   id
 }
 

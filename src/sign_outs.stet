@@ -25,7 +25,7 @@ pub fn sign_out(path: Path) {
     last Folder.save(_, saved) returned _
       and saved.has_no_token()
       and saved.dropped_in_a_row == 0
-      and Folder.remove_leftovers returned _
+      and Folder.remove_copies_of_tokens returned _
   }
 
   // As that's printed, the folder shows the sign-out to the jobs that began before it or during it.
@@ -37,7 +37,7 @@ pub fn sign_out(path: Path) {
   }
 
   // No reply is removed while the saved login may still need it.
-  claim before Folder.remove_leftovers(_) {
+  claim before Folder.remove_copies_of_tokens(_) {
     last Folder.save(_, saved) returned _ and saved.has_no_token()
   }
 
@@ -50,7 +50,7 @@ pub fn sign_out(path: Path) {
   _ = settle(edit folder, edit login)
   login.sign_out()
   folder.save(login)
-  folder.remove_leftovers()
+  folder.remove_copies_of_tokens()
   io.write_stdout("signed out\n")
 
   // If this is lost, jobs are only asked to sign in without waiting for their turn.
