@@ -10,7 +10,12 @@ import ./recovery { settle }
 import ./renewer { Running }
 import ./tokens { Token, fingerprint }
 
+// How often to look for a reply that may still be coming after its command has exited.
 const poll_interval = 200ms
+
+// A message may send the reader to the log, so its copier gets this long to finish. It can't have
+// longer, since it runs for as long as any process that the command has left behind.
+const log_patience = 200ms
 
 // The command is started before the token is marked as spent, so one that can't start costs
 // nothing. It's given the token only once that mark is on the disk.
@@ -35,6 +40,7 @@ pub fn renew(edit folder: Folder, edit login: Login) -> Verdict? {
   folder.check_unmoved()
   token = without_interruption(() => hand_over(edit folder, edit login, id, running))
   wait_for_reply(folder, id, running)
+  running.wait_for_log_copier(log_patience)
   settle(edit folder, edit login, was_taken_back: running.take_back(token))
 }
 
@@ -87,13 +93,12 @@ fn without_interruption<E>(work: fn() -> Token fails E) -> Token {
 // It may also stay for good, so tokens end the wait.
 fn wait_for_reply(folder: Folder, id: AttemptId, running: Running) {
   start = Clock.monotonic()
-  running.wait(folder.setup.timeout)
-  while clock.since(start) < folder.setup.timeout
-      and (not running.reply.wait(poll_interval) or folder.is_reply_open(id))
-      and folder.read_reply(id) is not :tokens(_) {
+  running.wait_for_exit(folder.setup.timeout)
+  while clock.since(start) < folder.setup.timeout {
+    // The copier usually ends at once. Some other process may have opened the file itself, though.
+    is_copied = running.wait_for_reply_copier(poll_interval)
+    if is_copied and not folder.is_reply_open(id) { break }
+    if folder.read_reply(id) is :tokens(_) { break }
     _ = tasks.sleep(poll_interval)
   }
-
-  // A message may send the script to the log, so that should be complete too.
-  _ = running.log.wait(poll_interval)
 }

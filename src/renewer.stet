@@ -36,8 +36,8 @@ pub type Running {
   child: exec.ChildId,
   reading_end: net.Conn,
   writing_end: net.Conn,
-  pub readonly reply: Copier,
-  pub readonly log: Copier,
+  reply: Copier,
+  log: Copier,
 }
 
 // The command gets a session of its own and prints only to copiers. So it can finish its renewal
@@ -73,9 +73,14 @@ pub fn Running.send(self, token: Token, timeout: Duration) {
 }
 
 // A command that overruns is left running, since killing it could only lose its reply.
-pub fn Running.wait(self, timeout: Duration) {
+pub fn Running.wait_for_exit(self, timeout: Duration) {
   _ = tasks.limit_waits(timeout, () => exec.wait_for_end(@child))
 }
+
+// Returns whether the copier has ended, and so has put all of the command's output in the reply.
+pub fn Running.wait_for_reply_copier(self, timeout: Duration) -> Bool { @reply.wait(timeout) }
+
+pub fn Running.wait_for_log_copier(self, timeout: Duration) { _ = @log.wait(timeout) }
 
 // Empties the pipe, and returns whether the whole token was still in it. If so, the command never
 // saw the token and now never can, so it's killed if it's still running.
