@@ -97,8 +97,9 @@ pub spec fn is_pace_over(pace: Pace?, latest: Moment?, now: Moment) -> Bool {
   if pace is some(gap) and latest is some(began) { now.micros() - began.micros() >= gap.micros() }
 }
 
-// How much is left of a period that starts with the latest renewal. It's 0s if either is missing.
-pub fn Login.left_of(self, period: Duration?, now: Moment) -> Duration {
+// How much is left of a period, such as the pace or a grace, that's measured from the start of the
+// latest renewal. It's 0s if there's no such period, or has been no renewal.
+pub fn Login.left_from_latest_renewal(self, period: Duration?, now: Moment) -> Duration {
   (some(length), some(began)) = (period, @latest_renewal()) else return 0s
   max(length - (now - began), 0s)
 }
@@ -235,7 +236,7 @@ pub fn Login.reject(edit self, token: Token, now: Moment, pace: Pace?) -> Ruling
   current = @access else return :not_current
   if current.token != token { return :not_current }
   grace = pace.map(gap => pacing.grace(gap, @dropped_in_a_row))
-  time_left = min(@left_of(grace, now), current.expires_at - now)
+  time_left = min(@left_from_latest_renewal(grace, now), current.expires_at - now)
   if time_left > 0s { return :kept(time_left) }
 
   @dropped_in_a_row = if now < current.expires_at { @dropped_in_a_row + 1 } else { 0 }
@@ -362,7 +363,7 @@ pub fn Login.next_step(
       or (tokens_overlap and pace is not none)
   }
 
-  pace_left = @left_of(pace, now)
+  pace_left = @left_from_latest_renewal(pace, now)
   holds_left = if @access?.held_until(now) is some(until) { until - now } else { 0s }
   until_renewal = max(pace_left, holds_left)
   if @access is some(access) {

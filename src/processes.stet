@@ -39,7 +39,10 @@ fn is_zombie(pid: Pid) -> Bool {
   stat = io.read("/proc/{pid}/stat") catch _ { return false }
   (_, after_name) = stat.cut_last(')')
   fields = (after_name else return false).words().list()
-  fields.size > threads_field + 1 and fields[0] == "Z".bytes and fields[threads_field] == "1".bytes
+
+  // Only the next field shows that the count is whole, and isn't a 12 that was cut short.
+  is_count_whole = fields.size > threads_field + 1
+  is_count_whole and fields[0] == "Z".bytes and fields[threads_field] == "1".bytes
 }
 
 pub fn own() -> ProcessId {

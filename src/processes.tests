@@ -77,6 +77,15 @@ test "however its lookup fails, a process only counts as ended if it has exited"
   if job.liveness() is :ended { expect phase.has_exited }
 }
 
+test "a count of threads that's cut short isn't taken for 1" {
+  job = identify_job()
+  Process.live_pids = [70]
+  Fs.files["/proc/70/stat"] = copy "70 (job) Z 1 70 70 0 -1 4227148 9 0 0 0 0 0 0 0 20 0 1".bytes
+  Machine.process.answer_next(:ok(started_at(3)))
+  Machine.process.answer_next(:failed(:missing))
+  expect job.liveness() == :unknown
+}
+
 test "a process that has exited has ended, even before its parent collects it" {
   job = identify_job()
   Process.live_pids = [70]

@@ -25,7 +25,7 @@ pub fn Status.report(self) -> Text {
   advice = if @needs_sign_in() { ", sign in again" } else { "" }
   lines = "access token: {access}\nrenewal: {renewal}{advice}\n"
   if @pace is none { return lines }
-  seconds = pacing.whole_seconds(@login.left_of(@pace, @now))
+  seconds = pacing.whole_seconds(@login.left_from_latest_renewal(@pace, @now))
   "{lines}pace: next renewal in {seconds}s, {@login.dropped_in_a_row} dropped in a row\n"
 }
 

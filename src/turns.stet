@@ -54,7 +54,7 @@ pub fn take_turn(take folder: Folder, job: Job) -> Turn {
     :wait_to_renew | :give_way => {
       if step is :wait_to_renew { login.add_waiter(processes.own()) }
       if login.access != folder.stored_access { folder.save(login) }
-      :waiting(login.left_of(folder.setup.pace, now))
+      :waiting(login.left_from_latest_renewal(folder.setup.pace, now))
     }
     :refuse(problem) => fail problem
     :renew => renew_for(edit folder, edit login, job)
