@@ -12,6 +12,10 @@ pub fn hand_out(edit folder: Folder, login: Login, job: Job) -> Token? {
     is_hold_saved(token, job)
   }
 
+  claim if succeeds and not rules.has_hold(login, job) {
+    Folder.save never called or rules.is_earlier_hold_gone(job)
+  }
+
   claim before Folder.save(_, saved) {
     if login.access is some(access) {
       every hold in access.holds { has_run_out(hold) or saved.keeps(hold) }
@@ -71,5 +75,15 @@ pub fn release_finished(edit login: Login, asking: ProcessId?) {
     }
   }
 
+  spec earlier = login.access
   login.release(finished)
+  prove if login.access is some(access) {
+    earlier is some(was) and every hold in access.holds { was.holds.has(hold) }
+  }
+
+  prove if login.access is some(access) {
+    every hold in access.holds {
+      if hold.process is some(process) and is_asking(process, asking) { finished.has(process) }
+    }
+  }
 }

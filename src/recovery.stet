@@ -5,7 +5,7 @@ import ./evidence { Evidence, Verdict }
 import ./folders { Folder }
 import ./login { Attempt, Login, has_adopted }
 import ./processes { ProcessId }
-import ./rules { remembers }
+import ./rules { adds_no_hold, remembers }
 
 // Acts on the evidence of a renewal that's under way, whoever began it. Returns none if there's no
 // such renewal.
@@ -52,6 +52,7 @@ pub fn settle(edit folder: Folder, edit login: Login, was_taken_back: Bool = fal
   }
 
   claim Login.adopt called or login.access == old login.access
+  claim adds_no_hold(login, old login)
   claim before Folder.save(_, saved) { remembers(saved, old login) }
 
   :sent(attempt) = copy login.renewal else return none

@@ -8,6 +8,7 @@ import ./login { AttemptId, Login }
 import ./problems { Problem }
 import ./recovery { settle }
 import ./renewer { Running }
+import ./rules { adds_no_hold }
 import ./tokens { Token, fingerprint }
 
 // How often to look for a reply that may still be coming after its command has exited.
@@ -21,6 +22,16 @@ const log_patience = 200ms
 // nothing. It's given the token only once that mark is on the disk.
 pub fn renew(edit folder: Folder, edit login: Login) -> Verdict? {
   claim if fails Problem { Running.send never called and identical(login, old login) }
+  claim if fails Problem(problem) { problem is :cannot_start | :moved }
+
+  // It leaves no hold, in memory or on the disk, that the login didn't have.
+  claim if succeeds {
+    adds_no_hold(login, old login)
+      and last Folder.save(_, saved) returned _
+      and adds_no_hold(saved, old login)
+  }
+
+  claim if fails Problem { Folder.save never called }
 
   // The token only counts as unread if the one that was sent came back out of the pipe.
   claim before settle(_, _, was_taken_back) {
@@ -39,6 +50,7 @@ pub fn renew(edit folder: Folder, edit login: Login) -> Verdict? {
   running = renewer.start(folder.setup, folder.reply_file(id), folder.log_file(id))
   folder.check_unmoved()
   token = without_interruption(() => hand_over(edit folder, edit login, id, running))
+  prove login.access == old login.access
   wait_for_reply(folder, id, running)
   running.wait_for_log_copier(log_patience)
   settle(edit folder, edit login, was_taken_back: running.take_back(token))
@@ -64,6 +76,7 @@ fn hand_over(edit folder: Folder, edit login: Login, id: AttemptId, running: Run
       and attempt.started_at == now
   }
 
+  claim login.access == old login.access
   claim Running.send.calls.size <= 1
   claim before Login.restore_unsent(_) { Running.send never called }
 

@@ -151,6 +151,10 @@ pub spec fn keeps_holds(saved: Login, found: Login, job: Job) -> Bool {
   }
 }
 
+pub spec fn adds_no_hold(login: Login, earlier: Login) -> Bool {
+  if login.access is some(access) { access.holds.is_empty() or login.access == earlier.access }
+}
+
 pub spec fn has_hold(found: Login, job: Job) -> Bool {
   found.access is some(access) and any hold in access.holds { is_own(hold, job.process) }
 }

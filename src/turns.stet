@@ -25,6 +25,7 @@ pub fn take_turn(take folder: Folder, job: Job) -> Turn {
   claim if fails Problem(problem) { rules.may_refuse(job, problem) }
   claim if fails Problem(problem) { rules.is_accurate(problem, job) }
   claim if found.has_no_token() { fails Problem.no_renewal_token and renew never called }
+  claim before Folder.save(open, _) { not open.login().has_no_token() }
 
   // The renewal that it may begin.
   claim renew.calls.size <= 1
@@ -40,7 +41,14 @@ pub fn take_turn(take folder: Folder, job: Job) -> Turn {
 
   var login = folder.login()
   earlier = settle(edit folder, edit login)
+  prove folder.stored_access == login.access
+  prove if Login.adopt called {
+    not rules.has_hold(login, job) and rules.is_earlier_hold_gone(job)
+  }
+
   release_finished(edit login, asking: job.process)
+  prove not rules.has_hold(login, job)
+  prove if found.has_no_token() { login.has_no_token() and folder.stored_access is none }
   now = folder.now()
   step = choose_step(folder, login, earlier, job, now)
   if step is :hand_out and hand_out(edit folder, login, job) is some(token) {
@@ -49,10 +57,12 @@ pub fn take_turn(take folder: Folder, job: Job) -> Turn {
 
   // The job has no new hold to take the place of its earlier one.
   end_earlier_hold(edit folder, login, job)
+  prove if rules.has_hold(found, job) { rules.is_earlier_hold_gone(job) }
   match step {
     :hand_out | :wait_for_reply => :waiting(0s)
     :wait_to_renew | :give_way => {
       if step is :wait_to_renew { login.add_waiter(processes.own()) }
+      prove not rules.has_hold(login, job)
       if login.access != folder.stored_access { folder.save(login) }
       :waiting(login.left_from_latest_renewal(folder.setup.pace, now))
     }
@@ -73,9 +83,19 @@ fn choose_step(folder: Folder, login: Login, earlier: Verdict?, job: Job, now: M
 }
 
 fn renew_for(edit folder: Folder, edit login: Login, job: Job) -> Turn {
+  claim if fails Problem(problem) { rules.may_refuse(job, problem) }
+  claim if fails Problem(problem) { rules.is_accurate(problem, job) }
+  claim if not fails io.Error and not rules.has_hold(old login, job) {
+    Folder.save never called or rules.is_earlier_hold_gone(job)
+  }
+
   verdict = renew(edit folder, edit login) catch Problem(problem) {
     // The renewal never began. If it was on a waiter's behalf, the token may still do for us.
     return :served(hand_out(edit folder, login, job) else fail problem)
+  }
+
+  prove if not rules.has_hold(old login, job) {
+    not rules.has_hold(login, job) and rules.is_earlier_hold_gone(job)
   }
 
   if verdict is some(:pending) { return :waiting(0s) }
