@@ -24,8 +24,8 @@ fn run_other(program: Str) -> u8 {
 
 fn signed_in(scene: fn()) {
   scenarios.run(main, autostart: false, other_programs: name => run_other(name), () => {
-    expect run_command("shop setup renew") == CommandResult {}
-    expect run_command("shop sign-in", input: reply("0")) == CommandResult {}
+    set_up_with("")
+    sign_in_with(reply("0"))
     scene()
   })
 }
@@ -132,8 +132,8 @@ test "any one permission for others gets a folder refused" {
 
 // Makes a second login, `other`, which is another user's.
 fn set_up_stranger() {
-  expect run_command("other setup renew") == CommandResult {}
-  expect run_command("other sign-in", input: reply("other")) == CommandResult {}
+  set_up_with("", folder: "other")
+  sign_in_with(reply("other"), folder: "other")
   give_away("other")
 }
 
@@ -148,7 +148,7 @@ fn give_away(folder: Path) {
 test "a stranger's folder isn't used if it's swapped in while a script waits for the lock" {
   signed_in(() => {
     set_up_stranger()
-    lock = io.lock("shop/") catch _ { panic("nobody has the lock") }
+    lock = lock_shop()
     waiting = start_command("shop get --for 1m")
     wait(1s)
     swap_folders()
@@ -172,15 +172,9 @@ test "whenever a stranger's folder is swapped in, no command uses it or writes t
       ("sign-in", reply("fresh"), CommandResult {}),
       ("sign-out", "", gives("signed out")),
     )
-    operation = each(1..=last_operation)
-    (result, swapped) = sim.pause_at_file_operation(
-      operation,
-      1s,
-      () => run_command("shop {command}", input: input),
-      _ => swap_folders(),
-    )
-    if operation == last_operation { expect swapped is none }  // So no operation was left out.
-    if swapped is none { return }
+    (result, was_swapped) =
+      at_each_file_operation(() => run_command("shop {command}", input: input), swap_folders)
+    if not was_swapped { return }
 
     // Only a renewal needs the path again, and it may stop short for that reason.
     was_stopped = command == "get --for 1h" and result.stderr.contains("the folder was moved")
@@ -236,7 +230,7 @@ test "a lost reply calls for a fresh sign-in, and the old one is refused" {
     Market.behavior = :normal
     expect run_command("shop get --for 1m") == refuses(:renewal_lost)
     expect run_command("shop sign-in", input: reply("0")) == refuses(:already_spent)
-    expect run_command("shop sign-in", input: reply("fresh")) == CommandResult {}
+    sign_in_with(reply("fresh"))
     expect run_command("shop get --for 1m") == gives("access-fresh")
   })
 }
@@ -255,7 +249,7 @@ test "a sign-in may reuse a token whose renewal was never sent" {
   signed_in(() => {
     kill_during_renewal(:offline)
     wait(1m)
-    expect run_command("shop sign-in", input: reply("0")) == CommandResult {}
+    sign_in_with(reply("0"))
     expect run_command("shop get --for 1m") == gives("access-1")
   })
 }
@@ -341,7 +335,7 @@ test "a reply is adopted despite a line before it or a status after it" {
 test "a sign-in's reply may come with its headers and status" {
   signed_in(() => {
     input = "HTTP/1.1 200 OK\r\n\r\n{reply("fresh")}\n200\n"
-    expect run_command("shop sign-in", input: input) == CommandResult {}
+    sign_in_with(input)
     expect run_command("shop get --for 1m") == gives("access-fresh")
   })
 }
@@ -357,7 +351,7 @@ test "a marketplace that leaves out expires_in is used once the setup gives a li
       and refusal.stdout == ""
       and refusal.stderr.contains("--lifetime")
 
-    expect run_command("shop setup --lifetime 30m renew") == CommandResult {}
+    set_up_with("--lifetime 30m")
     Market.behavior = :prints(without_lifetime("2"))
     expect run_command("shop get --for 20m") == gives("access-2")
     expect run_command("shop get --for 30m") == refuses(:job_too_long)
@@ -381,7 +375,7 @@ table Expiry | field: Str                | is_given: Bool | seconds: Int? {
 // for.
 fn set_up_for(expiry: Expiry, assumed_seconds: Int?) -> Int? {
   option = if assumed_seconds is some(seconds) { "--lifetime {seconds}s" } else { "" }
-  expect run_command("shop setup {option} renew") == CommandResult {}
+  set_up_with(option)
   if expiry.is_given { expiry.seconds } else { assumed_seconds }
 }
 
@@ -426,7 +420,7 @@ test "whatever a sign-in's reply says of its lifetime, its token lasts as told" 
     expiry = each(Expiry.all)
     seconds = set_up_for(expiry, each(none, 1800))
     input = without_lifetime("fresh").replace("}", "{expiry.field}}")
-    expect run_command("shop sign-in", input: input) == CommandResult {}
+    sign_in_with(input)
     expect_lifetime(seconds)
     wait(2h)
     expect run_command("shop get --for 1m") == gives("access-1")
@@ -465,7 +459,7 @@ test "a reply with just an access token is left as it is until a setup gives its
     Market.behavior = :prints(`{"access_token":"access-1"}`)
     expect run_command("shop get --for 45m") == refuses(:renewal_lost)
     expect run_command("shop get --for 1m") == gives_and_warns("access-0")
-    expect run_command("shop setup --lifetime 1h renew") == CommandResult {}
+    set_up_with("--lifetime 1h")
     expect run_command("shop get --for 45m") == gives_and_warns("access-1")
   })
 }
@@ -505,7 +499,7 @@ test "a command that can't start spends nothing" {
 test "signing in with the same reply doesn't lengthen its token's life" {
   signed_in(() => {
     wait(50m)
-    expect run_command("shop sign-in", input: reply("0")) == CommandResult {}
+    sign_in_with(reply("0"))
     expect run_command("shop get --for 20m") == gives("access-1")
   })
 }
@@ -612,7 +606,7 @@ test "a command that never reaches the marketplace costs nothing" {
 
 test "an overdue command is reported, and its late reply is still adopted" {
   signed_in(() => {
-    expect run_command("shop setup --timeout 2s renew") == CommandResult {}
+    set_up_with("--timeout 2s")
     wait(1h)
     Market.behavior = :slow
     for _ in 0..2 {
@@ -627,7 +621,7 @@ test "an overdue command is reported, and its late reply is still adopted" {
 test "a late reply doesn't displace a fresh sign-in, or pass for a later renewal's" {
   signed_in(() => {
     kill_during_renewal(:slow)
-    expect run_command("shop sign-in", input: `{"refresh_token":"fresh"}`) == CommandResult {}
+    sign_in_with(`{"refresh_token":"fresh"}`)
     Market.behavior = :loses_reply
     expect run_command("shop get --for 1m") == refuses(:renewal_lost)
     wait(1m)
@@ -641,7 +635,7 @@ fn expect_recovery(may_lose_login: Bool) {
   wait(3h)
   result = run_command("shop get --for 1m")
   if may_lose_login and result == refuses(:renewal_lost) {
-    expect run_command("shop sign-in", input: reply("fresh")) == CommandResult {}
+    sign_in_with(reply("fresh"))
     expect run_command("shop get --for 1m") == gives("access-fresh")
   } else {
     expect result == gives("access-{Market.spent.size}")
@@ -671,19 +665,12 @@ test "a signal at any file operation of the helper never costs the login" {
   set_time_limit(120s)
   signed_in(() => {
     wait(1h)
-    operation = each(1..=last_operation)
     signal: unix.SignalKind = each(:kill, :term, :int, :hup)
 
     // Only after a kill do we depend on the command to say that it got no token.
     if signal is not :kill { Market.behavior = :careless }
     helper = start_command("shop get --for 1m")
-    (_, sent) = sim.pause_at_file_operation(
-      operation,
-      1s,
-      () => helper.wait_for_exit(1m),
-      _ => helper.signal(signal),
-    )
-    if operation == last_operation { expect sent is none }  // So no operation was left out.
+    interrupt_anywhere(helper, () => helper.signal(signal))
     expect_recovery(may_lose_login: false)
   })
 }
@@ -703,10 +690,10 @@ test "a disk error before the token is sent never costs the login" {
 
 test "a rejected token is renewed once, however many scripts complain and however late" {
   signed_in(() => {
-    expect run_command("shop rejected", input: "access-0\n") == gives("dropped")
+    expect complain("access-0\n") == gives("dropped")
     for _ in 0..2 {
       expect run_command("shop get --for 1m") == gives("access-1")
-      expect run_command("shop rejected", input: "access-0") == gives("not current")
+      expect complain("access-0") == gives("not current")
     }
 
     expect Market.spent == ["renewal-0"]
@@ -716,7 +703,7 @@ test "a rejected token is renewed once, however many scripts complain and howeve
 test "scripts that complain together share one renewal" {
   signed_in(() => {
     results = simulate(only: [], () => tasks.map_index(3, _ => {
-      expect run_command("shop rejected", input: "access-0").exit_code == 0
+      expect complain("access-0").exit_code == 0
       run_command("shop get --for 1m")
     }))
 
@@ -728,7 +715,7 @@ test "a complaint during an orphaned renewal causes no second one" {
   signed_in(() => {
     kill_during_renewal(:slow)
     wait(each(0s, 1m))
-    expect run_command("shop rejected", input: "access-0").exit_code == 0
+    expect complain("access-0").exit_code == 0
     expect run_command("shop get --for 1m") == gives("access-1")
   })
 }
@@ -737,15 +724,14 @@ test "a complaint is judged against a reply that's waiting to be adopted" {
   signed_in(() => {
     kill_during_renewal(:slow)
     wait(1m)
-    expect run_command("shop rejected", input: "access-0") == gives("not current")
-    expect run_command("shop rejected", input: "access-1\r\n") == gives("dropped")
+    expect complain("access-0") == gives("not current")
+    expect complain("access-1\r\n") == gives("dropped")
   })
 }
 
 test "a complaint has to name one token" {
   signed_in(() => {
-    expect run_command("shop rejected", input: each("", "\n", "access-0\naccess-0\n"))
-      == refuses(:not_a_token)
+    expect complain(each("", "\n", "access-0\naccess-0\n")) == refuses(:not_a_token)
     expect run_command("shop get --for 1m") == gives("access-0")
   })
 }
@@ -802,15 +788,11 @@ test "a script can limit its wait for a job, or for another's renewal" {
 test "jobs don't hold up a renewal if their token was rejected, or if tokens overlap" {
   signed_in(() => {
     overlaps = each(true, false)
-    if overlaps {
-      expect run_command("shop setup --overlap renew") == CommandResult {}
-    }
+    if overlaps { set_up_with("--overlap") }
 
     wait(30m)
     expect run_command("shop get --for 20m") == gives("access-0")
-    if not overlaps {
-      expect run_command("shop rejected", input: "access-0") == gives("dropped")
-    }
+    if not overlaps { expect complain("access-0") == gives("dropped") }
 
     expect run_command("shop get --for 45m --wait 0s") == gives("access-1")
   })
@@ -856,11 +838,7 @@ test "new jobs go ahead of a waiting renewal only if they don't put it off" {
 // The token has 20 minutes left and no holds, and a helper that waits to renew it is suspended.
 fn suspend_waiter() {
   waiter = start_waiter()
-
-  // With the lock held here, the waiter can't be stopped in the middle of a turn.
-  lock = io.lock("shop/") catch _ { panic("the waiter lets go between turns") }
-  waiter.signal(:stop)
-  _ = take lock
+  suspend(waiter)
   wait(10m)
   expect run_command("shop status").stdout.contains("s, 1 waiting to renew it")
 }
@@ -884,7 +862,7 @@ test "whatever keeps a waiter's renewal from being sent, a job that the token co
   signed_in(() => {
     set_up_stranger()
     suspend_waiter()
-    lock = io.lock("shop/") catch _ { panic("nobody has the lock") }
+    lock = lock_shop()
     job = start_command("shop get --for 19m")
     wait(1s)
     match each(Mishap.all) {
@@ -1132,15 +1110,13 @@ test "a reply is adopted if its command ends at any point of another script's tu
   signed_in(() => {
     kill_during_renewal(:slow)
     (id, pid) = saved_attempt()
-    operation = each(1..=last_operation)
-    (result, _) = sim.pause_at_file_operation(
-      operation,
-      1s,
+    (result, _) = at_each_file_operation(
       () => run_command("shop get --for 1m"),
-      _ => {
+      () => {
         write_file("shop/renewal-{id}.reply", reply("1"))
         process_with_pid(pid).signal(:kill)
       },
+      polls: true,
     )
     expect result == gives("access-1")
   })
@@ -1219,14 +1195,18 @@ test "status follows a renewal, and says when a sign-in is needed" {
 
 test "a folder that nobody has signed in to asks for that" {
   signed_in(() => {
-    expect run_command("other setup renew") == CommandResult {}
+    set_up_with("", folder: "other")
     expect run_command("other get --for 1m") == refuses(:no_renewal_token)
     expect run_command("other status").exit_code == 77
   })
 }
 
-fn set_up_with(options: Str) {
-  expect run_command("shop setup {options} renew") == CommandResult {}
+fn set_up_with(options: Str, folder: Str = "shop") {
+  expect run_command("{folder} setup {options} renew") == CommandResult {}
+}
+
+fn sign_in_with(input: Str, folder: Str = "shop") {
+  expect run_command("{folder} sign-in", input: input) == CommandResult {}
 }
 
 // Makes the first renewal, and then sets the pace. Its token has an hour left, and no hold.
@@ -1274,7 +1254,7 @@ test "a renewal counts however it ended, and a sign-in neither clears nor restar
     wait(500ms)
     expect_pace(299)
     wait(2s)
-    expect run_command("shop sign-in", input: reply("fresh")) == CommandResult {}
+    sign_in_with(reply("fresh"))
     expect_pace(297)
   })
 }
@@ -1335,9 +1315,9 @@ test "a run of dropped tokens ends with a sign-in, if that changes the login" {
   signed_in(() => {
     drop_two_tokens()
     expect run_command("shop sign-in", input: reply("1")) == refuses(:already_spent)
-    expect run_command("shop sign-in", input: reply("2")) == CommandResult {}
+    sign_in_with(reply("2"))
     expect_pace(300, dropped: 2)
-    expect run_command("shop sign-in", input: reply("fresh")) == CommandResult {}
+    sign_in_with(reply("fresh"))
     expect_pace(300)
   })
 }
@@ -1435,7 +1415,7 @@ test "the pace is still named if the wait runs out while another command has the
     wait(30m)
     job = start_command("shop get --for 45m --wait 5s")
     wait(1s)
-    _lock = io.lock("shop/") catch _ { panic("the job lets go between turns") }
+    _lock = lock_shop()
     expect job.wait_for_exit(5s) == 75 and job.stderr() == too_soon(595).stderr
   })
 }
@@ -1508,9 +1488,7 @@ test "the pace holds up no covered job once its waiter has gone" {
 test "the pace holds up no covered job if tokens overlap, even once it's over" {
   signed_in(() => {
     waiter = start_paced_waiter("--overlap")
-    lock = io.lock("shop/") catch _ { panic("the waiter lets go between turns") }
-    waiter.signal(:stop)
-    _ = take lock
+    suspend(waiter)
     wait(each(0s, 10m))
     expect run_command("shop get --for 15m --wait 0s") == gives("access-1")
     expect Market.spent == ["renewal-0"]
@@ -1580,12 +1558,12 @@ test "a complaint has no grace until a renewal may have been sent" {
 test "a sign-in's token has the grace and the pace of the renewal before it" {
   signed_in(() => {
     set_up_with("--pace 1h")
-    expect run_command("shop sign-in", input: `{"refresh_token":"r0"}`) == CommandResult {}
+    sign_in_with(`{"refresh_token":"r0"}`)
     Market.behavior = :prints(`{"access_token":"a1","refresh_token":"r1","expires_in":7200}`)
     expect run_command("shop get --for 1m --wait 0s") == gives("a1")
     expect complain("a1\n") == kept(3600)
     input = `{"access_token":"b0","refresh_token":"s0","expires_in":300}`
-    expect run_command("shop sign-in", input: input) == CommandResult {}
+    sign_in_with(input)
     expect complain("b0\n") == kept(300)
     expect run_command("shop get --for 10m --wait 1s") == too_soon(3599)
     set_up_with("--pace 4s")
@@ -1598,7 +1576,7 @@ test "a sign-in's token has the grace and the pace of the renewal before it" {
 // A sign-in with no access token makes the next job need a renewal, whatever was left of the login.
 fn ask_after_sign_in() -> CommandResult {
   wait(2m)
-  expect run_command("shop sign-in", input: `{"refresh_token":"fresh"}`) == CommandResult {}
+  sign_in_with(`{"refresh_token":"fresh"}`)
   run_command("shop get --for 1m --wait 0s")
 }
 
@@ -1623,15 +1601,9 @@ test "a renewal counts if it was sent, wherever its helper is killed or loses po
   signed_in(() => {
     set_up_with("--pace 1h")
     wait(1h)
-    (operation, has_power) = (each(1..=last_operation), each(true, false))
+    has_power = each(true, false)
     helper = start_command("shop get --for 1m")
-    (_, stopped) = sim.pause_at_file_operation(
-      operation,
-      1s,
-      () => helper.wait_for_exit(1m),
-      _ => if has_power { helper.signal(:kill) } else { power_loss() },
-    )
-    if operation == last_operation { expect stopped is none }  // So no operation was left out.
+    interrupt_anywhere(helper, () => if has_power { helper.signal(:kill) } else { power_loss() })
     wait(1s)
     was_sent = not Market.spent.is_empty()
     result = ask_after_sign_in()
@@ -1655,7 +1627,7 @@ fn expect_signed_out() {
 test "a sign-out ends the login, and keeps the setup for the next sign-in" {
   signed_in(() => {
     set_up_with("--lifetime 30m")
-    expect run_command("shop sign-in", input: `{"refresh_token":"r0"}`) == CommandResult {}
+    sign_in_with(`{"refresh_token":"r0"}`)
     Market.behavior = :prints(`{"access_token":"a1","refresh_token":"r1","expires_in":7200}`)
     expect run_command("shop get --for 1h") == gives("a1")
     end_login()
@@ -1664,7 +1636,7 @@ test "a sign-out ends the login, and keeps the setup for the next sign-in" {
     expect complain("a1") == gives("not current")
 
     // The hour's hold has gone too.
-    expect run_command("shop sign-in", input: `{"refresh_token":"s0"}`) == CommandResult {}
+    sign_in_with(`{"refresh_token":"s0"}`)
     Market.behavior = :prints(`{"access_token":"b1","refresh_token":"s1"}`)
     expect run_command("shop get --for 20m --wait 0s") == gives("b1")
     expect Market.spent == ["r0", "s0"]
@@ -1673,7 +1645,7 @@ test "a sign-out ends the login, and keeps the setup for the next sign-in" {
 
 test "a sign-out succeeds if there was no login, or a sign-in was already needed" {
   signed_in(() => {
-    expect run_command("other setup renew") == CommandResult {}
+    set_up_with("", folder: "other")
     expect run_command("other sign-out") == gives("signed out")
     Market.behavior = :loses_reply
     expect run_command("shop get --for 1h") == refuses(:renewal_lost)
@@ -1707,7 +1679,7 @@ test "a job that was waiting at a sign-out doesn't run against the next account"
     job = start_command("shop run --for 40m job")
     wait(1s)
     end_login()
-    expect run_command("shop sign-in", input: reply("other")) == CommandResult {}
+    sign_in_with(reply("other"))
     expect job.wait_for_exit(1s) == 77
   })
 }
@@ -1734,7 +1706,34 @@ fn suspend_job_behind(obstacle: Obstacle) -> HostProcess {
 }
 
 fn lock_shop() -> io.Lock {
-  io.lock("shop/") catch _ { panic("commands let go between turns") }
+  io.lock("shop/") catch _ { panic("helpers let go between turns") }
+}
+
+// With the lock held here, the helper can't be stopped in the middle of a turn.
+fn suspend(helper: HostProcess) {
+  lock = lock_shop()
+  helper.signal(:stop)
+  _ = take lock
+}
+
+// The test is run once for each file operation of `work`, with `interrupt` just before that one.
+// Returns the work's result, and whether it got that far. Work that polls has no last operation.
+fn at_each_file_operation<A>(
+  work: concurrent fn() -> A,
+  interrupt: concurrent fn(),
+  polls: Bool = false,
+) -> (A, Bool) {
+  operation = each(1..=last_operation)
+  (result, interrupted) = sim.pause_at_file_operation(operation, 1s, work, _ => interrupt())
+
+  // So no operation was left out.
+  if operation == last_operation and not polls { expect interrupted is none }
+  (result, interrupted is not none)
+}
+
+// Does the same to a helper that has been started, and waits for it to end.
+fn interrupt_anywhere(helper: HostProcess, interrupt: concurrent fn()) {
+  _ = at_each_file_operation(() => helper.wait_for_exit(1m), interrupt)
 }
 
 test "whatever a job waits for, it gets a sign-in's token just if no sign-out came meanwhile" {
@@ -1743,7 +1742,7 @@ test "whatever a job waits for, it gets a sign-in's token just if no sign-out ca
     // The folder may have been signed out of before.
     if each(false, true) {
       end_login()
-      expect run_command("shop sign-in", input: reply("0")) == CommandResult {}
+      sign_in_with(reply("0"))
     }
 
     obstacle = each(Obstacle.all)
@@ -1753,7 +1752,7 @@ test "whatever a job waits for, it gets a sign-in's token just if no sign-out ca
 
     // The same reply will do again if its renewal token wasn't spent.
     name = if sign_outs > 0 and Market.spent.is_empty() { each("0", "other") } else { "other" }
-    expect run_command("shop sign-in", input: reply(name)) == CommandResult {}
+    sign_in_with(reply(name))
     job.signal(:cont)
     expect (job.wait_for_exit(1s), job.stdout())
       == if sign_outs > 0 { (77, "") } else { (0, "access-other\n") }
@@ -1789,7 +1788,7 @@ test "wherever a sign-out has got to as a job starts, that job misses the next s
 
     wait(1s)
     expect leaving.stdout() == "signed out\n"
-    expect run_command("shop sign-in", input: reply("other")) == CommandResult {}
+    sign_in_with(reply("other"))
     job.signal(:cont)
     expect job.wait_for_exit(1s) == 77 and job.stdout() == ""
     expect run_command("shop get --for 1m") == gives("access-other")
@@ -1800,7 +1799,7 @@ test "a job that starts after a sign-out is served if a sign-in comes before its
   signed_in(() => {
     end_login()
     job = suspend_job_behind(:lock)
-    expect run_command("shop sign-in", input: reply("other")) == CommandResult {}
+    sign_in_with(reply("other"))
     job.signal(:cont)
     expect job.wait_for_exit(1s) == 0 and job.stdout() == "access-other\n"
   })
@@ -1814,9 +1813,7 @@ test "a job that was waiting at a sign-out isn't told to try again if it never g
     job.signal(:stop)
     _ = take lock
     end_login()
-    if each(false, true) {
-      expect run_command("shop sign-in", input: reply("other")) == CommandResult {}
-    }
+    if each(false, true) { sign_in_with(reply("other")) }
 
     _lock = lock_shop()
     job.signal(:cont)
@@ -1846,7 +1843,7 @@ test "a sign-out gives up on a renewal that's running, and its reply is never ad
     expect start_command("shop sign-out").wait_for_exit(1s) == 0
     wait(1m)
     expect_signed_out()
-    expect run_command("shop sign-in", input: reply("fresh")) == CommandResult {}
+    sign_in_with(reply("fresh"))
     expect run_command("shop get --for 1m") == gives("access-fresh")
   })
 }
@@ -1859,7 +1856,7 @@ test "a renewal that may have been sent is still spent, and still paces, after a
     end_login()
     wait(1m)
     expect run_command("shop sign-in", input: reply("0")) == refuses(:already_spent)
-    expect run_command("shop sign-in", input: `{"refresh_token":"fresh"}`) == CommandResult {}
+    sign_in_with(`{"refresh_token":"fresh"}`)
     expect run_command("shop get --for 1m --wait 0s") == too_soon(239)
   })
 }
@@ -1870,7 +1867,7 @@ test "a renewal that's shown to be unsent by the time of a sign-out leaves no tr
     kill_during_renewal(:offline)
     wait(1m)
     end_login()
-    expect run_command("shop sign-in", input: `{"refresh_token":"renewal-0"}`) == CommandResult {}
+    sign_in_with(`{"refresh_token":"renewal-0"}`)
     expect run_command("shop get --for 1m --wait 0s") == gives("access-1")
   })
 }
@@ -1984,15 +1981,9 @@ test "wherever a sign-out is killed or loses power, running it again finishes th
   signed_in(() => {
     kill_during_renewal(:slow)
     wait(1m)
-    (operation, has_power) = (each(1..=last_operation), each(true, false))
+    has_power = each(true, false)
     leaving = start_command("shop sign-out")
-    (_, stopped) = sim.pause_at_file_operation(
-      operation,
-      1s,
-      () => leaving.wait_for_exit(1m),
-      _ => if has_power { leaving.signal(:kill) } else { power_loss() },
-    )
-    if operation == last_operation { expect stopped is none }  // So no operation was left out.
+    interrupt_anywhere(leaving, () => if has_power { leaving.signal(:kill) } else { power_loss() })
     if leaving.stdout() != "signed out\n" { end_login() }
     expect_nothing_left()
   })
@@ -2013,12 +2004,7 @@ test "a sign-out leaves no token behind, wherever a renewal's helper was killed 
     renew_under("")
     wait(1h)
     helper = start_command("shop get --for 1m")
-    _ = sim.pause_at_file_operation(
-      each(1..=last_operation),
-      1s,
-      () => helper.wait_for_exit(1m),
-      _ => helper.signal(:kill),
-    )
+    interrupt_anywhere(helper, () => helper.signal(:kill))
     wait(1s)
     end_login()
     expect_nothing_left()
@@ -2170,7 +2156,7 @@ test "any run of jobs, pauses and complaints matches a plain model" (
         }
         :new_sign_in => {
           input = reply("{model.number}").replace("renewal-", "sign-in-{index}-")
-          expect run_command("shop sign-in", input: input) == CommandResult {}
+          sign_in_with(input)
           model.sign_in()
         }
         :sign_out => {
