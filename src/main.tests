@@ -1,46 +1,37 @@
-// These tests run the real main on a simulated machine.
+// Runs the real main on a simulated machine. Most tests that do so are in tests/, by subject.
 import exec
 import file_details
 import io
-import json
-import sim
 import tasks
 import unix
 import server/scenarios {
-  CommandResult, HostProcess, move_clock, power_loss, process_with_pid, count_files_containing,
-  main_host, remove_file, read_file, run_command, set_disk_fault, start_command, wait, write_file,
+  CommandResult, HostProcess, count_files_containing, main_host, move_clock, power_loss,
+  process_with_pid, read_file, remove_file, run_command, set_disk_fault, start_command, wait,
+  write_file,
 }
 import ./market { FakeMarket, Market, reply }
+import ./tests/helpers {
+  at_each_file_operation, complain, end_login, expect_lifetime, expect_no_token_in_files,
+  expect_nothing_left, expect_pace, expect_recovery, expect_signed_out, expect_status, give_away,
+  gives, gives_and_warns, interrupt_anywhere, kept, kill_during_renewal, last_operation,
+  list_process, lock_shop, refuses, renew_under, saved_attempt, set_up_stranger, set_up_with,
+  sign_in_with, start_paced_waiter, start_waiter, suspend, swap_folders, too_soon, without_lifetime,
+}
 
 with scenarios, Market = FakeMarket {}
-
-// More than the file operations of a `get` that renews.
-const last_operation = 70
 
 // A simulated process can't pass on its input, so here a launcher does its copier's work.
 fn run_other(program: Str) -> u8 {
   if program == "/proc/self/exe" { copier.copy_input() } else { market.renewal_command() }
 }
 
-fn signed_in(scene: fn()) {
+// Plays the scene in the folder `shop`, whose tokens are access-0 and renewal-0, with an hour left.
+pub fn signed_in(scene: fn()) {
   scenarios.run(main, autostart: false, other_programs: name => run_other(name), () => {
     set_up_with("")
     sign_in_with(reply("0"))
     scene()
   })
-}
-
-fn gives(token: Str) -> CommandResult { CommandResult { stdout: "{token}\n" } }
-
-fn gives_and_warns(token: Str) -> CommandResult {
-  CommandResult {
-    ..gives(token),
-    stderr: "tokenshare: sign in again soon: this token can't be renewed\n",
-  }
-}
-
-fn refuses(problem: Problem) -> CommandResult {
-  CommandResult { exit_code: problem.exit_code(), stderr: "tokenshare: {problem.message()}\n" }
 }
 
 test "a token is renewed only once it no longer covers the job" {
@@ -128,21 +119,6 @@ test "any one permission for others gets a folder refused" {
     file_details.chmod("shop", 0o700 | (1 << each(0..6))) catch _ { panic("the folder is ours") }
     expect_not_private()
   })
-}
-
-// Makes a second login, `other`, which is another user's.
-fn set_up_stranger() {
-  set_up_with("", folder: "other")
-  sign_in_with(reply("other"), folder: "other")
-  give_away("other")
-}
-
-fn swap_folders() {
-  expect io.swap("shop", "other", durable: false) catch _ { false }
-}
-
-fn give_away(folder: Path) {
-  file_details.chown(folder, user: 1000, group: none) catch _ { panic("root can give it away") }
 }
 
 test "a stranger's folder isn't used if it's swapped in while a script waits for the lock" {
@@ -340,8 +316,6 @@ test "a sign-in's reply may come with its headers and status" {
   })
 }
 
-fn without_lifetime(name: Str) -> Text { reply(name).replace(`,"expires_in":3600`, "") }
-
 test "a marketplace that leaves out expires_in is used once the setup gives a lifetime" {
   signed_in(() => {
     wait(1h)
@@ -377,12 +351,6 @@ fn set_up_for(expiry: Expiry, assumed_seconds: Int?) -> Int? {
   option = if assumed_seconds is some(seconds) { "--lifetime {seconds}s" } else { "" }
   set_up_with(option)
   if expiry.is_given { expiry.seconds } else { assumed_seconds }
-}
-
-// The token was issued within the last second.
-fn expect_lifetime(seconds: Int?) {
-  access = if seconds is some(whole) { "valid for {whole - 1}s" } else { "none" }
-  expect run_command("shop status").stdout.starts_with("access token: {access}")
 }
 
 test "whatever a renewal's reply leaves out, its token lasts as told, or the script learns why not" {
@@ -537,16 +505,6 @@ test "a sign-in's file is as old as the date says, even if that was once set bac
   })
 }
 
-// Starts a renewal, and kills the helper a second later. The renewal command runs on.
-fn kill_during_renewal(conduct: market.Conduct) {
-  wait(1h)
-  Market.behavior = conduct
-  helper = start_command("shop get --for 1m")
-  wait(1s)
-  helper.signal(:kill)
-  Market.behavior = :normal
-}
-
 test "the reply to a killed helper is adopted, whether or not it has come yet" {
   signed_in(() => {
     kill_during_renewal(:slow)
@@ -627,19 +585,6 @@ test "a late reply doesn't displace a fresh sign-in, or pass for a later renewal
     wait(1m)
     expect run_command("shop get --for 1m") == refuses(:renewal_lost)
   })
-}
-
-// Checks what a script finds after some failure: a working login, or else a request to sign in that
-// a sign-in settles. The marketplace itself checks that no token comes twice.
-fn expect_recovery(may_lose_login: Bool) {
-  wait(3h)
-  result = run_command("shop get --for 1m")
-  if may_lose_login and result == refuses(:renewal_lost) {
-    sign_in_with(reply("fresh"))
-    expect run_command("shop get --for 1m") == gives("access-fresh")
-  } else {
-    expect result == gives("access-{Market.spent.size}")
-  }
 }
 
 test "whatever fails while two scripts renew, no token is sent twice" {
@@ -815,16 +760,6 @@ test "a token that stops covering the job while its hold is saved isn't handed o
   })
 }
 
-// With half an hour left on the token, one job holds it for ten minutes, and another waits to
-// renew.
-fn start_waiter() -> HostProcess {
-  wait(30m)
-  expect run_command("shop get --for 10m") == gives("access-0")
-  waiter = start_command("shop get --for 45m")
-  wait(1s)
-  waiter
-}
-
 test "new jobs go ahead of a waiting renewal only if they don't put it off" {
   signed_in(() => {
     waiter = start_waiter()
@@ -965,11 +900,6 @@ test "time that only the date shows counts against a token" {
   })
 }
 
-// Lists a process for the commands that follow. A new process 1 puts them in another container.
-fn list_process(pid: Int, start_time: Int) {
-  Machine.processes[pid] = unix.ProcessInfo { name: "job", parent: 0, memory: none, start_time }
-}
-
 // With half an hour left on the token, process 70 holds it for ten minutes.
 fn hold_as_process() {
   wait(30m)
@@ -1097,15 +1027,6 @@ test "a job in another container holds the token for all of its declared time" {
   })
 }
 
-// Returns the id of the renewal that's under way, and the pid of its command.
-fn saved_attempt() -> (Int, Int) {
-  saved = json.parse(read_file("shop/login.json") else "") catch _ { panic("the login is JSON") }
-  attempt = saved.root().at("login").at("renewal").at("sent")
-  (some(id), some(pid)) = (attempt.at("id").as_int(), attempt.at("command").at("pid").as_int())
-    else panic("a renewal is under way")
-  (id, pid)
-}
-
 test "a reply is adopted if its command ends at any point of another script's turn" {
   signed_in(() => {
     kill_during_renewal(:slow)
@@ -1162,11 +1083,6 @@ test "a stranger with a dead command's pid isn't waited for" {
   })
 }
 
-fn expect_status(access: Str, renewal: Str, exit_code: Int = 0) {
-  expect run_command("shop status")
-    == CommandResult { exit_code, stdout: "access token: {access}\nrenewal: {renewal}\n" }
-}
-
 test "status shows the token's life, its jobs and its waiters" {
   signed_in(() => {
     expect_status("valid for 3599s", "ready")
@@ -1199,28 +1115,6 @@ test "a folder that nobody has signed in to asks for that" {
     expect run_command("other get --for 1m") == refuses(:no_renewal_token)
     expect run_command("other status").exit_code == 77
   })
-}
-
-fn set_up_with(options: Str, folder: Str = "shop") {
-  expect run_command("{folder} setup {options} renew") == CommandResult {}
-}
-
-fn sign_in_with(input: Str, folder: Str = "shop") {
-  expect run_command("{folder} sign-in", input: input) == CommandResult {}
-}
-
-// Makes the first renewal, and then sets the pace. Its token has an hour left, and no hold.
-fn renew_under(options: Str) {
-  wait(1h)
-  expect run_command("shop get --for 1us") == gives("access-1")
-  set_up_with(options)
-}
-
-fn complain(token: Str) -> CommandResult { run_command("shop rejected", input: token) }
-
-fn expect_pace(seconds: Int, dropped: Int = 0) {
-  expect run_command("shop status").stdout.lines()[2..]
-    == ["pace: next renewal in {seconds}s, {dropped} dropped in a row"]
 }
 
 test "a pace has to be longer than 0s" {
@@ -1346,22 +1240,6 @@ test "a login that an earlier version saved can be paced" {
     expect run_command("shop get --for 1m --wait 0s") == gives("access-1")
     expect_pace(300)
   })
-}
-
-fn too_soon(seconds: Int) -> CommandResult {
-  CommandResult {
-    exit_code: 75,
-    stderr: "tokenshare: try again: --pace allows the next renewal in {seconds}s\n",
-  }
-}
-
-// The token has 30 minutes left and the pace has 10, and a job is waiting to renew.
-fn start_paced_waiter(options: Str = "") -> HostProcess {
-  renew_under("--pace 40m {options}")
-  wait(30m)
-  waiter = start_command("shop get --for 45m")
-  wait(1s)
-  waiter
 }
 
 test "jobs that need a renewal too soon wait for the pace, and then share one" {
@@ -1495,14 +1373,6 @@ test "the pace holds up no covered job if tokens overlap, even once it's over" {
   })
 }
 
-fn kept(seconds: Int) -> CommandResult {
-  CommandResult {
-    exit_code: 75,
-    stdout: "kept\n",
-    stderr: "tokenshare: --pace keeps this token: a complaint would drop it in {seconds}s\n",
-  }
-}
-
 test "a broken script has its way after 5, 10, 20, 40, 80 and 80 minutes" {
   signed_in(() => {
     renew_under("--pace 5m")
@@ -1617,13 +1487,6 @@ test "a renewal counts if it was sent, wherever its helper is killed or loses po
   })
 }
 
-fn end_login() { expect run_command("shop sign-out") == gives("signed out") }
-
-fn expect_signed_out() {
-  expect run_command("shop get --for 1m") == refuses(:no_renewal_token)
-  expect_status("none", "none, sign in again", exit_code: 77)
-}
-
 test "a sign-out ends the login, and keeps the setup for the next sign-in" {
   signed_in(() => {
     set_up_with("--lifetime 30m")
@@ -1703,37 +1566,6 @@ fn suspend_job_behind(obstacle: Obstacle) -> HostProcess {
   job.signal(:stop)
   _ = take lock
   job
-}
-
-fn lock_shop() -> io.Lock {
-  io.lock("shop/") catch _ { panic("helpers let go between turns") }
-}
-
-// With the lock held here, the helper can't be stopped in the middle of a turn.
-fn suspend(helper: HostProcess) {
-  lock = lock_shop()
-  helper.signal(:stop)
-  _ = take lock
-}
-
-// The test is run once for each file operation of `work`, with `interrupt` just before that one.
-// Returns the work's result, and whether it got that far. Work that polls has no last operation.
-fn at_each_file_operation<A>(
-  work: concurrent fn() -> A,
-  interrupt: concurrent fn(),
-  polls: Bool = false,
-) -> (A, Bool) {
-  operation = each(1..=last_operation)
-  (result, interrupted) = sim.pause_at_file_operation(operation, 1s, work, _ => interrupt())
-
-  // So no operation was left out.
-  if operation == last_operation and not polls { expect interrupted is none }
-  (result, interrupted is not none)
-}
-
-// Does the same to a helper that has been started, and waits for it to end.
-fn interrupt_anywhere(helper: HostProcess, interrupt: concurrent fn()) {
-  _ = at_each_file_operation(() => helper.wait_for_exit(1m), interrupt)
 }
 
 test "whatever a job waits for, it gets a sign-in's token just if no sign-out came meanwhile" {
@@ -1872,14 +1704,6 @@ test "a renewal that's shown to be unsent by the time of a sign-out leaves no tr
   })
 }
 
-// This includes what a power cut would bring back. Names are searched too, so the quotes keep an
-// attempt's random id from passing for a token, as in the empty draft of renewal-123.log.
-fn expect_no_token_in_files() {
-  for token in ["access-0", "renewal-0", "access-1", "renewal-1", "access-2", "renewal-2"] {
-    expect count_files_containing("\"{token}\"") == 0
-  }
-}
-
 test "a sign-out removes the output of renewals, and leaves the seller's files and the setup" {
   signed_in(() => {
     renew_under("")
@@ -1968,14 +1792,6 @@ test "a sign-out removes a draft of the login that later saves pass over" {
   })
 }
 
-// What a sign-out has done has to outlast a power cut.
-fn expect_nothing_left() {
-  expect_no_token_in_files()
-  power_loss()
-  expect_signed_out()
-  expect run_command("shop sign-in", input: reply("0")) == refuses(:already_spent)
-}
-
 test "wherever a sign-out is killed or loses power, running it again finishes the job" {
   set_time_limit(120s)
   signed_in(() => {
@@ -2057,6 +1873,7 @@ table PaceOption | seconds: Int? {
 }
 
 type Age = Int where 0 <= it <= 2
+
 type Events = List<Event> where it.size <= 30
 
 // The spec's rules, in seconds. Tokens are numbered in the order that they're issued.
