@@ -1,6 +1,5 @@
 // Runs the real main on a simulated machine. Most tests that do so are in tests/, by subject.
 import exec
-import file_details
 import io
 import tasks
 import unix
@@ -11,11 +10,11 @@ import server/scenarios {
 }
 import ./market { FakeMarket, Market, reply }
 import ./tests/helpers {
-  at_each_file_operation, complain, end_login, expect_lifetime, expect_no_token_in_files,
-  expect_nothing_left, expect_pace, expect_recovery, expect_signed_out, expect_status, give_away,
-  gives, gives_and_warns, interrupt_anywhere, kept, kill_during_renewal, last_operation,
-  list_process, lock_shop, refuses, renew_under, saved_attempt, set_up_stranger, set_up_with,
-  sign_in_with, start_paced_waiter, start_waiter, suspend, swap_folders, too_soon, without_lifetime,
+  at_each_file_operation, complain, end_login, expect_no_token_in_files, expect_nothing_left,
+  expect_pace, expect_recovery, expect_signed_out, expect_status, gives, gives_and_warns,
+  interrupt_anywhere, kept, kill_during_renewal, last_operation, list_process, lock_shop, refuses,
+  renew_under, saved_attempt, set_up_stranger, set_up_with, sign_in_with, start_paced_waiter,
+  start_waiter, suspend, swap_folders, too_soon,
 }
 
 with scenarios, Market = FakeMarket {}
@@ -46,117 +45,15 @@ test "a token is renewed only once it no longer covers the job" {
   })
 }
 
-test "a sign-in needs a renewal token" {
-  signed_in(() => {
-    input = each("", `{"access_token":"other","expires_in":60}`)
-    expect run_command("shop sign-in", input: input) == refuses(:not_a_reply)
-    expect run_command("shop get --for 1m") == gives("access-0")
-  })
-}
-
 test "a job has to declare a length" {
   signed_in(() => {
     expect run_command("shop get {each("", "--for 0s", "--for=-1m")}").exit_code == 2
   })
 }
 
-test "a damaged login is reported, and left alone" {
-  signed_in(() => {
-    write_file("shop/login.json", "\{")
-    expect run_command("shop get --for 1m") == refuses(:damaged)
-    expect run_command("shop sign-in", input: reply("0")) == refuses(:damaged)
-    expect run_command("shop sign-out") == refuses(:damaged)
-    expect read_file("shop/login.json") == "\{"
-  })
-}
-
-test "a login that can't be read isn't taken for a new one" {
-  signed_in(() => {
-    wait(1h)
-    expect run_command("shop get --for 1m") == gives("access-1")
-    file_details.chmod("shop/login.json", 0o200) catch _ { panic("the file is ours") }
-    expect run_command("shop sign-in", input: reply("0")).exit_code == 74
-  })
-}
-
-test "a folder that can't be opened is refused" {
-  signed_in(() => {
-    file_details.chmod("shop", 0) catch _ { panic("the folder is ours") }
-    expect run_command("shop get --for 1m") == refuses(:not_private)
-  })
-}
-
 test "a folder that's open to others is refused" {
   scenarios.run(main, autostart: false, files: [("open/notes", "")], () => {
     expect run_command("open get --for 1m") == refuses(:not_private)
-  })
-}
-
-// Runs one of the commands that use a login, and expects it to be refused.
-fn expect_not_private() {
-  saved = read_file("shop/login.json")
-  (command, input): (Text, Text) = each(
-    ("get --for 1m", ""),
-    ("run --for 1m job", ""),
-    ("status", ""),
-    ("rejected", "access-0"),
-    ("sign-in", reply("fresh")),
-    ("sign-out", ""),
-  )
-  expect run_command("shop {command}", input: input) == refuses(:not_private)
-  expect read_file("shop/login.json") == saved
-}
-
-test "a folder that's another user's is refused, however private it is" {
-  signed_in(() => {
-    give_away("shop")
-    expect_not_private()
-  })
-}
-
-test "any one permission for others gets a folder refused" {
-  signed_in(() => {
-    file_details.chmod("shop", 0o700 | (1 << each(0..6))) catch _ { panic("the folder is ours") }
-    expect_not_private()
-  })
-}
-
-test "a stranger's folder isn't used if it's swapped in while a script waits for the lock" {
-  signed_in(() => {
-    set_up_stranger()
-    lock = lock_shop()
-    waiting = start_command("shop get --for 1m")
-    wait(1s)
-    swap_folders()
-    _ = take lock
-    expect waiting.wait_for_exit(1m) == 0 and waiting.stdout() == "access-0\n"
-  })
-}
-
-// The simulator looks a child's output up by its path at each write, as Linux doesn't. So the
-// renewal command here prints nothing, and test/renewal.sh moves the folder under one that does.
-test "whenever a stranger's folder is swapped in, no command uses it or writes to it" {
-  set_time_limit(120s)
-  signed_in(() => {
-    set_up_stranger()
-    theirs = (read_file("other/login.json"), read_file("other/setup.json"))
-    Market.behavior = :broken
-    (command, input, usual): (Text, Text, CommandResult) = each(
-      ("get --for 1m", "", gives("access-0")),
-      ("get --for 1h", "", refuses(:not_sent)),
-      ("rejected", "access-0", gives("dropped")),
-      ("sign-in", reply("fresh"), CommandResult {}),
-      ("sign-out", "", gives("signed out")),
-    )
-    (result, was_swapped) =
-      at_each_file_operation(() => run_command("shop {command}", input: input), swap_folders)
-    if not was_swapped { return }
-
-    // Only a renewal needs the path again, and it may stop short for that reason.
-    was_stopped = command == "get --for 1h" and result.stderr.contains("the folder was moved")
-    expect result == usual or result == refuses(:not_private) or was_stopped
-    expect (read_file("shop/login.json"), read_file("shop/setup.json")) == theirs
-    expect (io.list_names("shop") catch _ { [] }) == ["login.json", "setup.json"]
   })
 }
 
@@ -221,38 +118,6 @@ test "a reply file that has gone missing doesn't show that nothing was sent" {
   })
 }
 
-test "a sign-in may reuse a token whose renewal was never sent" {
-  signed_in(() => {
-    kill_during_renewal(:offline)
-    wait(1m)
-    sign_in_with(reply("0"))
-    expect run_command("shop get --for 1m") == gives("access-1")
-  })
-}
-
-test "a token that an earlier version recorded as spent is still refused" {
-  signed_in(() => {
-    // This is the first half of the SHA-256 of "renewal-0".
-    write_file(
-      "shop/login.json",
-      `{"clock":{"now":"2027-03-01T09:00:00Z","date":"2027-03-01T09:00:00Z","uptime":0},`
-        + `"login":{"renewal":"missing","spent":["c4a7468079827ccec3f419b07b139243"]}}`,
-    )
-    expect run_command("shop sign-in", input: reply("0")) == refuses(:already_spent)
-  })
-}
-
-test "a login whose next renewal token is on record as spent is refused" {
-  signed_in(() => {
-    saved = read_file("shop/login.json") else panic("the sign-in was saved")
-    mark = tokens.fingerprint("renewal-0")
-    write_file("shop/login.json", saved.replace(`"spent":[]`, "\"spent\":[\"{mark}\"]"))
-    wait(1h)
-    expect run_command("shop get --for 1m") == refuses(:damaged)
-    expect Market.spent.is_empty()
-  })
-}
-
 test "only the latest attempt's files are kept" {
   signed_in(() => {
     for number in 1..=2 {
@@ -264,196 +129,6 @@ test "only the latest attempt's files are kept" {
   })
 }
 
-test "a renewal token that comes back in a reply isn't sent again" {
-  signed_in(() => {
-    wait(1h)
-    Market.behavior = :prints(reply("1").replace("renewal-1", "renewal-0"))
-    expect run_command("shop get --for 1m") == gives_and_warns("access-1")
-    wait(1h)
-    expect run_command("shop get --for 1m") == refuses(:no_renewal_token)
-  })
-}
-
-test "a reply with only a renewal token keeps the login alive" {
-  signed_in(() => {
-    wait(1h)
-    Market.behavior = :prints(`{"refresh_token":"renewal-1"}`)
-    expect run_command("shop get --for 1m") == refuses(:no_access_token)
-    Market.behavior = :normal
-    expect run_command("shop get --for 1m") == gives("access-2")
-  })
-}
-
-test "a reply with only the spent token asks for a sign-in at once" {
-  signed_in(() => {
-    wait(1h)
-    Market.behavior = :prints(`{"error":"invalid_grant","refresh_token":"renewal-0"}`)
-    expect run_command("shop get --for 1m") == refuses(:no_renewal_token)
-  })
-}
-
-test "a reply that repeats its scope is adopted" {
-  signed_in(() => {
-    wait(1h)
-    Market.behavior = :prints(reply("1").replace("}", `,"scope":"stock","scope":"orders"}`))
-    expect run_command("shop get --for 1m") == gives("access-1")
-  })
-}
-
-test "a reply is adopted despite a line before it or a status after it" {
-  signed_in(() => {
-    wait(1h)
-    Market.behavior = :prints(each("renewing\n{reply("1")}", "{reply("1")}200"))
-    expect run_command("shop get --for 1m") == gives("access-1")
-  })
-}
-
-test "a sign-in's reply may come with its headers and status" {
-  signed_in(() => {
-    input = "HTTP/1.1 200 OK\r\n\r\n{reply("fresh")}\n200\n"
-    sign_in_with(input)
-    expect run_command("shop get --for 1m") == gives("access-fresh")
-  })
-}
-
-test "a marketplace that leaves out expires_in is used once the setup gives a lifetime" {
-  signed_in(() => {
-    wait(1h)
-    Market.behavior = :prints(without_lifetime("1"))
-    refusal = run_command("shop get --for 1m")
-    expect refusal.exit_code == 78
-      and refusal.stdout == ""
-      and refusal.stderr.contains("--lifetime")
-
-    set_up_with("--lifetime 30m")
-    Market.behavior = :prints(without_lifetime("2"))
-    expect run_command("shop get --for 20m") == gives("access-2")
-    expect run_command("shop get --for 30m") == refuses(:job_too_long)
-    expect Market.spent == ["renewal-0", "renewal-1"]
-  })
-}
-
-// What a reply may say about its lifetime, and how many seconds that gives, if any.
-table Expiry | field: Str                | is_given: Bool | seconds: Int? {
-  absent     | ""                        | false          | none
-  null       | `,"expires_in":null`      | false          | none
-  short      | `,"expires_in":600`       | true           | 600
-  long       | `,"expires_in":"7200"`    | true           | 7200
-  zero       | `,"expires_in":0`         | true           | none
-  negative   | `,"expires_in":-5`        | true           | none
-  words      | `,"expires_in":"an hour"` | true           | none
-  off        | `,"expires_in":false`     | true           | none
-}
-
-// Runs `setup` with or without a lifetime, and returns the seconds that such a reply then lasts
-// for.
-fn set_up_for(expiry: Expiry, assumed_seconds: Int?) -> Int? {
-  option = if assumed_seconds is some(seconds) { "--lifetime {seconds}s" } else { "" }
-  set_up_with(option)
-  if expiry.is_given { expiry.seconds } else { assumed_seconds }
-}
-
-test "whatever a renewal's reply leaves out, its token lasts as told, or the script learns why not" {
-  set_time_limit(120s)
-  signed_in(() => {
-    expiry = each(Expiry.all)
-    seconds = set_up_for(expiry, each(none, 1800))
-    (is_access_good, has_renewal) = (each(true, false), each(true, false))
-    access = if is_access_good { "access-1" } else { "" }
-    renewal = if has_renewal { `,"refresh_token":"renewal-1"` } else { "" }
-    Market.behavior = :prints("\{\"access_token\":\"{access}\"{renewal}{expiry.field}}")
-    wait(1h)
-    result = run_command("shop get --for 1m")
-    if is_access_good and seconds is not none {
-      expect result == if has_renewal { gives(access) } else { gives_and_warns(access) }
-      expect_lifetime(seconds)
-    } else if not has_renewal {
-      expect result == refuses(:renewal_lost)
-    } else if is_access_good and not expiry.is_given {
-      expect result.exit_code == 78 and result.stderr.contains("--lifetime")
-    } else {
-      expect result == refuses(:no_access_token)
-    }
-
-    // The next renewal uses the new renewal token, and there's none without one.
-    Market.behavior = :normal
-    wait(2h)
-    expect run_command("shop get --for 1m").exit_code == if has_renewal { 0 } else { 77 }
-    expect Market.spent[1..] == if has_renewal { ["renewal-1"] } else { [] }
-  })
-}
-
-test "whatever a sign-in's reply says of its lifetime, its token lasts as told" {
-  signed_in(() => {
-    expiry = each(Expiry.all)
-    seconds = set_up_for(expiry, each(none, 1800))
-    input = without_lifetime("fresh").replace("}", "{expiry.field}}")
-    sign_in_with(input)
-    expect_lifetime(seconds)
-    wait(2h)
-    expect run_command("shop get --for 1m") == gives("access-1")
-    expect Market.spent == ["renewal-fresh"]
-  })
-}
-
-test "a lifetime has to be longer than 0s" {
-  signed_in(() => {
-    saved = read_file("shop/setup.json")
-    expect run_command("shop setup --lifetime={each("0s", "-1m", "soon")} renew").exit_code == 2
-    expect read_file("shop/setup.json") == saved
-  })
-}
-
-test "the setup in force when a reply is adopted gives its lifetime, and no later one changes it" {
-  signed_in(() => {
-    _ = set_up_for(:absent, each(none, 600, 7200))
-    kill_during_renewal(:slow)
-    (id, _) = saved_attempt()
-    wait(1m)
-    write_file("shop/renewal-{id}.reply", without_lifetime("1"))
-    seconds = set_up_for(:absent, each(none, 1800))
-
-    // The lifetime counts from the start of the renewal.
-    left = seconds.map(whole => whole - 61)
-    expect_lifetime(left)
-    _ = set_up_for(:absent, each(none, 600, 7200))
-    expect_lifetime(left)
-  })
-}
-
-test "a reply with just an access token is left as it is until a setup gives its lifetime" {
-  signed_in(() => {
-    wait(30m)
-    Market.behavior = :prints(`{"access_token":"access-1"}`)
-    expect run_command("shop get --for 45m") == refuses(:renewal_lost)
-    expect run_command("shop get --for 1m") == gives_and_warns("access-0")
-    set_up_with("--lifetime 1h")
-    expect run_command("shop get --for 45m") == gives_and_warns("access-1")
-  })
-}
-
-test "a reply with no lifetime and a spent renewal token asks for a sign-in" {
-  signed_in(() => {
-    wait(1h)
-    Market.behavior = :prints(without_lifetime("0"))
-    expect run_command("shop get --for 1m") == refuses(:no_renewal_token)
-  })
-}
-
-test "a setup that an earlier version saved still works, and assumes no lifetime" {
-  signed_in(() => {
-    write_file(
-      "shop/setup.json",
-      `{"program":"renew","arguments":[],"working_folder":"/","timeout":60,"tokens_overlap":false}`,
-    )
-    wait(1h)
-    expect run_command("shop get --for 1m") == gives("access-1")
-    wait(1h)
-    Market.behavior = :prints(without_lifetime("2"))
-    expect run_command("shop get --for 1m") == refuses(:no_lifetime)
-  })
-}
-
 test "a command that can't start spends nothing" {
   signed_in(() => {
     wait(1h)
@@ -461,47 +136,6 @@ test "a command that can't start spends nothing" {
     expect run_command("shop get --for 1m") == refuses(:cannot_start)
     Exec.only_scripts = false
     expect run_command("shop get --for 1m") == gives("access-1")
-  })
-}
-
-test "signing in with the same reply doesn't lengthen its token's life" {
-  signed_in(() => {
-    wait(50m)
-    sign_in_with(reply("0"))
-    expect run_command("shop get --for 20m") == gives("access-1")
-  })
-}
-
-test "a sign-in's token ages while the command waits for its input" {
-  signed_in(() => {
-    helper = start_command("shop sign-in")
-    wait(1s)
-
-    // While the machine sleeps, the date moves on and the monotonic clock doesn't.
-    is_asleep = each(false, true)
-    if is_asleep { move_clock(50m) } else { wait(50m) }
-    helper.type_text(reply("fresh"))
-    helper.close_input()
-    expect helper.wait_for_exit(1s) == 0
-    expect run_command("shop get --for 9m") == gives("access-fresh")
-    expect run_command("shop get --for 11m") == gives("access-1")
-  })
-}
-
-test "a sign-in's file is as old as the date says, even if that was once set back" {
-  signed_in(() => {
-    move_clock(each(0s, -24h))
-    expect run_command("shop get --for 1s") == gives("access-0")
-
-    // A simulated command's input is a pipe, so this stands for the file that /proc would show.
-    write_file("/proc/self/fd/0", reply("fresh"))
-    wait(30m)
-    helper = start_command("shop sign-in")
-    wait(20m)
-    helper.type_text(reply("fresh"))
-    helper.close_input()
-    expect helper.wait_for_exit(1s) == 0
-    expect_lifetime(600)
   })
 }
 
@@ -573,17 +207,6 @@ test "an overdue command is reported, and its late reply is still adopted" {
 
     wait(10s)
     expect run_command("shop get --for 1m") == gives("access-1")
-  })
-}
-
-test "a late reply doesn't displace a fresh sign-in, or pass for a later renewal's" {
-  signed_in(() => {
-    kill_during_renewal(:slow)
-    sign_in_with(`{"refresh_token":"fresh"}`)
-    Market.behavior = :loses_reply
-    expect run_command("shop get --for 1m") == refuses(:renewal_lost)
-    wait(1m)
-    expect run_command("shop get --for 1m") == refuses(:renewal_lost)
   })
 }
 
@@ -1225,20 +848,6 @@ test "a run of dropped tokens outlasts a reply that has no access token" {
     expect run_command("shop get --for 1m") == gives("access-2")
     set_up_with("--pace 5m")
     expect_pace(300, dropped: 1)
-  })
-}
-
-test "a login that an earlier version saved can be paced" {
-  signed_in(() => {
-    write_file(
-      "shop/login.json",
-      `{"clock":{"now":"2027-03-01T09:00:00Z","date":"2027-03-01T09:00:00Z","uptime":0},`
-        + `"login":{"renewal":{"ready":"renewal-0"},"spent":[]}}`,
-    )
-    set_up_with("--pace 5m")
-    expect_pace(0)
-    expect run_command("shop get --for 1m --wait 0s") == gives("access-1")
-    expect_pace(300)
   })
 }
 
