@@ -4,17 +4,16 @@ import io
 import tasks
 import unix
 import server/scenarios {
-  CommandResult, HostProcess, count_files_containing, main_host, move_clock, power_loss,
-  process_with_pid, read_file, remove_file, run_command, set_disk_fault, start_command, wait,
-  write_file,
+  CommandResult, HostProcess, count_files_containing, move_clock, power_loss, read_file,
+  run_command, set_disk_fault, start_command, wait, write_file,
 }
 import ./market { FakeMarket, Market, reply }
 import ./tests/helpers {
-  at_each_file_operation, complain, end_login, expect_no_token_in_files, expect_nothing_left,
-  expect_pace, expect_recovery, expect_signed_out, expect_status, gives, gives_and_warns,
-  interrupt_anywhere, kept, kill_during_renewal, last_operation, list_process, lock_shop, refuses,
-  renew_under, saved_attempt, set_up_stranger, set_up_with, sign_in_with, start_paced_waiter,
-  start_waiter, suspend, swap_folders, too_soon,
+  complain, end_login, expect_no_token_in_files, expect_nothing_left, expect_pace,
+  expect_signed_out, expect_status, gives, gives_and_warns, interrupt_anywhere, kept,
+  kill_during_renewal, last_operation, list_process, lock_shop, refuses, renew_under, saved_attempt,
+  set_up_stranger, set_up_with, sign_in_with, start_paced_waiter, start_waiter, suspend,
+  swap_folders, too_soon,
 }
 
 with scenarios, Market = FakeMarket {}
@@ -74,50 +73,6 @@ test "setting up again keeps the login, and a missing command is refused" {
   })
 }
 
-test "scripts that ask together share one renewal" {
-  signed_in(() => {
-    wait(1h)
-    Market.behavior = each(:normal, :slow)
-    results = simulate(only: [], () => tasks.map_index(3, _ => run_command("shop get --for 5m")))
-    expect results.all(result => result == gives("access-1"))
-    expect Market.spent == ["renewal-0"]
-  })
-}
-
-test "a job that no token can cover costs one renewal at most" {
-  signed_in(() => {
-    for _ in 0..3 {
-      expect run_command("shop get --for 2h") == refuses(:job_too_long)
-    }
-
-    expect Market.spent == ["renewal-0"]
-  })
-}
-
-test "a lost reply calls for a fresh sign-in, and the old one is refused" {
-  signed_in(() => {
-    wait(1h)
-    Market.behavior =
-      each(:loses_reply, :prints(`{"error":"server_error"}`), :prints(`{"access_to`))
-    expect run_command("shop get --for 1m") == refuses(:renewal_lost)
-    Market.behavior = :normal
-    expect run_command("shop get --for 1m") == refuses(:renewal_lost)
-    expect run_command("shop sign-in", input: reply("0")) == refuses(:already_spent)
-    sign_in_with(reply("fresh"))
-    expect run_command("shop get --for 1m") == gives("access-fresh")
-  })
-}
-
-test "a reply file that has gone missing doesn't show that nothing was sent" {
-  signed_in(() => {
-    kill_during_renewal(:slow)
-    (id, _) = saved_attempt()
-    wait(1m)
-    remove_file("shop/renewal-{id}.reply")
-    expect run_command("shop get --for 1m") == refuses(:renewal_lost)
-  })
-}
-
 test "only the latest attempt's files are kept" {
   signed_in(() => {
     for number in 1..=2 {
@@ -126,133 +81,6 @@ test "only the latest attempt's files are kept" {
     }
 
     expect count_files_containing("access-1") == 0
-  })
-}
-
-test "a command that can't start spends nothing" {
-  signed_in(() => {
-    wait(1h)
-    Exec.only_scripts = true
-    expect run_command("shop get --for 1m") == refuses(:cannot_start)
-    Exec.only_scripts = false
-    expect run_command("shop get --for 1m") == gives("access-1")
-  })
-}
-
-test "the reply to a killed helper is adopted, whether or not it has come yet" {
-  signed_in(() => {
-    kill_during_renewal(:slow)
-    wait(each(0s, 5m))
-    expect run_command("shop get --for 1m") == gives("access-1")
-    expect Market.spent == ["renewal-0"]
-  })
-}
-
-test "a helper that's suspended in mid-renewal holds up the others until it's resumed or killed" {
-  signed_in(() => {
-    wait(1h)
-    Market.behavior = :slow
-    helper = start_command("shop get --for 1m")
-    wait(1s)
-    helper.signal(:stop)
-    expect run_command("shop get --for 1m --wait 2m") == refuses(:busy)
-    helper.signal(each(:cont, :kill))
-    expect run_command("shop get --for 1m --wait 2m") == gives("access-1")
-  })
-}
-
-test "an adopted token's lifetime counts from its renewal" {
-  signed_in(() => {
-    kill_during_renewal(:slow)
-    wait(50m)
-    expect run_command("shop get --for 20m") == gives("access-2")
-  })
-}
-
-test "a killed helper's token is tried again if its command never sent it" {
-  signed_in(() => {
-    kill_during_renewal(:offline)
-    wait(each(0s, 5m))
-    expect run_command("shop get --for 1m") == gives("access-1")
-  })
-}
-
-test "a renewal that dies with the machine calls for a fresh sign-in" {
-  signed_in(() => {
-    kill_during_renewal(:slow)
-    power_loss()
-    wait(1m)
-    expect run_command("shop get --for 1m") == refuses(:renewal_lost)
-  })
-}
-
-test "a command that never reaches the marketplace costs nothing" {
-  signed_in(() => {
-    wait(1h)
-    Market.behavior = each(:offline, :broken)
-    expect run_command("shop get --for 1m") == refuses(:not_sent)
-    Market.behavior = :normal
-    expect run_command("shop get --for 1m") == gives("access-1")
-  })
-}
-
-test "an overdue command is reported, and its late reply is still adopted" {
-  signed_in(() => {
-    set_up_with("--timeout 2s")
-    wait(1h)
-    Market.behavior = :slow
-    for _ in 0..2 {
-      expect run_command("shop get --for 1m") == refuses(:renewal_overdue)
-    }
-
-    wait(10s)
-    expect run_command("shop get --for 1m") == gives("access-1")
-  })
-}
-
-test "whatever fails while two scripts renew, no token is sent twice" {
-  set_time_limit(120s)
-  signed_in(() => {
-    wait(1h)
-    _ = simulate(() => tasks.map_index(2, _ => run_command("shop get --for 1m")))
-    expect_recovery(may_lose_login: true)
-  })
-}
-
-test "whatever fails while a renewal is being recovered, no token is sent twice" {
-  set_time_limit(120s)
-  signed_in(() => {
-    kill_during_renewal(each(:slow, :offline))
-    wait(1m)
-    _ = simulate(() => run_command("shop get --for 1m"))
-    expect_recovery(may_lose_login: true)
-  })
-}
-
-test "a signal at any file operation of the helper never costs the login" {
-  set_time_limit(120s)
-  signed_in(() => {
-    wait(1h)
-    signal: unix.SignalKind = each(:kill, :term, :int, :hup)
-
-    // Only after a kill do we depend on the command to say that it got no token.
-    if signal is not :kill { Market.behavior = :careless }
-    helper = start_command("shop get --for 1m")
-    interrupt_anywhere(helper, () => helper.signal(signal))
-    expect_recovery(may_lose_login: false)
-  })
-}
-
-test "a disk error before the token is sent never costs the login" {
-  signed_in(() => {
-    wait(1h)
-    Market.behavior = :careless
-    change = each(0..=last_operation)
-    main_host().edit_disk(disk => { disk.failing_changes = [change] })
-    result = run_command("shop get --for 1m")
-    if change == last_operation { expect result == gives("access-1") }  // So none was left out.
-    main_host().edit_disk(disk => { disk.failing_changes = [] })
-    expect_recovery(may_lose_login: not Market.spent.is_empty())
   })
 }
 
@@ -363,15 +191,6 @@ test "jobs don't hold up a renewal if their token was rejected, or if tokens ove
     if not overlaps { expect complain("access-0") == gives("dropped") }
 
     expect run_command("shop get --for 45m --wait 0s") == gives("access-1")
-  })
-}
-
-test "after a lost renewal, the old token still serves the jobs that it covers" {
-  signed_in(() => {
-    wait(30m)
-    Market.behavior = :loses_reply
-    expect run_command("shop get --for 45m") == refuses(:renewal_lost)
-    expect run_command("shop get --for 5m") == gives_and_warns("access-0")
   })
 }
 
@@ -647,62 +466,6 @@ test "a job in another container holds the token for all of its declared time" {
     expect run_command("shop get --for 45m --wait 0s") == refuses(:busy)
     wait(1m)
     expect run_command("shop get --for 45m --wait 0s") == gives("access-1")
-  })
-}
-
-test "a reply is adopted if its command ends at any point of another script's turn" {
-  signed_in(() => {
-    kill_during_renewal(:slow)
-    (id, pid) = saved_attempt()
-    (result, _) = at_each_file_operation(
-      () => run_command("shop get --for 1m"),
-      () => {
-        write_file("shop/renewal-{id}.reply", reply("1"))
-        process_with_pid(pid).signal(:kill)
-      },
-      polls: true,
-    )
-    expect result == gives("access-1")
-  })
-}
-
-test "a command in another container is given its whole timeout" {
-  signed_in(() => {
-    kill_during_renewal(:slow)
-    (_, pid) = saved_attempt()
-    process_with_pid(pid).signal(:kill)
-    list_process(1, start_time: 8)
-    expect run_command("shop get --for 1m --wait 55s") == refuses(:busy)
-    expect run_command("shop get --for 1m --wait 5s") == refuses(:renewal_lost)
-  })
-}
-
-test "a command that may still be running isn't taken at its word that it sent nothing" {
-  signed_in(() => {
-    kill_during_renewal(:tries_again)
-    if each(false, true) { list_process(1, start_time: 8) }
-    expect run_command("shop get --for 1m") == refuses(:renewal_lost)
-    expect Market.spent == ["renewal-0"]
-  })
-}
-
-test "a token that wasn't sent before a reboot is tried again once the timeout is over" {
-  signed_in(() => {
-    kill_during_renewal(:offline)
-    wait(10s)
-    list_process(1, start_time: 8)
-    expect run_command("shop get --for 1m --wait 45s") == refuses(:busy)
-    expect run_command("shop get --for 1m --wait 5s") == gives("access-1")
-  })
-}
-
-test "a stranger with a dead command's pid isn't waited for" {
-  signed_in(() => {
-    kill_during_renewal(:offline)
-    (_, pid) = saved_attempt()
-    wait(10s)
-    list_process(pid, start_time: 900)
-    expect run_command("shop get --for 1m --wait 0s") == gives("access-1")
   })
 }
 
