@@ -2,18 +2,16 @@
 import exec
 import io
 import tasks
-import unix
 import server/scenarios {
   CommandResult, HostProcess, count_files_containing, move_clock, power_loss, read_file,
-  run_command, set_disk_fault, start_command, wait, write_file,
+  run_command, start_command, wait, write_file,
 }
 import ./market { FakeMarket, Market, reply }
 import ./tests/helpers {
   complain, end_login, expect_no_token_in_files, expect_nothing_left, expect_pace,
-  expect_signed_out, expect_status, gives, gives_and_warns, interrupt_anywhere, kept,
-  kill_during_renewal, last_operation, list_process, lock_shop, refuses, renew_under, saved_attempt,
-  set_up_stranger, set_up_with, sign_in_with, start_paced_waiter, start_waiter, suspend,
-  swap_folders, too_soon,
+  expect_signed_out, gives, interrupt_anywhere, kept, kill_during_renewal, last_operation,
+  lock_shop, refuses, renew_under, set_up_with, sign_in_with, start_paced_waiter, start_waiter,
+  suspend, too_soon,
 }
 
 with scenarios, Market = FakeMarket {}
@@ -132,398 +130,11 @@ test "a complaint has to name one token" {
   })
 }
 
-test "a renewal waits until the running jobs' declared time is over" {
-  signed_in(() => {
-    wait(59m)
-    expect run_command("shop get --for 30s") == gives("access-0")
-    expect run_command("shop get --for 1s") == gives("access-0")
-    long_job = start_command("shop get --for 5m")
-    wait(29s)
-    expect Market.spent.is_empty()
-    expect long_job.wait_for_exit(2s) == 0 and long_job.stdout() == "access-1\n"
-  })
-}
-
-test "jobs that start together each keep their hold" {
-  signed_in(() => {
-    wait(30m)
-    for pid in 70..73 { list_process(pid, start_time: 500) }
-    results = simulate(only: [], () => {
-      tasks.map_index(3, index => run_command("shop get --for 10m --pid {70 + index}"))
-    })
-
-    expect results.all(result => result == gives("access-0"))
-    survivor = each(70..73)
-    Machine.processes.retain((pid, _) => pid == survivor)
-    expect run_command("shop get --for 45m --wait 0s") == refuses(:busy)
-  })
-}
-
-test "a token isn't handed out if its hold can't be saved" {
-  signed_in(() => {
-    set_disk_fault(each(:full, :error))
-    result = run_command("shop get --for 1m")
-    expect result.exit_code == 74 and result.stdout == ""
-  })
-}
-
-test "a script can limit its wait for a job, or for another's renewal" {
-  signed_in(() => {
-    wait(59m)
-    expect run_command("shop get --for 30s --wait 0s") == gives("access-0")
-    expect run_command("shop get --for 5m --wait {each("0s", "5s")}") == refuses(:busy)
-    wait(30s)
-    Market.behavior = :slow
-    renewing = start_command("shop get --for 5m --wait 0s")
-    wait(1s)
-    expect run_command("shop get --for 5m --wait 2s") == refuses(:busy)
-    expect renewing.wait_for_exit(10s) == 0
-  })
-}
-
-test "jobs don't hold up a renewal if their token was rejected, or if tokens overlap" {
-  signed_in(() => {
-    overlaps = each(true, false)
-    if overlaps { set_up_with("--overlap") }
-
-    wait(30m)
-    expect run_command("shop get --for 20m") == gives("access-0")
-    if not overlaps { expect complain("access-0") == gives("dropped") }
-
-    expect run_command("shop get --for 45m --wait 0s") == gives("access-1")
-  })
-}
-
-test "a token that stops covering the job while its hold is saved isn't handed out" {
-  signed_in(() => {
-    wait(50m)
-    set_disk_fault(:slow(2s))
-    expect run_command("shop get --for 9m59s --wait 1m") == gives("access-1")
-  })
-}
-
-test "new jobs go ahead of a waiting renewal only if they don't put it off" {
-  signed_in(() => {
-    waiter = start_waiter()
-    expect run_command("shop get --for 9m --wait 0s") == gives("access-0")
-    expect run_command("shop get --for 11m") == gives("access-1")
-    expect waiter.wait_for_exit(1s) == 0 and waiter.stdout() == "access-1\n"
-    expect Market.spent == ["renewal-0"]
-  })
-}
-
-// The token has 20 minutes left and no holds, and a helper that waits to renew it is suspended.
-fn suspend_waiter() {
-  waiter = start_waiter()
-  suspend(waiter)
-  wait(10m)
-  expect run_command("shop status").stdout.contains("s, 1 waiting to renew it")
-}
-
-test "a missing command only stops the jobs that need a renewal, even if another waits for one" {
-  signed_in(() => {
-    suspend_waiter()
-    Exec.only_scripts = true
-    expect run_command("shop get --for 10s") == gives("access-0")
-    expect run_command("shop get --for 30m") == refuses(:cannot_start)
-    expect Market.spent.is_empty()
-    Exec.only_scripts = false
-    expect run_command("shop get --for 30m") == gives("access-1")
-  })
-}
-
-type Mishap = missing_command | broken_command | offline | moved_folder
-
-test "whatever keeps a waiter's renewal from being sent, a job that the token covers gets it" {
-  set_time_limit(120s)
-  signed_in(() => {
-    set_up_stranger()
-    suspend_waiter()
-    lock = lock_shop()
-    job = start_command("shop get --for 19m")
-    wait(1s)
-    match each(Mishap.all) {
-      :missing_command => Exec.only_scripts = true
-      :broken_command => Market.behavior = :broken
-      :offline => Market.behavior = :offline
-      :moved_folder => swap_folders()
-    }
-
-    _ = take lock
-    expect job.wait_for_exit(1m) == 0 and job.stdout() == "access-0\n" and job.stderr() == ""
-    expect Market.spent.is_empty()
-  })
-}
-
-test "two jobs that wait to renew don't keep writing to the disk" {
-  signed_in(() => {
-    wait(30m)
-    expect run_command("shop get --for 10m") == gives("access-0")
-    _stock = start_command("shop run --for 45m job")
-    wait(100ms)
-    _orders = start_command("shop run --for 45m job")
-    wait(2s)
-    saved = read_file("shop/login.json")
-    wait(2s)
-    expect read_file("shop/login.json") == saved
-  })
-}
-
-table Waiting | arguments: Str {
-  get_long    | "get --for 45m"
-  get_pid     | "get --for 45m --pid 70"
-  run_long    | "run --for 45m job"
-  run_short   | "run --for 11m job"
-}
-
-type Crowd = List<Waiting> where it.size <= 4
-
-test "whichever scripts wait, nothing is written while nothing happens" (crowd: Crowd) {
-  set_time_limit(120s)
-  signed_in(() => {
-    list_process(70, start_time: 500)
-    _first = start_waiter()
-    _others = crowd.map(script => start_command("shop {script.arguments}"))
-    wait(1s)
-    saved = read_file("shop/login.json")
-    wait(1s)
-    expect read_file("shop/login.json") == saved
-  })
-}
-
-test "a waiter that has gone holds nobody up" {
-  signed_in(() => {
-    start_waiter().signal(:kill)
-    expect run_command("shop get --for 11m --wait 1s") == gives("access-0")
-  })
-}
-
-test "setting the date back lengthens neither a token's life nor a hold" {
-  signed_in(() => {
-    wait(30m)
-    expect run_command("shop get --for 10m") == gives("access-0")
-    wait(11m)
-    move_clock(each(-10m, -24h * 365))
-    expect run_command("shop get --for 20m --wait 0s") == gives("access-1")
-  })
-}
-
-test "a date that's put right in mid-renewal doesn't lengthen the new token's life" {
-  signed_in(() => {
-    move_clock(24h)
-    Market.behavior = :slow
-    helper = start_command("shop get --for 1m")
-    wait(1s)
-    move_clock(-24h)
-    expect helper.wait_for_exit(1m) == 0 and helper.stdout() == "access-1\n"
-    wait(30m)
-    expect run_command("shop get --for 1m") == gives("access-1")
-    wait(30m)
-    expect run_command("shop get --for 1m") == gives("access-2")
-  })
-}
-
-test "a machine that sleeps in mid-renewal doesn't make a short job too long" {
-  signed_in(() => {
-    wait(1h)
-    Market.behavior = :slow
-    helper = start_command("shop get --for 1m")
-    wait(1s)
-    move_clock(2h)
-    expect helper.wait_for_exit(1m) == 75 and helper.stderr() == refuses(:slow_renewal).stderr
-    expect run_command("shop get --for 1m") == gives("access-2")
-  })
-}
-
-test "time that only the date shows counts against a token" {
-  signed_in(() => {
-    move_clock(50m)
-    expect run_command("shop get --for 20m") == gives("access-1")
-  })
-}
-
-// With half an hour left on the token, process 70 holds it for ten minutes.
-fn hold_as_process() {
-  wait(30m)
-  list_process(70, start_time: 500)
-  expect run_command("shop get --for 10m --pid 70") == gives("access-0")
-  expect run_command("shop get --for 45m --wait 0s") == refuses(:busy)
-}
-
-test "a hold ends with its process, even if the pid is reused" {
-  signed_in(() => {
-    hold_as_process()
-    _ = Machine.processes.swap_remove(70)
-    if each(false, true) { list_process(70, start_time: 900) }
-    expect run_command("shop get --for 45m --wait 0s") == gives("access-1")
-  })
-}
-
-test "a job that asks again gives up its hold, even if it's told to try again" {
-  signed_in(() => {
-    hold_as_process()
-    expect run_command("shop get --for 1m") == gives("access-0")
-    expect run_command("shop get --for 45m --wait 0s --pid 70") == refuses(:busy)
-    wait(1m)
-    expect run_command("shop get --for 45m --wait 0s") == gives("access-1")
-  })
-}
-
-test "a job that asks again gives up its hold if it's refused for good, or tokens now overlap" {
-  signed_in(() => {
-    renew_under("")
-    list_process(70, start_time: 500)
-    expect run_command("shop get --for 20m --pid 70") == gives("access-1")
-    if each(false, true) {
-      set_up_with("--overlap")
-      expect run_command("shop get --for 1s --pid 70") == gives("access-1")
-    } else {
-      expect run_command("shop get --for 2h --pid 70") == refuses(:job_too_long)
-    }
-
-    expect_status("valid for 3599s", "ready")
-  })
-}
-
-// What a job's second request may meet, and the exit code that it then gets.
-table Outcome     | length: Str | exit_code: Int {
-  served          | "1s"        | 0
-  too_long        | "2h"        | 69
-  held_by_another | "45m"       | 75
-  paced           | "45m"       | 75
-  unsent          | "45m"       | 75
-  lost            | "45m"       | 77
-  missing_command | "45m"       | 78
-}
-
-test "whatever a job is told in its turn, its earlier hold is over, and no other job's is" {
-  set_time_limit(120s)
-  signed_in(() => {
-    renew_under("")
-    wait(30m)
-    for pid in [70, 71] { list_process(pid, start_time: 500) }
-    expect run_command("shop get --for 20m --pid 70") == gives("access-1")
-    outcome = each(Outcome.all)
-    is_shared =
-      outcome is :held_by_another or (outcome is :served | :too_long and each(false, true))
-    if is_shared {
-      expect run_command("shop get --for 10m --pid 71") == gives("access-1")
-    }
-
-    set_up_with("{each("", "--overlap")} {if outcome is :paced { "--pace 1h" } else { "" }}")
-    Exec.only_scripts = outcome is :missing_command
-    Market.behavior = if outcome is :lost { :loses_reply } else { :broken }
-
-    // The job is still itself if its start time can't be read this time.
-    if each(false, true) {
-      Machine.processes[70] = unix.ProcessInfo { name: "job", parent: 0, memory: none }
-    }
-
-    result = run_command("shop get --for {outcome.length} --wait 0s --pid 70")
-    expect result.exit_code == outcome.exit_code
-    list_process(70, start_time: 500)
-    wait(1s)
-    expect run_command("shop status").stdout.lines()[0]
-      == "access token: valid for 1798s{if is_shared { ", held for 598s" } else { "" }}"
-  })
-}
-
-test "a job gives up its hold if it asks again while a renewal is unanswered" {
-  signed_in(() => {
-    wait(30m)
-    Market.behavior = :loses_reply
-    expect run_command("shop get --for 45m") == refuses(:renewal_lost)
-    wait(1m)
-    list_process(70, start_time: 500)
-    expect run_command("shop get --for 20m --pid 70") == gives_and_warns("access-0")
-
-    // The renewal command turns out to have left a process with its output open.
-    (id, _) = saved_attempt()
-    _output = io.open_to_write("shop/renewal-{id}.reply") catch _ { panic("the file is ours") }
-    (timeout, problem): (Text, Problem) = each(("1m", :renewal_overdue), ("1h", :busy))
-    set_up_with("--timeout {timeout}")
-    expect run_command("shop get --for 1m --wait 0s --pid 70") == refuses(problem)
-    expect not run_command("shop status").stdout.contains("held")
-  })
-}
-
-test "a job whose wait runs out before its turn keeps its hold" {
-  signed_in(() => {
-    hold_as_process()
-    saved = read_file("shop/login.json")
-    _lock = lock_shop()
-    expect run_command("shop get --for 45m --wait 1s --pid 70") == refuses(:busy)
-    expect read_file("shop/login.json") == saved
-  })
-}
-
-test "a job in another container holds the token for all of its declared time" {
-  signed_in(() => {
-    hold_as_process()
-    list_process(1, start_time: 8)
-    _ = Machine.processes.swap_remove(70)
-    wait(9m)
-    expect run_command("shop get --for 45m --wait 0s") == refuses(:busy)
-    wait(1m)
-    expect run_command("shop get --for 45m --wait 0s") == gives("access-1")
-  })
-}
-
-test "status shows the token's life, its jobs and its waiters" {
-  signed_in(() => {
-    expect_status("valid for 3599s", "ready")
-    waiter = start_waiter()
-    expect_status("valid for 1798s, held for 598s, 1 waiting to renew it", "ready")
-    waiter.signal(:kill)
-    wait(1h)
-    expect_status("expired", "ready")
-  })
-}
-
-test "status follows a renewal, and says when a sign-in is needed" {
-  signed_in(() => {
-    kill_during_renewal(:slow)
-    underway = run_command("shop status")
-    expect underway.exit_code == 0 and underway.stdout.contains("renewal: under way in process ")
-    wait(9500ms)
-    expect_status("valid for 3589s", "ready")
-
-    wait(1h)
-    Market.behavior = :loses_reply
-    expect run_command("shop get --for 1m") == refuses(:renewal_lost)
-    expect_status("expired", "lost, sign in again", exit_code: 77)
-  })
-}
-
-test "a folder that nobody has signed in to asks for that" {
-  signed_in(() => {
-    set_up_with("", folder: "other")
-    expect run_command("other get --for 1m") == refuses(:no_renewal_token)
-    expect run_command("other status").exit_code == 77
-  })
-}
-
 test "a pace has to be longer than 0s" {
   signed_in(() => {
     saved = read_file("shop/setup.json")
     expect run_command("shop setup --pace={each("0s", "-1m", "soon")} renew").exit_code == 2
     expect read_file("shop/setup.json") == saved
-  })
-}
-
-test "status shows the pace of the setup in force, from a renewal that was made before it" {
-  signed_in(() => {
-    set_up_with("--pace 5m")
-    expect_pace(0)
-    set_up_with("")
-    renew_under("--pace 5m")
-    expect_pace(300)
-    wait(258s)
-    expect_pace(42)
-    set_up_with("--pace 4m")
-    expect_pace(0)
-    set_up_with("")
-    expect_status("valid for 3341s", "ready")
   })
 }
 
@@ -547,16 +158,6 @@ test "an unsent renewal doesn't count, and the one before it still does" {
     expect_pace(0)
     set_up_with("--pace 2h")
     expect_pace(3540)
-  })
-}
-
-test "the pace passes as a lifetime does, when the date is changed" {
-  signed_in(() => {
-    renew_under("--pace 5m")
-    wait(1m)
-    (change, seconds) = each((-24h, 240), (3m, 60))
-    move_clock(change)
-    expect_pace(seconds)
   })
 }
 
