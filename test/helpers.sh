@@ -45,11 +45,16 @@ echo "{\"access_token\":\"access-$count\",\"refresh_token\":\"renewal-$count\",\
 END
 chmod +x renew
 
-# Starts afresh, with a login whose access token lasts for this many seconds.
+# Signs in with an access token that lasts for this many seconds.
 sign_in() {
+  echo "{\"access_token\":\"access-0\",\"refresh_token\":\"renewal-0\",\"expires_in\":$1}" |
+    shop sign-in
+}
+
+# Wipes the folder and the list of spent tokens, sets the folder up, and signs in as above.
+start_afresh() {
   rm -rf shop
   : > spent
   shop setup ./renew
-  echo "{\"access_token\":\"access-0\",\"refresh_token\":\"renewal-0\",\"expires_in\":$1}" |
-    shop sign-in
+  sign_in "$1"
 }

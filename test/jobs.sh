@@ -4,7 +4,7 @@ set -eu
 . "$(dirname "$0")/helpers.sh"
 
 echo "a job gets the token, its arguments, streams and umask, and keeps its exit code"
-sign_in 600
+start_afresh 600
 umask 027
 echo input > in
 expect_exit 7 shop run --for 1m sh -c 'echo "$ACCESS_TOKEN $1 $(cat) $(cat <&3) $(umask)"; exit 7' \
@@ -14,15 +14,15 @@ expect_exit 127 shop run --for 1m ./missing
 expect_exit 126 shop run --for 1m ./in
 
 echo "a job that follows a renewal has its caller's signals and descriptors"
-sign_in 1
+start_afresh 1
 signals='^Sig(Blk|Ign)'
 expect_equal "$(shop run --for 1m grep -E "$signals" /proc/self/status)" \
   "$(grep -E "$signals" /proc/self/status)"
-sign_in 1
+start_afresh 1
 expect_equal "$(shop run --for 1m ls /proc/self/fd)" "$(ls /proc/self/fd)"
 
 echo "a renewal waits for a running job, but not for one that was killed"
-sign_in 600
+start_afresh 600
 "$PROGRAM" shop run --for 5m sh -c 'touch started; exec sleep 30' &
 job=$!
 wait_until test -e started
@@ -32,14 +32,14 @@ kill -s KILL "$job"
 expect_equal "$(shop get --for 20m --wait 20s)" access-1
 
 echo "a script that asks again doesn't wait for itself"
-sign_in 600
+start_afresh 600
 expect_equal "$(shop get --for 5m --pid $$)" access-0
 expect_exit 75 shop get --for 20m --wait 0s
 expect_equal "$(shop get --for 20m --wait 0s --pid $$)" access-1
 expect_exit 2 shop get --for 1m --pid 99999999
 
 echo "two jobs that both ask again don't wait for each other"
-sign_in 600
+start_afresh 600
 for name in stock orders; do
   shop run --for 5m sh -c '
     touch "$0.started"
@@ -52,7 +52,7 @@ wait
 expect_equal "$(cat stock.token) $(cat orders.token)" "access-1 access-1"
 
 echo "a waiter that's been suspended holds nobody up once the jobs are done"
-sign_in 600
+start_afresh 600
 sleep 30 &
 job=$!
 expect_exit 0 shop get --for 1m --pid "$job"

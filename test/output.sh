@@ -5,25 +5,25 @@ set -eu
 
 echo "a reply outlasts a later step that opens /dev/stdout"
 for step in 'echo renewed > /dev/stdout' 'rm -f x 2>/dev/stdout'; do
-  sign_in 1
+  start_afresh 1
   shop setup sh -c "./renew; $step"
   expect_equal "$(shop get --for 1m)" access-1
 done
 
 echo "a reply that's itself printed to /dev/stdout is adopted"
-sign_in 1
+start_afresh 1
 shop setup sh -c './renew > /dev/stdout'
 expect_equal "$(shop get --for 1m)" access-1
 
 echo "not_sent isn't believed after other text, even if it's printed to /dev/stdout"
-sign_in 1
+start_afresh 1
 shop setup sh -c "./renew > /dev/null; echo sent; echo '{\"not_sent\": true}' > /dev/stdout"
 expect_exit 77 shop get --for 1m
 expect_exit 77 shop get --for 1m
 expect_equal "$(cat spent)" renewal-0
 
 echo "the reply outlasts such a step after its helper is killed, and no copier has the helper's name"
-sign_in 1
+start_afresh 1
 shop setup sh -c './renew > /dev/stdout; echo renewed > /dev/stdout; touch answered'
 touch stall
 ln -s "$PROGRAM" "helper-$$"
@@ -38,7 +38,7 @@ expect_equal "$(shop get --for 1m) $(cat spent)" "access-1 renewal-0"
 
 echo "a job has no child that it didn't start, even if the renewal command leaves a process behind"
 for leftover in 'true' 'sleep 60 & echo $! > leftover'; do
-  sign_in 1
+  start_afresh 1
   shop setup sh -c "$leftover; ./renew"
   list_children='echo children:; exec grep -ls "^PPid:.$$\$" /proc/[0-9]*/status'
   expect_equal "$(shop run --for 1m sh -c "$list_children")" children:

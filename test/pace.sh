@@ -3,7 +3,7 @@
 set -eu
 . "$(dirname "$0")/helpers.sh"
 
-expect_paced() { grep -q -e '--pace .* [0-9]*s$' err || fail "the pace isn't named: $(cat err)"; }
+expect_paced() { expect_message '--pace .* [0-9]*s$'; }
 
 echo "a pace outlasts a sign-in, and gives way to a new setup"
 shop setup --pace 1h ./renew
@@ -21,7 +21,7 @@ expect_equal "$(shop get --for 10m)" access-2
 expect_equal "$(echo $(cat spent))" "r0 s0"
 
 echo "broken scripts that keep complaining get their renewals further and further apart"
-sign_in 3600
+start_afresh 3600
 shop setup --pace 200ms ./renew
 started=$(date +%s%N)
 scripts=

@@ -18,7 +18,7 @@ from() (
 for setup_place in . stock stock/reports link shop /; do
   for script_place in . stock stock/reports orders link shop / removed; do
     echo "set up in $setup_place, and used in $script_place"
-    sign_in 1
+    start_afresh 1
     from "$setup_place" "$top/shop" setup sh -c 'pwd -P > "$0/where"; cd "$0"; exec ./renew' "$top"
     folder=$top/shop
     case $script_place in stock | orders | shop) folder=../shop ;; esac

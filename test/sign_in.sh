@@ -5,7 +5,7 @@ set -eu
 
 # Starts afresh, with a reply for a one-hour token in a file that was modified at this time.
 save_reply() {
-  sign_in 1
+  start_afresh 1
   cat > reply.json <<'END'
 HTTP/1.1 200 OK
 {"access_token":"access-saved","refresh_token":"renewal-saved","expires_in":3600}

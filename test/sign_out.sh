@@ -8,7 +8,7 @@ expect_files() { expect_equal "$(LC_ALL=C ls -A shop | paste -sd ' ')" "$1"; }
 expect_signed_out() {
   expect_exit 77 shop get --for 1m
   expect_equal "$(cat out)" ""
-  grep -q sign err || fail "the message doesn't ask for a sign-in: $(cat err)"
+  expect_message sign
   expect_exit 77 shop status
   expect_equal "$(cat out)" "access token: none
 renewal: none, sign in again"
@@ -33,7 +33,7 @@ echo '{"refresh_token":"s0"}' | shop sign-in
 expect_equal "$(shop get --for 20m --wait 0s)" b1
 
 echo "no token stays in a reply, a log or a draft, and the seller's files are left alone"
-sign_in 1
+start_afresh 1
 shop setup sh -xc 'reply=$(./renew); echo "$reply"'
 expect_equal "$(shop get --for 1m)" access-1
 grep -q renewal-1 shop/renewal-*.log
@@ -46,7 +46,7 @@ expect_files ".login.json.swp login.json old renewal-01.log setup.json"
 [ -e shop/old/renewal-1.reply ] || fail "a file in the seller's own folder was removed"
 
 echo "the seller's dated log, and a subfolder that's named like a log, outlast renewals and sign-outs"
-sign_in 1
+start_afresh 1
 echo mine > shop/renewal-20270109.log
 mkdir shop/renewal-0.log
 echo mine > shop/renewal-0.log/note
@@ -56,7 +56,7 @@ expect_files "login.json renewal-0.log renewal-20270109.log setup.json"
 expect_equal "$(cat shop/renewal-20270109.log shop/renewal-0.log/note | paste -sd ' ')" "mine mine"
 
 echo "a running job carries on, and a waiting one is asked to sign in"
-sign_in 1800
+start_afresh 1800
 touch stall
 shop run --for 10m sh -c 'touch started
   for _ in $(seq 600); do [ -e stall ] || break; sleep 0.05; done
@@ -74,7 +74,7 @@ wait "$job"
 expect_equal "$(cat token) $(cat spent)" "access-0 "
 
 echo "jobs that were waiting don't run against an account that's signed in to at once"
-sign_in 1800
+start_afresh 1800
 expect_exit 0 shop get --for 20m
 waiters=
 for _ in 1 2 3 4 5; do
@@ -90,7 +90,7 @@ for waiter in $waiters; do expect_exit 77 wait "$waiter"; done
 expect_equal "$(shop get --for 40m)" b0
 
 echo "a renewal command that answers after a sign-out leaves nothing in the folder"
-sign_in 1
+start_afresh 1
 shop setup sh -c './renew; touch answered'
 touch stall
 "$PROGRAM" shop get --for 1m &

@@ -16,9 +16,9 @@ def shop(*arguments, given=""):
     ).stdout
 
 
-def sign_in():
+def start_afresh():
     helpers = os.path.join(os.path.dirname(os.path.abspath(__file__)), "helpers.sh")
-    subprocess.run(["sh", "-ec", '. "$0"; sign_in 3600', helpers], check=True)
+    subprocess.run(["sh", "-ec", '. "$0"; start_afresh 3600', helpers], check=True)
 
 
 def expect_unbroken_chain(at_least):
@@ -37,13 +37,13 @@ def script(seed):
         victim.wait()
 
 
-sign_in()
+start_afresh()
 with concurrent.futures.ThreadPoolExecutor(4) as pool:
     list(pool.map(script, range(4)))
 shop("get", "--for", "1m")
 expect_unbroken_chain(at_least=25)
 
-sign_in()
+start_afresh()
 saved = json.load(open("shop/login.json"))
 saved["login"]["spent"] = [f"{number:032x}" for number in range(10 * 365 * 24)]
 json.dump(saved, open("shop/login.json", "w"))

@@ -21,7 +21,7 @@ END
 cc -pthread -o restarting job.c
 
 echo "a job that keeps restarting itself from a second thread keeps its hold"
-sign_in 1800
+start_afresh 1800
 "$PROGRAM" shop run --for 20m ./restarting &
 job=$!
 trap 'kill -s KILL "$job" 2> /dev/null || true' EXIT
@@ -35,7 +35,7 @@ wait_until sh -c '! "$PROGRAM" shop status | grep -q held'
 expect_equal "$(shop get --for 40m --wait 0s)" access-1
 
 echo "a job that has exited frees the token before its parent collects it"
-sign_in 1800
+start_afresh 1800
 sh -c '"$PROGRAM" shop run --for 20m sh -c "echo \$\$ > pid" & exec sleep 60' &
 job=$!
 wait_until test -s pid
