@@ -27,19 +27,21 @@ None.
 
 ## Other rules
 ### Replies
+- Tokens are read from the text between a reply's first `{` and its last `}`, which has to be one JSON
+  object. So two objects, one that's cut short, or one with a later `}` give nothing. `not_sent` only
+  counts with no text around it.
 - A reply needn't be UTF-8, and of a repeated field the last counts. Neither is allowed with
   `not_sent`.
 - A reply without a usable access token still gives its renewal token, and a sign-in needs only that.
   A reply whose renewal token is missing or already spent still gives its access token.
-- An `expires_in` that's there but unusable, such as 0, makes the access token unusable, whatever
-  `--lifetime` says.
-- Without `--lifetime`, a renewal whose reply has an access token and nothing else isn't adopted, and
-  asks for a sign-in. A later setup with the option lets it be adopted.
+- `--lifetime` stands in for a missing or null `expires_in`, going by the setup in force when the reply
+  is adopted. One that's there but unusable, such as 0, makes the access token unusable.
+- With no lifetime from either, each job spends a renewal, keeps the new renewal token and exits with
+  78. If the reply has only an access token, it asks for a sign-in, until a setup gives the lifetime.
 - Any error from the marketplace, even a 429 or a 503, may have spent the token, so it calls for a
   sign-in. A renewal command that knows better can print `{"not_sent": true}` instead.
 
 ### The renewal command
-- It gets the working folder and PATH of `setup`, and the other variables of the helper that renews.
 - Its exit code is ignored, since that isn't saved if the helper has died.
 - It isn't told if its output can't be written, as on a full disk. If a copier can't be started, no
   token is spent, and the job is told that the renewal command can't be run.
@@ -50,8 +52,8 @@ None.
 
 ### Time
 - A renewal starts when its token is marked as spent, which is after the renewal command is started
-  and before that gets the token. The new token's lifetime and the pace both count from then. A job's
-  time counts from when its hold is recorded.
+  and before that gets the token. The new token's lifetime and the pace both count from then, even if
+  the pace is set later. A job's time counts from when its hold is recorded.
 - Setting the date back doesn't lengthen a lifetime, a hold, the pace or a grace. Setting it forward
   shortens them all.
 
@@ -60,33 +62,40 @@ None.
   holds and the pace are both over. Once they are, any job tries that renewal, and if it can't start
   or isn't sent, still gets the old token if that covers it. With both `--overlap` and `--pace`, a
   job that the token covers neither gives way to a waiting renewal nor tries it.
-- When `--wait` runs out, the message names `--pace` if that forbids the renewal that the job was
-  waiting for, even if holds do too, or the renewal is another's. It doesn't if the job was waiting
+- When `--wait` runs out, the message gives the pace's seconds if that forbids the renewal that the job
+  was waiting for, even if holds do too, or the renewal is another's. It doesn't if the job was waiting
   for a renewal that's under way, or never got the folder's lock.
 - A job that's as long as a renewed token's whole lifetime is refused, with no renewal until that
   token expires. A shorter one that the new token doesn't cover, because the renewal took so long, is
   told to try again. An assumed lifetime counts here too, even if `--lifetime` has since been raised.
 - While a sign-in is needed, the access token still goes to the jobs that it covers, with a warning.
   The exception is while an overdue renewal command is running.
-- A helper has no turn if the folder is refused as damaged, not private or not set up. One that fails
-  to save the end of its job's hold exits with 74, whatever the job would have been told.
-- Under `--overlap` no holds are recorded, so a setup without it only protects the jobs that follow.
+- A helper has no turn, and changes nothing, if its `--wait` runs out at the lock, or the folder is
+  damaged, not private or not set up. One that fails to save the end of its job's hold exits with 74,
+  whatever the job would have been told.
+- Holds from before `setup --overlap` still count, and a setup that drops the option only protects the
+  jobs that follow.
 
 ### Complaints
-- `rejected` exits with 0 for `dropped` or `not current`. After a drop, the next job renews. Tokens
-  are compared by their text, so one that's issued again is current again.
+- `rejected` exits with 0 for `dropped` or `not current`. A complaint that's `kept` isn't acted on later.
+  Tokens are compared by their text, so one that's issued again is current again.
 - The seconds that come with `kept` run to the end of the grace or the token's expiry, whichever is
   first. Like all of the pace's seconds, they're rounded up.
-- A renewal that finds no access token to replace leaves the count of dropped tokens alone, even if
-  that's because the last reply had none. The count goes on past 4, though the grace stops growing.
+- The count of tokens dropped in a row returns to 0 when an expired token is dropped, a renewal
+  replaces one that wasn't dropped, a sign-in changes the login, or the seller signs out. A renewal that
+  finds no access token to replace leaves it alone. It goes on past 4, though the grace stops growing.
+- Under a pace, `status` adds a line such as `pace: next renewal in 42s, 2 dropped in a row`.
 
 ### Signing in and out
-- A sign-in or a sign-out ends all holds, and gives up on any renewal that's under way. That renewal
-  then counts for the pace for good, whatever the renewal command says later.
+- A sign-in or a sign-out gives up on any renewal that's under way. Its reply is never adopted, and it
+  counts for the pace for good, whatever the renewal command says later.
+- A sign-in succeeds even if its access token has no time left, and a sign-out even if there's no login.
+  Until the next sign-in, `get`, `run` and `status` then exit with 77.
 - A sign-in with a spent renewal token is refused, and one with the current renewal token changes
   nothing. After a sign-out, a reply whose renewal token was never sent counts as a new one.
 - A job that had its turn at the folder before a sign-out may still be given its token just after. One
-  that's waiting exits with 77 at its next turn, or when its `--wait` runs out, and changes nothing.
+  that's waiting exits with 77 at its next turn, or when its `--wait` runs out, and changes nothing. One
+  that waits through a sign-in with no sign-out is served.
 - A sign-out has the folder locked while it prints. One that's killed after it has forgotten the login
   counts for waiting jobs. Until it's run again or a sign-in comes, new jobs may then get 77 without
   waiting for their turn.

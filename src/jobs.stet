@@ -11,7 +11,7 @@ import ./turns { take_turn }
 
 const poll_interval = 200ms
 
-// Returns a token that lasts for the job. `patience` limits the wait for other scripts and for
+// Returns a token that lasts for the job. `patience` limits the wait for other jobs and for
 // the pace, but not for a renewal that this call begins.
 pub fn obtain(path: Path, job: Job, patience: Duration) -> Token {
   claim if succeeds { may_hand_out(result, job) }

@@ -16,7 +16,7 @@ pub fn sign_in(path: Path, tokens: Tokens, started: Reading, modified: Moment?) 
       and given == tokens.assuming(setup.lifetime)
   }
 
-  // The lifetime counts from when the command started, however long that has waited since, or from
+  // The lifetime counts from when the helper started, however long that has waited since, or from
   // the file's date if that's earlier.
   claim before Login.sign_in(_, _, issued_at) {
     last Folder.now returned now

@@ -1,6 +1,7 @@
 // tokenshare FOLDER COMMAND
 //
-// Reads the command line and standard input, and reports how the command ended.
+// Reads the command line and standard input, and reports how the helper ended. A helper is one run
+// of this program.
 import cli
 import exec
 import io
@@ -24,7 +25,7 @@ import ./timeline
 import ./tokens { Token }
 import ./turns
 
-// Whatever any command saves has every spent token that it found in the folder.
+// Whatever any helper saves has every spent token that it found in the folder.
 claim before folders.Folder.save(folder, saved) { rules.remembers(saved, folder.login()) }
 
 // Nor does it lose the renewal that the pace counts from.
@@ -38,7 +39,7 @@ claim before folders.Folder.save(folder, saved) {
 // Even that doesn't hide it from a job that was waiting.
 claim before folders.Folder.save(folder, saved) { saved.sign_outs >= folder.login().sign_outs }
 
-// No command treats a token as unread unless it has just come back out of the pipe.
+// No helper treats a token as unread unless it has just come back out of the pipe.
 claim before recovery.settle(_, _, was_taken_back) {
   not was_taken_back or last renewer.Running.take_back returned true
 }

@@ -12,7 +12,7 @@ import ./renewer { Running }
 import ./rules
 import ./tokens { Token }
 
-// `pace_left` is 0s if the job is only waiting for other scripts.
+// `pace_left` is 0s if the job is only waiting for other jobs.
 pub type Turn = served(Token) | waiting(pace_left: Duration)
 
 // Renews at most once.

@@ -4,7 +4,8 @@ import server/scenarios { read_file, run_command, start_command, wait }
 import /src/main { signed_in }
 import /src/market { FakeMarket, Market }
 import ./helpers {
-  gives, list_process, lock_shop, refuses, set_up_stranger, start_waiter, suspend, swap_folders,
+  gives, list_process, lock_shop, refuses, set_up_with, set_up_stranger, start_waiter, suspend,
+  swap_folders,
 }
 
 with scenarios, Market = FakeMarket {}
@@ -116,5 +117,17 @@ test "a waiter that has gone holds nobody up" {
   signed_in(() => {
     start_waiter().signal(:kill)
     expect run_command("shop get --for 11m --wait 1s") == gives("access-0")
+  })
+}
+
+test "even if tokens overlap, a covered job waits for a renewal, and is refused once that's overdue" {
+  signed_in(() => {
+    set_up_with("--overlap --timeout 5s {each("", "--pace 1m")}")
+    wait(30m)
+    Market.behavior = :slow
+    _renewing = start_command("shop get --for 45m")
+    wait(1s)
+    expect run_command("shop get --for 1m --wait 1s") == refuses(:busy)
+    expect run_command("shop get --for 1m") == refuses(:renewal_overdue)
   })
 }
